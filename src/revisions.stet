@@ -1,0 +1,34 @@
+// A revision is one correction to one story, with the new text for each page that it changes.
+
+// Pages, publishers and plants are each numbered from 1.
+pub type Page = Int
+pub type PublisherId = Int
+
+// Each publisher numbers its own revisions from 1, and never uses a number twice.
+pub data RevisionId { publisher: PublisherId, number: Int }
+
+RevisionId is Shown {
+  fn text(self) -> Text { "r{@publisher}.{@number}" }
+}
+
+pub data Part { page: Page, text: Text }
+
+// Publishers reserve pages in this order, so no two revisions can wait for each other.
+pub data Correction { story: Text, parts: List<Part> }
+  where parts.size > 0,
+    every j in 0..parts.size {
+      every i in 0..j { parts[i].page < parts[j].page }
+    }
+
+pub data Revision { id: RevisionId, correction: Correction }
+
+pub fn Revision.covers(self, page: Page) -> Bool {
+  @correction.parts.any(part => part.page == page)
+}
+
+pub fn Revision.text_on(self, page: Page) -> Str? {
+  @correction.parts.first_where(part => part.page == page)?.text
+}
+
+// The server of a revision's first page has the last word on whether it's published.
+pub fn Revision.deciding_page(self) -> Page { @correction.parts[0].page }

@@ -1,0 +1,13 @@
+// Corrections and revisions for the other tests.
+import ./revisions { Correction, Page, Part, Revision, RevisionId }
+
+// Gives the story the same text on each of the pages.
+pub fn correction(story: Str, pages: [Page], text: Str) -> Correction {
+  Correction { story, parts: pages.map(page => Part { page, text }) }
+}
+
+// Its text is its id, as in "r1.2".
+pub fn revision(publisher: Int, number: Int, story: Str, pages: [Page]) -> Revision {
+  id = RevisionId { publisher, number }
+  Revision { id, correction: correction(story, pages, "{id}") }
+}

@@ -1,0 +1,66 @@
+import ./samples { revision }
+
+fn after(page: Page, applied: [Revision]) -> Version {
+  var version = Version.blank(page)
+  for each_revision in applied { version = version.revised(each_revision) }
+  version
+}
+
+fn behind(set: [Version]) -> List<Page> {
+  pages_behind(Map.of(set, version => (version.page, version))).keys().sorted()
+}
+
+test "a revision replaces its own story, and leaves the others" {
+  front = after(1, [
+    revision(1, 1, "flood", [1, 4]),
+    revision(2, 1, "budget", [1, 2]),
+    revision(1, 2, "flood", [1, 4]),
+  ])
+
+  expect front.number == 3
+  expect front.stories == Map.of_pairs([("flood", "r1.2"), ("budget", "r2.1")])
+}
+
+test "a new opening doesn't match an old continuation, nor an old opening a new one" {
+  flood = revision(1, 1, "flood", [1, 4])
+  expect behind([after(1, [flood]), after(4, [])]) == [4]
+  expect behind([after(1, []), after(4, [flood])]) == [1]
+  expect behind([after(1, [flood]), after(4, [flood])]) == []
+  expect behind([after(1, []), after(4, [])]) == []
+}
+
+test "a later revision of the front page doesn't hide a half-applied one" {
+  (flood, budget) = (revision(1, 1, "flood", [1, 4]), revision(2, 1, "budget", [1, 2]))
+  expect behind([after(1, [flood, budget]), after(2, [budget]), after(4, [])]) == [4]
+}
+
+test "a page that isn't in the set holds nothing up" {
+  expect behind([after(1, [revision(1, 1, "flood", [1, 4])]), after(2, [])]) == []
+  expect behind([]) == []
+}
+
+table Spread | pages: List<Page> {
+  front      | [1]
+  jump       | [1, 2]
+  far_jump   | [1, 3]
+  inside     | [2, 3]
+  everywhere | [1, 2, 3]
+}
+
+test "a page is behind just when it lacks a revision that another page has" (
+  spreads: List<Spread>,
+  cuts: [u8; 3],
+) {
+  var log = List<Revision>()
+  for index, spread in spreads { log.push(revision(1, index + 1, "flood", spread.pages)) }
+  pages: List<Page> = [1, 2, 3]
+  applied = pages.map(page => {
+    log[..Int(cuts[page - 1]) % (log.size + 1)].filter(entry => entry.covers(page))
+  })
+
+  lacking = pages.filter(page => applied.any(other => {
+    other.any(entry => entry.covers(page) and not applied[page - 1].has(entry))
+  }))
+
+  expect behind(pages.map(page => after(page, applied[page - 1]))) == lacking
+}
