@@ -1,0 +1,68 @@
+import ./samples { revision }
+
+const flood = revision(1, 1, "flood", [1, 4])
+const next_flood = revision(1, 2, "flood", [1, 4])
+const budget = revision(2, 1, "budget", [1, 2])
+
+fn says(page: Page, about: Revision, status: Status) -> Message {
+  :to_publisher(Answer { id: about.id, page, status })
+}
+
+fn reserved(page: Page, holder: Revision) -> Server {
+  var server = Server(page)
+  expect server.receive(:prepare(holder)) == says(page, holder, :prepared)
+  server
+}
+
+test "a revision only shows once it's committed, and repeats change nothing" {
+  var server = reserved(4, flood)
+  expect server.receive(:prepare(flood)) == says(4, flood, :prepared)
+  expect server.current.stories.is_empty()
+
+  repeats: List<Request> = [:commit(flood.id), :commit(flood.id), :prepare(flood)]
+  for request in repeats { expect server.receive(request) == says(4, flood, :applied) }
+  expect server.receive(:abandon(flood.id)) is none
+  expect server.current.number == 1 and server.current.stories["flood"] == "r1.1"
+  expect server.reserved_for is none
+}
+
+test "a second revision waits for the first" {
+  var server = reserved(1, flood)
+  expect server.receive(:prepare(budget)) is none
+  expect server.receive(:commit(budget.id)) is none
+  _ = server.receive(:commit(flood.id))
+  expect server.receive(:prepare(budget)) == says(1, budget, :prepared)
+}
+
+test "the deciding page abandons a revision that takes too long, for good" {
+  var server = reserved(1, flood)
+  for _ in 1..40 { expect server.tick() is none }
+  expect server.receive(:ask(flood.id, 4)) is none
+  expect server.tick() == says(1, flood, :abandoned)
+
+  server.restart()
+  expect server.receive(:prepare(flood)) == says(1, flood, :abandoned)
+  expect server.receive(:commit(flood.id)) == says(1, flood, :abandoned)
+  expect server.receive(:ask(flood.id, 4)) == :to_server(4, :abandon(flood.id))
+  expect server.current.number == 0
+}
+
+test "any other page keeps its reservation, through a crash too, and asks" {
+  var server = reserved(4, flood)
+  server.restart()
+  for _ in 0..1000 { expect server.tick() == :to_server(1, :ask(flood.id, 4)) }
+  expect server.receive(:abandon(flood.id)) is none
+  expect server.reserved_for is none and server.tick() is none
+}
+
+test "the deciding page tells an asker to commit, until the publisher has moved on" {
+  var server = reserved(1, flood)
+  _ = server.receive(:commit(flood.id))
+  expect server.receive(:ask(flood.id, 4)) == :to_server(4, :commit(flood.id))
+
+  _ = server.receive(:prepare(next_flood))
+  _ = server.receive(:commit(next_flood.id))
+  expect server.receive(:ask(flood.id, 4)) == :to_server(4, :abandon(flood.id))
+  expect server.receive(:prepare(flood)) is none
+  expect server.reserved_for is none and server.current.stories["flood"] == "r1.2"
+}
