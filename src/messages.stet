@@ -14,3 +14,9 @@ pub type Request =
 // How a revision stands on one page.
 pub data Answer { id: RevisionId, page: Page, status: Status }
 pub type Status = prepared | applied | abandoned
+
+// What a node tells the people who use it.
+pub type Report = published(Revision) | abandoned(Revision)
+
+// What a node does in one step, once it has saved its changes.
+pub data Output { messages: List<Message> = [], report: Report? = none }

@@ -22,6 +22,8 @@ pub data Correction { story: Text, parts: List<Part> }
 
 pub data Revision { id: RevisionId, correction: Correction }
 
+pub fn Revision.pages(self) -> List<Page> { @correction.parts.map(part => part.page) }
+
 pub fn Revision.covers(self, page: Page) -> Bool {
   @correction.parts.any(part => part.page == page)
 }

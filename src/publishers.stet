@@ -1,0 +1,86 @@
+// The rules of a publisher, which sends out one revision at a time.
+import ./messages { Answer, Message, Output }
+import ./revisions { Correction, Page, PublisherId, Revision, RevisionId }
+
+type Phase =
+  | reserving(Size)  // The pages of this many parts are reserved, and the next is being asked.
+  | deciding  // All are reserved, and the deciding page is being asked to commit.
+  | spreading(List<Page>)  // It's committed, and these pages haven't said that they've applied it.
+
+// A publisher saves its changes before it sends anything. Only `phase` is lost in a crash.
+pub type Publisher {
+  pub readonly id: PublisherId,
+  pub readonly last_number: Int = 0,
+  pub readonly pending: Revision? = none,
+  phase: Phase = :reserving(0),
+}
+
+pub fn Publisher.new(id: PublisherId) -> Publisher { Publisher { id } }
+
+// It starts the pending revision over, and the servers' answers tell it how far that had got.
+pub fn Publisher.restart(edit self) { @phase = :reserving(0) }
+
+pub fn Publisher.submit(edit self, correction: Correction) -> Output {
+  require @pending is none
+
+  @last_number += 1
+  revision = Revision { id: RevisionId { publisher: @id, number: @last_number }, correction }
+  @pending = revision
+  @phase = :reserving(0)
+  Output { messages: requests(revision, @phase) }
+}
+
+pub fn Publisher.receive(edit self, answer: Answer) -> Output {
+  revision = @pending else return Output {}
+  if answer.id != revision.id { return Output {} }
+  match answer.status {
+    :prepared => @note_prepared(revision, answer.page)
+    :applied => @note_applied(revision, answer.page)
+    :abandoned => {
+      @pending = none
+      Output { report: :abandoned(revision) }
+    }
+  }
+}
+
+// Sends again whatever hasn't been answered.
+pub fn Publisher.tick(self) -> Output {
+  revision = @pending else return Output {}
+  var messages = requests(revision, @phase)
+
+  // The deciding page may give up while another keeps us waiting, and its answer would say so.
+  if @phase is :reserving(count) and count > 0 {
+    messages.push(:to_server(revision.deciding_page(), :prepare(revision)))
+  }
+
+  Output { messages }
+}
+
+fn Publisher.note_prepared(edit self, revision: Revision, page: Page) -> Output {
+  :reserving(count) = @phase else return Output {}
+  parts = revision.correction.parts
+  if parts[count].page != page { return Output {} }
+  @phase = if count + 1 == parts.size { :deciding } else { :reserving(count + 1) }
+  Output { messages: requests(revision, @phase) }
+}
+
+fn Publisher.note_applied(edit self, revision: Revision, page: Page) -> Output {
+  was_spreading = @phase is :spreading(_)
+  awaited = if @phase is :spreading(pages) { pages } else { revision.pages() }
+  left = awaited.filter(other => other != page)
+  if left.is_empty() {
+    @pending = none
+    return Output { report: :published(revision) }
+  }
+
+  @phase = :spreading(left)
+  if was_spreading { Output {} } else { Output { messages: requests(revision, @phase) } }
+}
+
+fn requests(revision: Revision, phase: Phase) -> List<Message> {
+  match phase {
+    :reserving(count) => [:to_server(revision.correction.parts[count].page, :prepare(revision))]
+    :deciding => [:to_server(revision.deciding_page(), :commit(revision.id))]
+    :spreading(pages) => pages.map(page => Message.to_server(page, :commit(revision.id)))
+  }
+}
