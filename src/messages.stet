@@ -1,22 +1,44 @@
 // All that the nodes say to each other. Any message may be lost, delayed or repeated.
 import ./revisions { Page, Revision, RevisionId }
+import ./versions { Version }
 
 pub type Message =
   | to_server(Page, Request)
   | to_publisher(Answer)  // It goes to the publisher that the revision's id names.
+  | to_plant(OrderId, Version)
 
 pub type Request =
   | prepare(Revision)      // Reserve the page for this revision.
   | commit(RevisionId)     // Apply it. The deciding page may have abandoned it by now.
   | abandon(RevisionId)    // Give up the reservation.
   | ask(RevisionId, Page)  // This page is still reserved, and wants to know what was decided.
+  | fetch(OrderId, Wanted)
 
 // How a revision stands on one page.
 pub data Answer { id: RevisionId, page: Page, status: Status }
 pub type Status = prepared | applied | abandoned
 
+pub type PlantId = Int
+
+// Each plant numbers its own orders from 1, so that it can tell a late reply to an earlier one.
+pub data OrderId { plant: PlantId, number: Int }
+
+OrderId is Shown {
+  fn text(self) -> Text { "o{@plant}.{@number}" }
+}
+
+pub data Order { id: OrderId, pages: List<Page> }
+
+pub type Wanted =
+  | newest
+  | after(Int)  // The oldest version that the server still has, of those with a higher number.
+
 // What a node tells the people who use it.
-pub type Report = published(Revision) | abandoned(Revision)
+pub type Report =
+  | published(Revision)
+  | abandoned(Revision)
+  | accepted(Order, List<Version>)
+  | failed(Order)
 
 // What a node does in one step, once it has saved its changes.
 pub data Output { messages: List<Message> = [], report: Report? = none }

@@ -4,12 +4,15 @@
 // page decides it: the revision is committed at the moment that server applies it, and abandoned if
 // that server gets tired of waiting first. The other servers ask that one, so nothing depends on a
 // publisher coming back.
-import ./messages { Answer, Message, Request, Status }
+import ./messages { Answer, Message, Request, Status, Wanted }
 import ./revisions { Page, PublisherId, Revision, RevisionId }
 import ./versions { Version }
 
 // How long the deciding page waits for a revision to be committed, for each page that it covers.
 pub const patience_per_page = 20
+
+// How many replaced versions a server keeps, for plants that are partway through an edition.
+pub const earlier_versions_kept = 8
 
 // The latest revision of one publisher that this page is done with. That's all that has to be
 // remembered, since a publisher doesn't start a revision until its last one is abandoned, or is
@@ -19,6 +22,7 @@ data Closed { number: Int, was_applied: Bool }
 // A server saves its changes before it sends anything. Only `ticks_reserved` is lost in a crash.
 pub type Server {
   pub readonly current: Version,
+  earlier: List<Version> = [],  // The oldest is first.
   pub readonly reserved_for: Revision? = none,
   closed: Map<PublisherId, Closed> = Map(),
   ticks_reserved: Int = 0,
@@ -45,6 +49,7 @@ pub fn Server.receive(edit self, request: Request) -> Message? {
       none
     }
     :ask(id, asker) => :to_server(asker, try @decision(id))
+    :fetch(order, wanted) => :to_plant(order, try @find(wanted))
   }
 }
 
@@ -77,6 +82,8 @@ fn Server.reserve(edit self, revision: Revision) {
 
 fn Server.apply(edit self) {
   revision = @reserved_for.take() else panic("only a revision that has the page is applied")
+  if @earlier.size == earlier_versions_kept { @earlier.remove(0) }
+  @earlier.push(@current)
   @current = @current.revised(revision)
   @closed[revision.id.publisher] = Closed { number: revision.id.number, was_applied: true }
 }
@@ -104,4 +111,10 @@ fn Server.decision(self, id: RevisionId) -> Request? {
   // If the revision has been forgotten, its publisher has moved on. Had it been committed, every
   // page would have applied it by then, so a page that's still waiting can abandon it.
   if @status(id) == :applied { :commit(id) } else { :abandon(id) }
+}
+
+fn Server.find(self, wanted: Wanted) -> Version? {
+  :after(number) = wanted else return @current
+  if @current.number <= number { return none }
+  @earlier.first_where(version => version.number > number) else @current
 }

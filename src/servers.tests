@@ -1,3 +1,4 @@
+import ./messages { OrderId }
 import ./samples { revision }
 
 const flood = revision(1, 1, "flood", [1, 4])
@@ -65,4 +66,23 @@ test "the deciding page tells an asker to commit, until the publisher has moved 
   expect server.receive(:ask(flood.id, 4)) == :to_server(4, :abandon(flood.id))
   expect server.receive(:prepare(flood)) is none
   expect server.reserved_for is none and server.current.stories["flood"] == "r1.2"
+}
+
+test "old versions are cleaned up, and a plant that wants one gets the next that's left" {
+  var server = Server(1)
+  for number in 1..=20 {
+    next = revision(1, number, "flood", [1])
+    _ = server.receive(:prepare(next))
+    _ = server.receive(:commit(next.id))
+  }
+
+  expect server.earlier.size == 8 and server.closed.size == 1
+  order = OrderId { plant: 1, number: 1 }
+  cases: List<(Wanted, Int)> = [(:newest, 20), (:after(19), 20), (:after(14), 15), (:after(3), 12)]
+  for (wanted, number) in cases {
+    expect server.receive(:fetch(order, wanted)) is some(:to_plant(_, sent))
+      and sent.stories["flood"] == "r1.{number}"
+  }
+
+  expect server.receive(:fetch(order, :after(20))) is none
 }

@@ -1,0 +1,95 @@
+// The rules of a print plant, which fetches one edition at a time.
+//
+// It asks for the newest version of each page, and then moves each page that's behind forward by a
+// version at a time, until they match. Asking for the newest again could go on forever on a busy
+// night, since each new version may put another page behind.
+import ./messages { Message, Order, OrderId, Output, PlantId, Wanted }
+import ./revisions { Page }
+import ./versions { Version }
+
+// How many ticks a plant spends on an order before it reports failure.
+pub const patience = 50
+
+// Each page of the order is either held or awaited.
+type Progress {
+  held: Map<Page, Version> = Map(),
+  awaited: Map<Page, Wanted> = Map(),
+  ticks: Int = 0,
+}
+
+// A plant saves its changes before it sends anything. Only `progress` is lost in a crash.
+pub type Plant {
+  pub readonly id: PlantId,
+  pub readonly last_number: Int = 0,
+  pub readonly pending: Order? = none,
+  progress: Progress = Progress {},
+}
+
+pub fn Plant.new(id: PlantId) -> Plant { Plant { id } }
+
+pub fn Plant.restart(edit self) {
+  if @pending is some(order) { @progress = Progress.new(order) }
+}
+
+pub fn Plant.order(edit self, pages: [Page]) -> Output {
+  require @pending is none and pages.size > 0
+
+  @last_number += 1
+  order = Order { id: OrderId { plant: @id, number: @last_number }, pages }
+  @pending = order
+  @progress = Progress.new(order)
+  Output { messages: @progress.requests(order.id) }
+}
+
+pub fn Plant.receive(edit self, id: OrderId, version: Version) -> Output {
+  order = @pending else return Output {}
+  if id != order.id or not @progress.awaits(version) { return Output {} }
+  @progress.hold(version)
+  if not @progress.awaited.is_empty() { return Output {} }
+
+  behind = versions.pages_behind(@progress.held)
+  if behind.is_empty() {
+    @pending = none
+    return Output { report: :accepted(order, order.pages.map(page => @progress.held[page])) }
+  }
+
+  for page in behind { @progress.await_next(page) }
+  Output { messages: @progress.requests(order.id) }
+}
+
+// Asks again for whatever hasn't come, or gives up.
+pub fn Plant.tick(edit self) -> Output {
+  order = @pending else return Output {}
+  @progress.ticks += 1
+  if @progress.ticks < patience { return Output { messages: @progress.requests(order.id) } }
+  @pending = none
+  Output { report: :failed(order) }
+}
+
+fn Progress.new(order: Order) -> Progress {
+  var progress = Progress {}
+  for page in order.pages { progress.awaited[page] = :newest }
+  progress
+}
+
+fn Progress.awaits(self, version: Version) -> Bool {
+  wanted = @awaited.get(version.page) else return false
+  match wanted {
+    :newest => true
+    :after(number) => version.number > number
+  }
+}
+
+fn Progress.hold(edit self, version: Version) {
+  @awaited.swap_remove(version.page)
+  @held[version.page] = version
+}
+
+fn Progress.await_next(edit self, page: Page) {
+  stale = @held.swap_remove(page) else panic("only a page that's held can be behind")
+  @awaited[page] = :after(stale.number)
+}
+
+fn Progress.requests(self, id: OrderId) -> List<Message> {
+  @awaited.map((page, wanted) => Message.to_server(page, :fetch(id, wanted)))
+}
