@@ -1,0 +1,105 @@
+// All the nodes, and the messages between them. Whoever drives a Cluster chooses what happens next,
+// and may deliver any message late, again or never, and tick or restart any node at any time.
+import ./messages { Message, Output, PlantId, Report }
+import ./plants { Plant }
+import ./publishers { Publisher }
+import ./revisions { Correction, Page, PublisherId }
+import ./servers { Server }
+
+pub type Node = server(Page) | publisher(PublisherId) | plant(PlantId)
+
+// Names a message that's in flight.
+pub type Ticket = Int
+
+pub data Effects { sent: List<Ticket>, report: Report? }
+
+pub type Cluster {
+  pub readonly servers: List<Server>,
+  pub readonly publishers: List<Publisher>,
+  pub readonly plants: List<Plant>,
+  pub readonly in_flight: Map<Ticket, Message> = Map(),
+  next_ticket: Ticket = 0,
+}
+
+pub fn Cluster.new(page_count: Size, publisher_count: Size, plant_count: Size) -> Cluster {
+  Cluster {
+    servers: List.filled_by(page_count, index => Server(index + 1)),
+    publishers: List.filled_by(publisher_count, index => Publisher(index + 1)),
+    plants: List.filled_by(plant_count, index => Plant(index + 1)),
+  }
+}
+
+pub fn Cluster.nodes(self) -> List<Node> {
+  @servers.map(server => Node.server(server.page()))
+    + @publishers.map(publisher => Node.publisher(publisher.id))
+    + @plants.map(plant => Node.plant(plant.id))
+}
+
+pub fn recipient(message: Message) -> Node {
+  match message {
+    :to_server(page, _) => :server(page)
+    :to_publisher(answer) => :publisher(answer.id.publisher)
+    :to_plant(order, _) => :plant(order.plant)
+  }
+}
+
+// The publisher must have nothing pending.
+pub fn Cluster.submit(edit self, publisher: PublisherId, correction: Correction) -> Effects {
+  require every part in correction.parts { 1 <= part.page <= @servers.size }
+
+  @send(@publishers[publisher - 1].submit(correction))
+}
+
+// The plant must have nothing pending.
+pub fn Cluster.order(edit self, plant: PlantId, pages: [Page]) -> Effects {
+  require every page in pages { 1 <= page <= @servers.size }
+
+  @send(@plants[plant - 1].order(pages))
+}
+
+// The message stays in flight until it's discarded, so it can be delivered again.
+pub fn Cluster.deliver(edit self, ticket: Ticket) -> Effects {
+  output = match @in_flight[ticket] {
+    :to_server(page, request) => reply(@servers[page - 1].receive(request))
+    :to_publisher(answer) => @publishers[answer.id.publisher - 1].receive(answer)
+    :to_plant(order, version) => @plants[order.plant - 1].receive(order, version)
+  }
+
+  @send(output)
+}
+
+pub fn Cluster.discard(edit self, ticket: Ticket) { @in_flight.swap_remove(ticket) }
+
+pub fn Cluster.tick(edit self, node: Node) -> Effects {
+  output = match node {
+    :server(page) => reply(@servers[page - 1].tick())
+    :publisher(id) => @publishers[id - 1].tick()
+    :plant(id) => @plants[id - 1].tick()
+  }
+
+  @send(output)
+}
+
+// The node loses all that it hadn't saved. While it's down, it just gets no messages or ticks.
+pub fn Cluster.restart(edit self, node: Node) {
+  match node {
+    :server(page) => @servers[page - 1].restart()
+    :publisher(id) => @publishers[id - 1].restart()
+    :plant(id) => @plants[id - 1].restart()
+  }
+}
+
+fn reply(message: Message?) -> Output {
+  if message is some(only) { Output { messages: [only] } } else { Output {} }
+}
+
+fn Cluster.send(edit self, output: Output) -> Effects {
+  var sent = List<Ticket>()
+  for message in output.messages {
+    @in_flight[@next_ticket] = message
+    sent.push(@next_ticket)
+    @next_ticket += 1
+  }
+
+  Effects { sent, report: output.report }
+}
