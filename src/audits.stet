@@ -1,0 +1,158 @@
+// Watches a cluster from outside, and fails as soon as one of the rules in NOTES.md is broken.
+//
+// It goes only by the text on the pages and their version numbers, and not by the counts that
+// plants compare. So no two revisions of a story may put the same text on a page.
+import ./messages { Order, OrderId, Report }
+import ./revisions { Page, Revision, RevisionId }
+import ./versions { Version }
+
+pub type Violation =
+  | torn(OrderId, RevisionId)   // An edition has some of a revision's changes, and not others.
+  | stale(OrderId, RevisionId)  // It lacks a revision that was published before it was ordered.
+  | wrong_pages(OrderId)        // It doesn't have the pages that were ordered.
+  | wrong_text(Page)            // A page doesn't say what its revisions wrote.
+  | incomplete(RevisionId)      // It's published or settled, but is missing from a page.
+  | abandoned_but_shown(RevisionId)
+  | reported_twice(RevisionId)
+
+type Tracked {
+  revision: Revision,
+  // For each page that has it, the first version that did.
+  first_versions: Map<Page, Int> = Map(),
+  was_published: Bool? = none,
+}
+
+data Edit { id: RevisionId, story: Text, replaced: Text? }
+
+type PageRecord {
+  stories: Map<Text, Text> = Map(),
+  edits: List<Edit> = [],
+  // The first version that has every published revision.
+  published_version: Int = 0,
+}
+
+pub type Audit {
+  pages: List<PageRecord>,
+  revisions: Map<RevisionId, Tracked> = Map(),
+  authors: Map<(Page, Text, Text), RevisionId> = Map(),
+  partly_applied: Set<RevisionId> = Set(),
+  // For each open order, its pages' published versions at the time that it was placed.
+  owed: Map<OrderId, List<Int>> = Map(),
+}
+
+pub fn Audit.new(page_count: Size) -> Audit {
+  Audit { pages: List.filled(page_count, PageRecord {}) }
+}
+
+pub fn Audit.note_revision(edit self, revision: Revision) {
+  @revisions[revision.id] = Tracked { revision }
+  for part in revision.correction.parts {
+    @authors[(part.page, revision.correction.story, part.text)] = revision.id
+  }
+}
+
+pub fn Audit.note_order(edit self, order: Order) {
+  @owed[order.id] = order.pages.map(page => @pages[page - 1].published_version)
+}
+
+// Call this with a server's current version after each of its steps.
+pub fn Audit.check_page(edit self, version: Version) {
+  page = version.page
+  edit record = @pages[page - 1]
+  if version.number == record.edits.size and version.stories == record.stories { return }
+
+  changed = version.stories.keys()
+    .filter(story => { record.stories.get(story) != version.stories.get(story) })
+
+  [story] = changed else fail Violation.wrong_text(page)
+  text = version.stories[story]
+  id = @authors.get((page, story, text)) else fail Violation.wrong_text(page)
+  record.edits.push(Edit { id, story, replaced: record.stories.put(story, text) })
+  edit tracked = @revisions[id]
+  is_repeat = tracked.first_versions.put(page, version.number) is not none
+  if is_repeat or version.number != record.edits.size or version.stories != record.stories {
+    fail Violation.wrong_text(page)
+  }
+
+  if tracked.was_published == false { fail Violation.abandoned_but_shown(id) }
+  if tracked.is_everywhere() { @partly_applied.swap_remove(id) } else { @partly_applied.add(id) }
+}
+
+pub fn Audit.check_report(edit self, report: Report) {
+  match report {
+    :published(revision) => @check_outcome(revision.id, was_published: true)
+    :abandoned(revision) => @check_outcome(revision.id, was_published: false)
+    :accepted(order, edition) => @check_edition(order, edition)
+    :failed(order) => _ = @owed.swap_remove(order.id)
+  }
+}
+
+// Call this once no page is reserved.
+pub fn Audit.check_settled(self) {
+  for id in @partly_applied { fail Violation.incomplete(id) }
+}
+
+pub fn Audit.is_on_any_page(self, id: RevisionId) -> Bool {
+  not @revisions[id].first_versions.is_empty()
+}
+
+fn Tracked.is_everywhere(self) -> Bool { @first_versions.size == @revision.correction.parts.size }
+
+fn Audit.check_outcome(edit self, id: RevisionId, was_published: Bool) {
+  edit tracked = @revisions[id]
+  if tracked.was_published is not none { fail Violation.reported_twice(id) }
+  tracked.was_published = was_published
+  if was_published and not tracked.is_everywhere() { fail Violation.incomplete(id) }
+  for page, number in tracked.first_versions {
+    if not was_published { fail Violation.abandoned_but_shown(id) }
+    edit record = @pages[page - 1]
+    record.published_version = max(record.published_version, number)
+  }
+}
+
+fn Audit.check_edition(edit self, order: Order, edition: [Version]) {
+  owed = @owed.swap_remove(order.id) else fail Violation.wrong_pages(order.id)
+  if edition.map(version => version.page) != order.pages { fail Violation.wrong_pages(order.id) }
+  numbers = Map.of(edition, version => (version.page, version.number))
+  for index, version in edition {
+    record = @pages[version.page - 1]
+    if record.stories_at(version.number) != version.stories {
+      fail Violation.wrong_text(version.page)
+    }
+
+    if version.number < owed[index] {
+      fail Violation.stale(order.id, record.edits[owed[index] - 1].id)
+    }
+
+    // A revision that this page lacks either came to it later, or hasn't come to it yet.
+    for later in record.edits[version.number..] { @check_whole(order.id, numbers, later.id) }
+  }
+
+  for id in @partly_applied { @check_whole(order.id, numbers, id) }
+}
+
+// `numbers` has the version number of each page in the edition.
+fn Audit.check_whole(self, order: OrderId, numbers: Map<Page, Int>, id: RevisionId) {
+  tracked = @revisions[id]
+  shown = tracked.revision.correction.parts.filter_map(part => {
+    number = try numbers.get(part.page)
+    tracked.first_versions.get(part.page) is some(first) and first <= number
+  })
+
+  if shown.has(true) and shown.has(false) { fail Violation.torn(order, id) }
+}
+
+// Returns none if the page has had no such version.
+fn PageRecord.stories_at(self, number: Int) -> Map<Text, Text>? {
+  if number > @edits.size { return none }
+  var stories = copy @stories
+  for undone in reverse @edits[number..] {
+    if undone.replaced is some(text) {
+      stories[undone.story] = text
+    } else {
+      stories.swap_remove(undone.story)
+    }
+  }
+
+  stories
+}

@@ -1,0 +1,66 @@
+// A correct cluster never trips the audit, so these tests break each rule by hand.
+import ./samples { revision }
+
+const flood = revision(1, 1, "flood", [1, 2])
+const next_flood = revision(1, 2, "flood", [1, 2])
+const order = Order { id: OrderId { plant: 1, number: 1 }, pages: [1, 2] }
+
+fn blank(page: Page) -> Version { Version.blank(page) }
+fn fresh(page: Page) -> Version { blank(page).revised(flood) }
+
+fn applied_to(pages: [Page]) -> Audit {
+  var audit = Audit(2)
+  audit.note_revision(flood)
+  audit.note_revision(next_flood)
+  audit.note_order(order)
+  for page in pages { audit.check_page(fresh(page)) }
+  audit
+}
+
+test "an edition may be all old or all new" {
+  var audit = applied_to([1, 2])
+  audit.check_report(:published(flood))
+  edition = if each(true, false) { [fresh(1), fresh(2)] } else { [blank(1), blank(2)] }
+  expect audit.check_report(:accepted(order, edition)) succeeds
+  expect audit.check_settled() succeeds
+}
+
+test "a torn edition is caught, whether or not the other page has caught up since" {
+  var audit = if each(true, false) { applied_to([1]) } else { applied_to([1, 2]) }
+  expect audit.check_report(:accepted(order, [fresh(1), blank(2)])) fails :torn(_, _)
+}
+
+test "an edition that lacks a published revision is caught" {
+  var audit = applied_to([1, 2])
+  audit.check_report(:published(flood))
+  audit.note_order(order)
+  expect audit.check_report(:accepted(order, [blank(1), blank(2)])) fails :stale(_, _)
+}
+
+test "an edition with a missing page or the wrong text is caught" {
+  var short = applied_to([1, 2]), wrong = applied_to([1, 2])
+  expect short.check_report(:accepted(order, [fresh(1)])) fails :wrong_pages(_)
+  forged = blank(2).revised(next_flood)
+  expect wrong.check_report(:accepted(order, [fresh(1), forged])) fails :wrong_text(2)
+}
+
+test "a page that loses a revision, or applies one twice or that nobody sent, is caught" {
+  var audit = applied_to([1])
+  unknown = revision(2, 1, "flood", [1])
+  wrong = [blank(1), fresh(1).revised(flood), fresh(1).revised(unknown)]
+  expect audit.check_page(wrong[each(0..3)]) fails :wrong_text(1)
+}
+
+test "a half-applied revision can't be published, abandoned or left" {
+  var published = applied_to([1]), abandoned = applied_to([1])
+  expect published.check_settled() fails :incomplete(_)
+  expect published.check_report(:published(flood)) fails :incomplete(_)
+  expect abandoned.check_report(:abandoned(flood)) fails :abandoned_but_shown(_)
+}
+
+test "an abandoned revision can't be applied or reported later" {
+  var audit = applied_to([])
+  audit.check_report(:abandoned(flood))
+  expect audit.check_report(:abandoned(flood)) fails :reported_twice(_)
+  expect audit.check_page(fresh(1)) fails :abandoned_but_shown(_)
+}
