@@ -1,0 +1,68 @@
+// Makes up the night's work: the paper's layout, its editors' corrections and its plants' orders.
+import random { Rng }
+import ./revisions { Correction, Page, Part }
+
+const slugs: List<Text> = [
+  "flood", "budget", "strike", "derby", "trial", "comet", "harbor", "opera",
+]
+
+const front_page_stories = 3
+pub const most_pages_per_story = 3
+
+data Story { slug: Text, pages: List<Page> }
+
+pub type Newsroom { page_count: Int, stories: List<Story>, takes: Int = 0 }
+
+// There are as many stories as pages, or enough to fill the front page. Nearly all of them jump.
+pub fn Newsroom.new(page_count: Int, edit rng: Rng) -> Newsroom {
+  require page_count >= 1
+
+  stories = List.filled_by(max(page_count, front_page_stories), index => {
+    var pages: List<Page> = [if index < front_page_stories { 1 } else { 1 + rng.below(page_count) }]
+    for _ in 1..most_pages_per_story { pages.push_unique(1 + rng.below(page_count)) }
+    Story { slug: slug(index), pages: pages.sorted() }
+  })
+
+  Newsroom { page_count, stories }
+}
+
+// Rewrites a story on all of its pages. Each text names its take, so a mismatch would be plain to
+// see.
+pub fn Newsroom.correct(edit self, edit rng: Rng) -> Correction {
+  story = @stories[rng.below(@stories.size)]
+  @takes += 1
+  parts = List.filled_by(story.pages.size, index => {
+    ending = if story.pages.get(index + 1) is some(next) { "see page {next}" } else { "ends" }
+    beginning = if index == 0 { "opens" } else { "continues" }
+    Part { page: story.pages[index], text: "take {@takes} {beginning}, {ending}" }
+  })
+
+  Correction { story: story.slug, parts }
+}
+
+pub fn Newsroom.all_pages(self) -> List<Page> { List.filled_by(@page_count, index => index + 1) }
+
+// Half of all orders are for the whole paper, and the rest for some of its pages.
+pub fn Newsroom.pages_to_order(self, edit rng: Rng) -> List<Page> {
+  if rng.below(2) == 0 { return @all_pages() }
+  rng.sample(@all_pages(), 1 + rng.below(@page_count)).sorted()
+}
+
+fn slug(index: Int) -> Text {
+  word = slugs[index % slugs.size]
+  if index < slugs.size { word } else { "{word}-{index / slugs.size + 1}" }
+}
+
+test "corrections stay inside the paper, and never repeat a text" (seed: u32) {
+  page_count = each(1, 2, 20)
+  var rng = random.new(seed), texts = Set<Text>()
+  var newsroom = Newsroom(page_count, edit rng)
+  for _ in 0..20 {
+    for part in newsroom.correct(edit rng).parts {
+      expect 1 <= part.page <= page_count and texts.add(part.text)
+    }
+
+    pages = newsroom.pages_to_order(edit rng)
+    expect pages.size > 0 and pages.all(page => 1 <= page <= page_count)
+  }
+}
