@@ -83,7 +83,7 @@ pub fn Cluster.tick(edit self, node: Node) -> Effects {
 // The node loses all that it hadn't saved. While it's down, it just gets no messages or ticks.
 pub fn Cluster.restart(edit self, node: Node) {
   match node {
-    :server(page) => @servers[page - 1].restart()
+    :server(_) => {}  // It saves everything.
     :publisher(id) => @publishers[id - 1].restart()
     :plant(id) => @plants[id - 1].restart()
   }

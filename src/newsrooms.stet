@@ -13,13 +13,14 @@ data Story { slug: Text, pages: List<Page> }
 
 pub type Newsroom { page_count: Int, stories: List<Story>, takes: Int = 0 }
 
-// There are as many stories as pages, or enough to fill the front page. Nearly all of them jump.
+// Every page has a story, the first few open on the front page, and nearly all of them jump.
 pub fn Newsroom.new(page_count: Int, edit rng: Rng) -> Newsroom {
   require page_count >= 1
 
   stories = List.filled_by(max(page_count, front_page_stories), index => {
-    var pages: List<Page> = [if index < front_page_stories { 1 } else { 1 + rng.below(page_count) }]
-    for _ in 1..most_pages_per_story { pages.push_unique(1 + rng.below(page_count)) }
+    var pages: List<Page> = [1 + index % page_count]
+    pages.push_unique(if index < front_page_stories { 1 } else { 1 + rng.below(page_count) })
+    pages.push_unique(1 + rng.below(page_count))
     Story { slug: slug(index), pages: pages.sorted() }
   })
 
@@ -37,6 +38,7 @@ pub fn Newsroom.correct(edit self, edit rng: Rng) -> Correction {
     Part { page: story.pages[index], text: "take {@takes} {beginning}, {ending}" }
   })
 
+  // allow(slow-guard): a story has only a few parts.
   Correction { story: story.slug, parts }
 }
 

@@ -11,17 +11,14 @@ import ./versions { Version }
 pub const patience = 50
 
 // Each page of the order is either held or awaited.
-type Progress {
-  held: Map<Page, Version> = Map(),
-  awaited: Map<Page, Wanted> = Map(),
-  ticks: Int = 0,
-}
+type Progress { held: Map<Page, Version> = Map(), awaited: Map<Page, Wanted> = Map() }
 
 // A plant saves its changes before it sends anything. Only `progress` is lost in a crash.
 pub type Plant {
   pub readonly id: PlantId,
   pub readonly last_number: Int = 0,
   pub readonly pending: Order? = none,
+  ticks_spent: Int = 0,  // This is saved, or a plant that kept crashing would never give up.
   progress: Progress = Progress {},
 }
 
@@ -37,6 +34,7 @@ pub fn Plant.order(edit self, pages: [Page]) -> Output {
   @last_number += 1
   order = Order { id: OrderId { plant: @id, number: @last_number }, pages }
   @pending = order
+  @ticks_spent = 0
   @progress = Progress.new(order)
   Output { messages: @progress.requests(order.id) }
 }
@@ -60,8 +58,8 @@ pub fn Plant.receive(edit self, id: OrderId, version: Version) -> Output {
 // Asks again for whatever hasn't come, or gives up.
 pub fn Plant.tick(edit self) -> Output {
   order = @pending else return Output {}
-  @progress.ticks += 1
-  if @progress.ticks < patience { return Output { messages: @progress.requests(order.id) } }
+  @ticks_spent += 1
+  if @ticks_spent < patience { return Output { messages: @progress.requests(order.id) } }
   @pending = none
   Output { report: :failed(order) }
 }

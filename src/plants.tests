@@ -66,3 +66,13 @@ test "after a crash, it starts its order over" {
   plant.restart()
   expect plant.tick() == Output { messages: [fetch(1, :newest), fetch(4, :newest)] }
 }
+
+test "crashes don't put off its report of failure" {
+  var plant = started()
+  for _ in 1..50 {
+    expect plant.tick().report is none
+    plant.restart()
+  }
+
+  expect plant.tick() == Output { report: :failed(first) }
+}

@@ -19,7 +19,8 @@ pub const earlier_versions_kept = 8
 // applied everywhere.
 data Closed { number: Int, was_applied: Bool }
 
-// A server saves its changes before it sends anything. Only `ticks_reserved` is lost in a crash.
+// A server saves all of this before it sends anything, so a crash only costs it time and messages.
+// That includes `ticks_reserved`, or a deciding page that kept crashing would never give up.
 pub type Server {
   pub readonly current: Version,
   earlier: List<Version> = [],  // The oldest is first.
@@ -31,8 +32,6 @@ pub type Server {
 pub fn Server.new(page: Page) -> Server { Server { current: Version.blank(page) } }
 
 pub fn Server.page(self) -> Page { @current.page }
-
-pub fn Server.restart(edit self) { @ticks_reserved = 0 }
 
 pub fn Server.receive(edit self, request: Request) -> Message? {
   match request {

@@ -41,16 +41,14 @@ test "the deciding page abandons a revision that takes too long, for good" {
   expect server.receive(:ask(flood.id, 4)) is none
   expect server.tick() == says(1, flood, :abandoned)
 
-  server.restart()
   expect server.receive(:prepare(flood)) == says(1, flood, :abandoned)
   expect server.receive(:commit(flood.id)) == says(1, flood, :abandoned)
   expect server.receive(:ask(flood.id, 4)) == :to_server(4, :abandon(flood.id))
   expect server.current.number == 0
 }
 
-test "any other page keeps its reservation, through a crash too, and asks" {
+test "any other page keeps its reservation, and asks" {
   var server = reserved(4, flood)
-  server.restart()
   for _ in 0..1000 { expect server.tick() == :to_server(1, :ask(flood.id, 4)) }
   expect server.receive(:abandon(flood.id)) is none
   expect server.reserved_for is none and server.tick() is none

@@ -1,0 +1,234 @@
+// One night at the paper, in simulated time. The same plan and seed always give the same night.
+//
+// During the rush, editors and plants keep the cluster busy while messages go astray and nodes
+// crash. Then the faults stop, and the cluster has to settle. Last, each plant has to get the whole
+// paper. The audit watches every step.
+import random { Rng }
+import ./audits { Audit }
+import ./clusters { Cluster, Effects, Node, Ticket }
+import ./messages { Message, Order, Report }
+import ./networks { Network, Percent }
+import ./newsrooms { Newsroom }
+import ./plants
+import ./revisions { Page, Revision }
+import ./servers
+
+const tick_interval = 100ms
+const longest_downtime = 3s
+
+// The chance, at each tick, that an idle publisher or plant is given something to do.
+const work_chance = 20
+
+pub type Count = Int where it >= 1, "must be at least 1"
+
+pub data Plan {
+  pages: Count,
+  publishers: Count,
+  plants: Count,
+  rush: Duration,
+  network: Network,
+  crashes: Percent,  // Each node's chance of a crash in a second.
+  loses_publishers: Bool,
+}
+
+pub type Event =
+  | submitted(Revision)
+  | ordered(Order)
+  | reported(Report)
+  | sent(Message, copies: Int)
+  | delivered(Message)
+  | crashed(Node)
+  | restarted(Node)
+  | calmed
+  | orphaned(Revision, was_finished: Bool)  // Its publisher never came back.
+
+// Progress that should have been made once the faults had stopped, and wasn't.
+pub type Stall = never_settled | last_order_failed
+
+type Action = tick(Node) | restart(Node) | arrive(Ticket, is_last_copy: Bool)
+data Scheduled { time: Duration, sequence: Int, action: Action }
+type Stage = rush | settling | last_orders
+
+type Night {
+  plan: Plan,
+  rng: Rng,
+  newsroom: Newsroom,
+  cluster: Cluster,
+  audit: Audit,
+  stage: Stage = :rush,
+  now: Duration = 0s,
+  agenda: Heap<Scheduled> = Heap(),
+  scheduled_count: Int = 0,
+  down: Set<Node> = Set(),
+  events: List<Event> = [],
+}
+
+// Fails with a Violation or a Stall if the cluster breaks a rule, once `observe` has seen all the
+// events that led to it.
+pub fn run(plan: Plan, seed: i128, observe: fn(Duration, Event)) {
+  var night = Night(plan, seed)
+  night.run_until(observe, state => state.now >= plan.rush)
+
+  night.stage = :settling
+  night.events.push(:calmed)
+  night.settle(observe)
+
+  night.stage = :last_orders
+  for plant in 1..=plan.plants { night.order(plant, night.newsroom.all_pages()) }
+  night.settle(observe)
+  night.audit.check_settled()
+  for publisher in night.cluster.publishers {
+    revision = publisher.pending else continue
+    observe(night.now, :orphaned(revision, night.audit.is_on_any_page(revision.id)))
+  }
+}
+
+fn Night.new(plan: Plan, seed: i128) -> Night {
+  var rng = random.new(seed)
+  newsroom = Newsroom(plan.pages, edit rng)
+  cluster = Cluster(plan.pages, plan.publishers, plan.plants)
+  var night = Night { plan, rng, newsroom, cluster, audit: Audit(plan.pages) }
+  for node in night.cluster.nodes() {
+    night.schedule(networks.up_to(tick_interval, edit night.rng), :tick(node))
+  }
+
+  night
+}
+
+fn Night.run_until(edit self, observe: fn(Duration, Event), is_done: fn(Night) -> Bool) {
+  loop {
+    @flush(observe)
+    if is_done(self) { return }
+    @step() catch problem {
+      @flush(observe)
+      fail problem
+    }
+  }
+}
+
+fn Night.flush(edit self, observe: fn(Duration, Event)) {
+  for event in @events { observe(@now, event) }
+  @events.clear()
+}
+
+// Runs until nothing is left to do, and no old message is left that could stir anything up.
+fn Night.settle(edit self, observe: fn(Duration, Event)) {
+  deadline = @now + @plan.settling_time()
+  @run_until(observe, state => state.now > deadline or state.is_settled())
+  if not @is_settled() { fail Stall.never_settled }
+}
+
+// At worst, the last late message arrives, and then each publisher's revision times out in turn.
+fn Plan.settling_time(self) -> Duration {
+  ticks_per_revision = servers.patience_per_page * newsrooms.most_pages_per_story
+  @network.delay
+    + networks.longest_lateness
+    + longest_downtime
+    + tick_interval * (plants.patience + (@publishers + 1) * ticks_per_revision)
+}
+
+fn Night.is_settled(self) -> Bool {
+  @cluster.in_flight.is_empty()
+    and @down.all(node => @is_lost(node))
+    and @cluster.servers.all(server => server.reserved_for is none)
+    and @cluster.plants.all(plant => plant.pending is none)
+    and @cluster.publishers.all(publisher => {
+      publisher.pending is none or @down.has(:publisher(publisher.id))
+    })
+}
+
+fn Night.is_lost(self, crashed: Node) -> Bool {
+  @plan.loses_publishers and crashed is :publisher(_)
+}
+
+fn comes_first(a: Scheduled, b: Scheduled) -> Bool { (a.time, a.sequence) < (b.time, b.sequence) }
+
+fn Night.schedule(edit self, delay: Duration, action: Action) {
+  @agenda.push(Scheduled { time: @now + delay, sequence: @scheduled_count, action }, comes_first)
+  @scheduled_count += 1
+}
+
+fn Night.step(edit self) {
+  next = @agenda.pop(comes_first) else panic("every server has a tick or a restart to come")
+  @now = next.time
+  match next.action {
+    :tick(node) => @tick(node)
+    :restart(node) => {
+      @down.swap_remove(node)
+      @cluster.restart(node)
+      @events.push(:restarted(node))
+      @tick(node)
+    }
+    :arrive(ticket, is_last_copy) => {
+      node = clusters.recipient(@cluster.in_flight[ticket])
+      if not @down.has(node) {
+        @events.push(:delivered(@cluster.in_flight[ticket]))
+        @follow_up(node, @cluster.deliver(ticket))
+      }
+
+      if is_last_copy { @cluster.discard(ticket) }
+    }
+  }
+}
+
+fn Night.tick(edit self, node: Node) {
+  if @stage == :rush and @rng.below(100 * 1s.ms()) < @plan.crashes * tick_interval.ms() {
+    @down.add(node)
+    @events.push(:crashed(node))
+    if not @is_lost(node) {
+      @schedule(networks.up_to(longest_downtime, edit @rng), :restart(node))
+    }
+
+    return
+  }
+
+  @follow_up(node, @cluster.tick(node))
+  if @stage == :rush and networks.happens(work_chance, edit @rng) { @offer_work(node) }
+  @schedule(tick_interval, :tick(node))
+}
+
+fn Night.offer_work(edit self, node: Node) {
+  match node {
+    :server(_) => {}
+    :publisher(id) => if @cluster.publishers[id - 1].pending is none { @submit(id) }
+    :plant(id) => if @cluster.plants[id - 1].pending is none {
+      @order(id, @newsroom.pages_to_order(edit @rng))
+    }
+  }
+}
+
+fn Night.submit(edit self, publisher: Int) {
+  // allow(slow-guard): checking the pages costs less than sending to them.
+  effects = @cluster.submit(publisher, @newsroom.correct(edit @rng))
+  revision = @cluster.publishers[publisher - 1].pending else panic("it has just been submitted")
+  @audit.note_revision(revision)
+  @events.push(:submitted(revision))
+  @follow_up(:publisher(publisher), effects)
+}
+
+fn Night.order(edit self, plant: Int, pages: [Page]) {
+  // allow(slow-guard): checking the pages costs less than sending to them.
+  effects = @cluster.order(plant, pages)
+  order = @cluster.plants[plant - 1].pending else panic("it has just been ordered")
+  @audit.note_order(order)
+  @events.push(:ordered(order))
+  @follow_up(:plant(plant), effects)
+}
+
+// Puts what a node sent on the network, and audits what it did.
+fn Night.follow_up(edit self, node: Node, effects: Effects) {
+  for ticket in effects.sent { @transmit(ticket) }
+  if node is :server(page) { @audit.check_page(@cluster.servers[page - 1].current) }
+  report = effects.report else return
+  @events.push(:reported(report))
+  @audit.check_report(report)
+  if @stage == :last_orders and report is :failed(_) { fail Stall.last_order_failed }
+}
+
+fn Night.transmit(edit self, ticket: Ticket) {
+  network = if @stage == :rush { @plan.network } else { networks.healthy }
+  delays = network.delays(edit @rng)
+  @events.push(:sent(@cluster.in_flight[ticket], delays.size))
+  if delays.is_empty() { @cluster.discard(ticket) }
+  for index, delay in delays { @schedule(delay, :arrive(ticket, index == delays.size - 1)) }
+}
