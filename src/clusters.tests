@@ -1,3 +1,4 @@
+import ./audits { Audit }
 import ./samples { correction }
 
 // A cluster with four pages, two publishers and one plant, whose messages arrive in order.
@@ -106,4 +107,100 @@ test "a published revision survives a crash of every node" {
   var scene = with_old_story()
   for node in scene.cluster.nodes() { scene.cluster.restart(node) }
   expect scene.fetch([4, 1]) == "old|old"
+}
+
+// The rest of this file lets the test generator play the network, with no clock to keep it fair.
+table Spread | pages: List<Page> {
+  inside     | [2]
+  jump       | [1, 2]
+  far_jump   | [1, 3]
+  back       | [2, 3]
+  everywhere | [1, 2, 3]
+}
+
+type One = Int where 1 <= it <= 2
+
+type Move =
+  | submit(One, story: One, Spread)
+  | order(One, Spread)
+  | deliver_recent(u8)
+  | deliver_any(u8)
+  | run_without(node: u8)  // Everything gets through, except to this node.
+  | tick(node: u8)
+  | time_out(node: u8)
+  | restart(node: u8)
+
+// No message is ever discarded, so each can come back at any later time.
+type Game {
+  cluster: Cluster = Cluster(3, 2, 2),
+  audit: Audit = Audit(3),
+  undelivered: List<Ticket> = [],
+  takes: Int = 0,
+}
+
+fn Game.check(edit self, effects: Effects) {
+  @undelivered.extend(effects.sent)
+  for server in @cluster.servers { @audit.check_page(server.current) }
+  if effects.report is some(report) { @audit.check_report(report) }
+}
+
+fn Game.node(self, choice: u8) -> Node { @cluster.nodes()[Int(choice) % 7] }
+
+fn Game.run(edit self, reachable: [Node]) {
+  loop {
+    next = @undelivered.find_where(ticket => reachable.has(recipient(@cluster.in_flight[ticket])))
+    index = next else return
+    @check(@cluster.deliver(@undelivered.remove(index)))
+  }
+}
+
+fn Game.settle(edit self, nodes: [Node], ticks: Int) {
+  for _ in 0..ticks {
+    for node in nodes { @check(@cluster.tick(node)) }
+    @run(nodes)
+  }
+}
+
+fn Game.play(edit self, move: Move) {
+  match move {
+    :submit(id, story, spread) => if @cluster.publishers[id - 1].pending is none {
+      @takes += 1
+      effects = @cluster.submit(id, correction("story {story}", spread.pages, "take {@takes}"))
+      @audit.note_revision(@cluster.publishers[id - 1].pending else panic("it was submitted"))
+      @check(effects)
+    }
+    :order(id, spread) => if @cluster.plants[id - 1].pending is none {
+      effects = @cluster.order(id, spread.pages)
+      @audit.note_order(@cluster.plants[id - 1].pending else panic("it was ordered"))
+      @check(effects)
+    }
+    :deliver_recent(back) => if not @undelivered.is_empty() {
+      index = @undelivered.size - 1 - Int(back) % @undelivered.size
+      @check(@cluster.deliver(@undelivered.remove(index)))
+    }
+    :deliver_any(choice) => if not @cluster.in_flight.is_empty() {
+      @check(@cluster.deliver(Int(choice) % @cluster.in_flight.size))
+    }
+    :run_without(node) => @run(@cluster.nodes().filter(other => other != @node(node)))
+    :tick(node) => @check(@cluster.tick(@node(node)))
+    :time_out(node) => for _ in 0..60 { @check(@cluster.tick(@node(node))) }
+    :restart(node) => @cluster.restart(@node(node))
+  }
+}
+
+test "whatever has happened, the servers can settle it alone, and then everyone can finish" (
+  moves: [Move; 120],
+) {
+  var game = Game {}
+  for move in moves { game.play(move) }
+
+  servers_only: List<Node> = [:server(1), :server(2), :server(3)]
+  game.undelivered.clear()
+  game.settle(servers_only, ticks: 61)
+  expect game.cluster.servers.all(server => server.reserved_for is none)
+  game.audit.check_settled()
+
+  game.settle(game.cluster.nodes(), ticks: 3)
+  expect game.cluster.publishers.all(publisher => publisher.pending is none)
+  expect game.cluster.plants.all(plant => plant.pending is none)
 }
