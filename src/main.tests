@@ -46,7 +46,16 @@ test "each of several nights is the one that its seed gives alone" with scenario
 
 test "an option that's out of range is refused" with scenarios {
   with_tool(() => {
-    result = run_command(each("--loss 101", "--pages 0", "--plants 0", "--delay=-1s", "--what"))
+    result = run_command(
+      each(
+        "--loss 101",
+        "--pages 0",
+        "--plants 0",
+        "--plants 92337203685477580",
+        "--delay=-1s",
+        "--what",
+      )
+    )
     expect result.exit_code == 2 and result.stdout == ""
   })
 }

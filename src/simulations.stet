@@ -19,7 +19,8 @@ const longest_downtime = 3s
 // The chance, at each tick, that an idle publisher or plant is given something to do.
 const work_chance = 20
 
-pub type Count = Int where it >= 1, "must be at least 1"
+// The upper limit is the most that a Map can hold. Memory runs out long before that.
+pub type Count = Int where 1 <= it <= 4_294_967_295
 
 pub data Plan {
   pages: Count,
