@@ -2,6 +2,8 @@
 // belongs with a version of another page.
 import ./revisions { Page, Revision }
 
+part proofs/versions
+
 pub type Version {
   pub readonly page: Page,
   // How many revisions the page has had.
@@ -12,13 +14,28 @@ pub type Version {
   shared: Map<Page, Int> = Map(),
 }
 
-pub fn Version.blank(page: Page) -> Version { Version { page } }
+pub fn Version.blank(page: Page) -> Version {
+  claim result.page == page and result.is_result_of([])
+
+  Version { page }
+}
 
 pub fn Version.revised(self, revision: Revision) -> Version {
+  claim result.is_one_after(self, revision)
+
   text = revision.text_on(@page) else panic("a page only gets the revisions that cover it")
   var stories = copy @stories, shared = copy @shared
   stories[revision.correction.story] = text
-  for part in revision.correction.parts { shared.increment(part.page) }
+  parts = revision.correction.parts
+  for at, part in parts {
+    invariant every other: Page {
+      (shared.get(other) else 0)
+        == @shared_with(other) + if any i in 0..at { parts[i].page == other } { 1 } else { 0 }
+    }
+
+    shared[part.page] = @shared_with(part.page) + 1
+  }
+
   Version { page: @page, number: @number + 1, stories, shared }
 }
 
@@ -27,9 +44,25 @@ fn Version.shared_with(self, other: Page) -> Int { @shared.get(other) else 0 }
 // Returns the pages that lack a revision which covers them, and which another of these versions
 // has. The versions match if there are none.
 pub fn pages_behind(versions: Map<Page, Version>) -> Set<Page> {
+  claim if result.is_empty() {
+    every page, version in versions { version.leaves_none_behind(page, versions) }
+  }
+
   var behind = Set<Page>()
   for page, version in versions {
+    invariant every done, other in versions {
+      _rest.has(done) or not behind.is_empty() or other.leaves_none_behind(done, versions)
+    }
+
+    spec was_empty = behind.is_empty()
     for other_page, count in version.shared {
+      invariant was_empty or not behind.is_empty()
+      invariant every done, done_count in version.shared {
+        if behind.is_empty() and not _rest.has(done) and versions.get(done) is some(other) {
+          done_count <= other.shared_with(page)
+        }
+      }
+
       if versions.get(other_page) is some(other) and other.shared_with(page) < count {
         behind.add(other_page)
       }
@@ -37,4 +70,59 @@ pub fn pages_behind(versions: Map<Page, Version>) -> Set<Page> {
   }
 
   behind
+}
+
+// The rest of this file says what a version means, in terms of a log of the committed revisions.
+
+pub spec fn covering(log: [Revision], page: Page) -> [Revision] {
+  log.filter(revision => revision.covers(page))
+}
+
+pub spec fn latest(log: [Revision], story: Text) -> Revision? {
+  last = log.last() else return none
+  if last.correction.story == story { last } else { latest(log[..log.size - 1], story) }
+}
+
+// The page says just what these revisions wrote, and has counted them correctly.
+pub spec fn Version.is_result_of(self, applied: [Revision]) -> Bool {
+  @number == applied.size
+    and every story: Text { @says(story, latest(applied, story)) }
+    and every other: Page { @shared_with(other) == covering(applied, other).size }
+}
+
+// The page has this revision's text for the story, or no text if there's no revision.
+pub spec fn Version.says(self, story: Text, source: Revision?) -> Bool {
+  revision = source else return not @stories.has(story)
+  any part in revision.correction.parts { part.page == @page and @stories.get(story) == part.text }
+}
+
+// It's the result of the first so many of the log's revisions that cover its page.
+pub spec fn Version.follows(self, log: [Revision]) -> Bool {
+  0 <= @number <= covering(log, @page).size and @is_result_of(covering(log, @page)[..@number])
+}
+
+pub spec fn Version.shows(self, log: [Revision], revision: Revision) -> Bool {
+  0 <= @number <= covering(log, @page).size and covering(log, @page)[..@number].has(revision)
+}
+
+pub spec fn Version.is_one_after(self, before: Version, revision: Revision) -> Bool {
+  @page == before.page
+    and @number == before.number + 1
+    and @says(revision.correction.story, revision)
+    and every story: Text {
+      story == revision.correction.story or @stories.get(story) == before.stories.get(story)
+    }
+    and every other: Page {
+      @shared_with(other) == before.shared_with(other) + if revision.covers(other) { 1 } else { 0 }
+    }
+}
+
+pub spec fn Version.leaves_none_behind(self, page: Page, versions: Map<Page, Version>) -> Bool {
+  every other_page, count in @shared {
+    if versions.get(other_page) is some(other) { count <= other.shared_with(page) }
+  }
+}
+
+pub spec fn Version.matches(self, other: Version) -> Bool {
+  @shared_with(other.page) == other.shared_with(@page)
 }
