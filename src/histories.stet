@@ -1,0 +1,199 @@
+// What has happened in the whole cluster so far. No node knows this, and it only exists in proofs.
+//
+// Each node's module says what it means for the node to fit a History, and claims that its steps
+// keep it so. A message only says things that stay true, so it does no harm late or twice.
+import ./messages { Answer, Message, OrderId, Output, Report, Request, Wanted }
+import ./revisions { Page, PublisherId, Revision, RevisionId }
+import ./versions { Version }
+
+part proofs/histories
+
+pub spec data History {
+  submitted: SpecMap<RevisionId, Revision>,
+  // These two keep an entry after the page has moved on.
+  reserved: SpecSet<(RevisionId, Page)>,
+  applied: SpecSet<(RevisionId, Page)>,
+  // Whether each decided revision was committed.
+  decisions: SpecMap<RevisionId, Bool>,
+  // The committed revisions, in the order that they were decided.
+  log: List<Revision>,
+  // The version numbers that the servers were at when each order was placed.
+  floors: SpecMap<OrderId, List<Int>>,
+}
+
+pub type Change =
+  | nothing
+  | submit(Revision)
+  | reserve(Revision, Page)
+  | commit(Revision)       // The deciding page applies it.
+  | apply(Revision, Page)  // Another page does.
+  | abandon(Revision)
+  | order(OrderId, floors: List<Int>)
+
+pub spec fn History.empty() -> History {
+  History {
+    submitted: SpecMap<RevisionId, Revision>(),
+    reserved: SpecSet<(RevisionId, Page)>(),
+    applied: SpecSet<(RevisionId, Page)>(),
+    decisions: SpecMap<RevisionId, Bool>(),
+    log: [],
+    floors: SpecMap<OrderId, List<Int>>(),
+  }
+}
+
+pub spec fn History.allows(self, change: Change) -> Bool {
+  match change {
+    :nothing | :reserve(_, _) => true
+    :submit(revision) => every id: RevisionId {
+      if @submitted.has(id) and id.publisher == revision.id.publisher {
+        id.number < revision.id.number and @is_over(id)
+      }
+    }
+    :commit(revision) => @is_undecided(revision) and @has_reserved(revision)
+    :apply(revision, _) => @is_submitted(revision) and @is_committed(revision.id)
+    :abandon(revision) => @is_undecided(revision)
+    :order(id, _) => not @floors.has(id)
+  }
+}
+
+pub spec fn History.after(self, change: Change) -> History {
+  match change {
+    :nothing => self
+    :submit(revision) => History { ..self, submitted: @submitted.with_entry(revision.id, revision) }
+    :reserve(revision, page) => History {
+      ..self,
+      reserved: @reserved.with_key((revision.id, page)),
+    }
+    :commit(revision) => History {
+      ..self,
+      applied: @applied.with_key((revision.id, revision.deciding_page())),
+      decisions: @decisions.with_entry(revision.id, true),
+      log: @log + [revision],
+    }
+    :apply(revision, page) => History { ..self, applied: @applied.with_key((revision.id, page)) }
+    :abandon(revision) => History { ..self, decisions: @decisions.with_entry(revision.id, false) }
+    :order(id, floors) => History { ..self, floors: @floors.with_entry(id, floors) }
+  }
+}
+
+pub spec fn History.is_sound(self) -> Bool {
+  every id: RevisionId {
+    if @submitted.get(id) is some(revision) { revision.id == id }
+  }
+    and every id: RevisionId {
+      if @decisions.has(id) { @submitted.has(id) }
+    }
+    and every revision in @log { @is_submitted(revision) and @is_committed(revision.id) }
+    and every id: RevisionId {
+      if @is_committed(id) { @submitted.get(id) is some(revision) and @log.has(revision) }
+    }
+    and @has_no_repeats()
+    and @takes_turns()
+}
+
+pub spec fn History.has_no_repeats(self) -> Bool {
+  every j in 0..@log.size {
+    every i in 0..j { @log[i].id != @log[j].id }
+  }
+}
+
+// A publisher only starts a revision when its earlier ones are over.
+pub spec fn History.takes_turns(self) -> Bool {
+  every earlier: RevisionId {
+    every later: RevisionId {
+      if @submitted.has(earlier)
+          and @submitted.has(later)
+          and earlier.publisher == later.publisher
+          and earlier.number < later.number {
+        @is_over(earlier)
+      }
+    }
+  }
+}
+
+pub spec fn History.is_submitted(self, revision: Revision) -> Bool {
+  @submitted.get(revision.id) == revision
+}
+
+pub spec fn History.is_undecided(self, revision: Revision) -> Bool {
+  @is_submitted(revision) and not @decisions.has(revision.id)
+}
+
+pub spec fn History.is_committed(self, id: RevisionId) -> Bool { @decisions.get(id) == true }
+pub spec fn History.is_abandoned(self, id: RevisionId) -> Bool { @decisions.get(id) == false }
+
+pub spec fn History.has_reserved(self, revision: Revision) -> Bool {
+  every part in revision.correction.parts { @reserved.has((revision.id, part.page)) }
+}
+
+pub spec fn History.is_published(self, id: RevisionId) -> Bool {
+  @is_committed(id)
+    and @submitted.get(id) is some(revision)
+    and every part in revision.correction.parts { @applied.has((id, part.page)) }
+}
+
+pub spec fn History.is_over(self, id: RevisionId) -> Bool { @is_abandoned(id) or @is_published(id) }
+
+// The page's server had no later version than this when the order was placed.
+pub spec fn History.is_fresh(self, order: OrderId, page: Page, number: Int) -> Bool {
+  @floors.get(order) is some(floors) and every index, floor in floors {
+    if index + 1 == page { floor <= number }
+  }
+}
+
+pub spec fn History.backs(self, message: Message) -> Bool {
+  match message {
+    :to_server(page, request) => @backs_request(page, request)
+    :to_publisher(answer) => @backs_answer(answer)
+    :to_plant(order, version) => @backs_version(order, version)
+  }
+}
+
+pub spec fn History.backs_request(self, page: Page, request: Request) -> Bool {
+  match request {
+    :prepare(revision) => @is_submitted(revision) and revision.covers(page)
+    :commit(id) => @is_committed(id)
+      or (@submitted.get(id) is some(revision)
+        and page == revision.deciding_page()
+        and @has_reserved(revision))
+    :abandon(id) => @is_over(id)
+    :ask(id, _) => @submitted.has(id)
+    :fetch(order, wanted) => @backs_wanted(order, page, wanted)
+  }
+}
+
+pub spec fn History.backs_wanted(self, order: OrderId, page: Page, wanted: Wanted) -> Bool {
+  if wanted is :after(number) { @is_fresh(order, page, number) } else { @floors.has(order) }
+}
+
+pub spec fn History.backs_answer(self, answer: Answer) -> Bool {
+  match answer.status {
+    :prepared => @reserved.has((answer.id, answer.page))
+    :applied => @is_committed(answer.id) and @applied.has((answer.id, answer.page))
+    :abandoned => @is_abandoned(answer.id)
+  }
+}
+
+pub spec fn History.backs_version(self, order: OrderId, version: Version) -> Bool {
+  version.follows(@log) and @is_fresh(order, version.page, version.number)
+}
+
+pub spec fn History.backs_report(self, report: Report) -> Bool {
+  match report {
+    :published(revision) => @is_submitted(revision) and @is_published(revision.id)
+    :abandoned(revision) => @is_submitted(revision) and @is_abandoned(revision.id)
+    :accepted(order, edition) => edition.size == order.pages.size
+      and every index, version in edition {
+        version.page == order.pages[index] and @backs_version(order.id, version)
+      }
+      and every a in edition {
+        every b in edition { a.matches(b) }
+      }
+    :failed(_) => true
+  }
+}
+
+pub spec fn History.backs_output(self, output: Output) -> Bool {
+  every message in output.messages { @backs(message) }
+    and if output.report is some(report) { @backs_report(report) }
+}
