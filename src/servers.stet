@@ -4,9 +4,12 @@
 // page decides it: the revision is committed at the moment that server applies it, and abandoned if
 // that server gets tired of waiting first. The other servers ask that one, so nothing depends on a
 // publisher coming back.
-import ./messages { Answer, Message, Request, Status, Wanted }
+import ./histories { Change, History }
+import ./messages { Answer, Message, OrderId, Request, Status, Wanted }
 import ./revisions { Page, PublisherId, Revision, RevisionId }
 import ./versions { Version }
+
+part proofs/servers
 
 // How long the deciding page waits for a revision to be committed, for each page that it covers.
 pub const patience_per_page = 20
@@ -29,11 +32,22 @@ pub type Server {
   ticks_reserved: Int = 0,
 }
 
-pub fn Server.new(page: Page) -> Server { Server { current: Version.blank(page) } }
+pub fn Server.new(page: Page) -> Server {
+  claim result.page() == page and result.fits(History.empty())
+
+  Server { current: Version.blank(page) }
+}
 
 pub fn Server.page(self) -> Page { @current.page }
 
 pub fn Server.receive(edit self, request: Request) -> Message? {
+  claim @page() == old @page()
+  claim every history: History {
+    if history.is_sound() and (old self).fits(history) and history.backs_request(@page(), request) {
+      is_safe_step(history, old self, self, result)
+    }
+  }
+
   match request {
     :prepare(revision) => {
       @reserve(revision)
@@ -53,6 +67,13 @@ pub fn Server.receive(edit self, request: Request) -> Message? {
 }
 
 pub fn Server.tick(edit self) -> Message? {
+  claim @page() == old @page()
+  claim every history: History {
+    if history.is_sound() and (old self).fits(history) {
+      is_safe_step(history, old self, self, result)
+    }
+  }
+
   revision = try @reserved_for
   @ticks_reserved += 1
   if revision.deciding_page() != @page() {
@@ -74,12 +95,31 @@ fn Server.has_closed(self, id: RevisionId) -> Bool {
 
 // If the page is taken, the publisher gets no answer, and asks again later.
 fn Server.reserve(edit self, revision: Revision) {
+  claim @page() == old @page()
+  claim every history: History {
+    if history.is_sound()
+        and (old self).fits(history)
+        and history.backs_request(@page(), :prepare(revision)) {
+      is_safe_step(history, old self, self, none)
+    }
+  }
+
   if @reserved_for is not none or @has_closed(revision.id) { return }
   @reserved_for = revision
   @ticks_reserved = 0
 }
 
 fn Server.apply(edit self) {
+  claim @page() == old @page()
+  claim every history: History {
+    if history.is_sound()
+        and (old self).fits(history)
+        and old @reserved_for is some(revision)
+        and history.backs_request(@page(), :commit(revision.id)) {
+      is_safe_step(history, old self, self, none)
+    }
+  }
+
   revision = @reserved_for.take() else panic("only a revision that has the page is applied")
   if @earlier.size == earlier_versions_kept { @earlier.remove(0) }
   @earlier.push(@current)
@@ -88,6 +128,16 @@ fn Server.apply(edit self) {
 }
 
 fn Server.release(edit self) {
+  claim @page() == old @page()
+  claim every history: History {
+    if history.is_sound()
+        and (old self).fits(history)
+        and old @reserved_for is some(revision)
+        and (revision.deciding_page() == @page() or history.is_over(revision.id)) {
+      is_safe_step(history, old self, self, none)
+    }
+  }
+
   revision = @reserved_for.take() else panic("only a revision that has the page is abandoned")
   @closed[revision.id.publisher] = Closed { number: revision.id.number, was_applied: false }
 }
@@ -116,4 +166,94 @@ fn Server.find(self, wanted: Wanted) -> Version? {
   :after(number) = wanted else return @current
   if @current.number <= number { return none }
   @earlier.first_where(version => version.number > number) else @current
+}
+
+// The rest of this file says how a server's state relates to the cluster's history.
+
+pub spec fn change_between(before: Server, after: Server) -> Change {
+  page = before.page()
+  revision = before.reserved_for else {
+    return if after.reserved_for is some(next) { :reserve(next, page) } else { :nothing }
+  }
+
+  if after.reserved_for is not none { return :nothing }
+  is_deciding = revision.deciding_page() == page
+  if after.current.number == before.current.number {
+    if is_deciding { :abandon(revision) } else { :nothing }
+  } else {
+    if is_deciding { :commit(revision) } else { :apply(revision, page) }
+  }
+}
+
+pub spec fn is_safe_step(history: History, before: Server, after: Server, sent: Message?) -> Bool {
+  change = change_between(before, after)
+  history.allows(change)
+    and after.fits(history.after(change))
+    and after.current.number >= before.current.number
+    and if sent is some(message) { history.after(change).backs(message) }
+}
+
+pub spec fn Server.fits(self, history: History) -> Bool {
+  @versions_fit(history)
+    and @reservation_fits(history)
+    and @has_every_commit(history)
+    and @keeps_its_word(history)
+    and @closed_fits(history)
+}
+
+pub spec fn Server.versions_fit(self, history: History) -> Bool {
+  @current.follows(history.log)
+    and every version in @earlier { version.page == @page() and version.follows(history.log) }
+    and every order: OrderId {
+      if history.floors.has(order) { history.is_fresh(order, @page(), @current.number) }
+    }
+}
+
+pub spec fn Server.reservation_fits(self, history: History) -> Bool {
+  revision = @reserved_for else return true
+  history.is_submitted(revision)
+    and revision.covers(@page())
+    and not @has_closed(revision.id)
+    and history.reserved.has((revision.id, @page()))
+    and if revision.deciding_page() == @page() { history.is_undecided(revision) }
+}
+
+// The only committed revision that the page can lack is the one that it's reserved for.
+pub spec fn Server.has_every_commit(self, history: History) -> Bool {
+  own = versions.covering(history.log, @page())
+  if @reserved_for is some(revision) and history.is_committed(revision.id) {
+    own.size == @current.number + 1 and own.last() == revision
+  } else {
+    own.size == @current.number
+  }
+}
+
+// It holds on to a reservation until that's decided, and never goes back to a revision.
+pub spec fn Server.keeps_its_word(self, history: History) -> Bool {
+  every id: RevisionId {
+    if history.reserved.has((id, @page())) and not history.decisions.has(id) {
+      @is_reserved_for(id)
+    }
+  }
+    and every id: RevisionId {
+      if history.applied.has((id, @page())) { @has_closed(id) }
+    }
+    and every id: RevisionId {
+      if history.submitted.get(id) is some(revision) and history.decisions.has(id) {
+        (revision.deciding_page() != @page() or @has_closed(id))
+          and if history.is_committed(id) and revision.covers(@page()) {
+            @is_reserved_for(id) or @has_closed(id)
+          }
+      }
+    }
+}
+
+pub spec fn Server.closed_fits(self, history: History) -> Bool {
+  every publisher: PublisherId {
+    if @closed.get(publisher) is some(last) {
+      id = RevisionId { publisher, number: last.number }
+      history.decisions.get(id) == last.was_applied
+        and if last.was_applied { history.applied.has((id, @page())) }
+    }
+  }
 }

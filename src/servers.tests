@@ -1,4 +1,3 @@
-import ./messages { OrderId }
 import ./samples { revision }
 
 const flood = revision(1, 1, "flood", [1, 4])

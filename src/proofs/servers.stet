@@ -1,0 +1,39 @@
+part of servers
+
+// Whether the change is one that only this server could make.
+pub spec fn Server.makes(self, change: Change) -> Bool {
+  match change {
+    :nothing | :submit(_) | :order(_, _) => false
+    :reserve(_, page) | :apply(_, page) => page == @page()
+    :commit(revision) | :abandon(revision) => revision.deciding_page() == @page()
+  }
+}
+
+// Other nodes' steps leave a server fitting.
+pub proof fn still_fits(server: Server, history: History, change: Change) {
+  require history.is_sound(), history.allows(change), server.fits(history), not server.makes(change)
+  require if change is :order(_, floors) {
+    every index, floor in floors {
+      if index + 1 == server.page() { floor <= server.current.number }
+    }
+  }
+
+  claim server.fits(history.after(change))
+
+  next = history.after(change)
+  histories.stays_following(history, change, server.current)
+  prove every version in server.earlier { version.follows(next.log) } by {
+    histories.stays_following(history, change, version)
+  }
+
+  if change is :commit(revision) {
+    versions.covering_grows(history.log, revision, server.page())
+    prove if revision.covers(server.page()) { server.reserved_for == revision }
+  }
+
+  prove server.versions_fit(next)
+  prove server.reservation_fits(next)
+  prove server.has_every_commit(next)
+  prove server.keeps_its_word(next)
+  prove server.closed_fits(next)
+}
