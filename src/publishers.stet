@@ -1,4 +1,5 @@
 // The rules of a publisher, which sends out one revision at a time.
+import ./histories { Change, History }
 import ./messages { Answer, Message, Output }
 import ./revisions { Correction, Page, PublisherId, Revision, RevisionId }
 
@@ -14,14 +15,35 @@ pub type Publisher {
   pub readonly pending: Revision? = none,
   phase: Phase = :reserving(0),
 }
+  claim every method { @id == old @id }
 
-pub fn Publisher.new(id: PublisherId) -> Publisher { Publisher { id } }
+pub fn Publisher.new(id: PublisherId) -> Publisher {
+  claim result.id == id and result.fits(History.empty())
+
+  Publisher { id }
+}
 
 // It starts the pending revision over, and the servers' answers tell it how far that had got.
-pub fn Publisher.restart(edit self) { @phase = :reserving(0) }
+pub fn Publisher.restart(edit self) {
+  claim every history: History {
+    if (old self).fits(history) { @fits(history) }
+  }
+
+  @phase = :reserving(0)
+}
 
 pub fn Publisher.submit(edit self, correction: Correction) -> Output {
   require @pending is none
+  claim @pending is some(revision)
+    and revision.correction == correction
+    and revision.id.publisher == @id
+    and result.report is none
+  claim every history: History {
+    if (old self).fits(history) and @pending is some(revision) {
+      next = history.after(:submit(revision))
+      history.allows(:submit(revision)) and @fits(next) and next.backs_output(result)
+    }
+  }
 
   @last_number += 1
   revision = Revision { id: RevisionId { publisher: @id, number: @last_number }, correction }
@@ -31,6 +53,12 @@ pub fn Publisher.submit(edit self, correction: Correction) -> Output {
 }
 
 pub fn Publisher.receive(edit self, answer: Answer) -> Output {
+  claim every history: History {
+    if (old self).fits(history) and history.backs_answer(answer) {
+      @fits(history) and history.backs_output(result)
+    }
+  }
+
   revision = @pending else return Output {}
   if answer.id != revision.id { return Output {} }
   match answer.status {
@@ -45,6 +73,10 @@ pub fn Publisher.receive(edit self, answer: Answer) -> Output {
 
 // Sends again whatever hasn't been answered.
 pub fn Publisher.tick(self) -> Output {
+  claim every history: History {
+    if @fits(history) { history.backs_output(result) }
+  }
+
   revision = @pending else return Output {}
   var messages = requests(revision, @phase)
 
@@ -78,9 +110,50 @@ fn Publisher.note_applied(edit self, revision: Revision, page: Page) -> Output {
 }
 
 fn requests(revision: Revision, phase: Phase) -> List<Message> {
+  claim every history: History {
+    if phase.fits(revision, history) {
+      every message in result { history.backs(message) }
+    }
+  }
+
   match phase {
     :reserving(count) => [:to_server(revision.correction.parts[count].page, :prepare(revision))]
     :deciding => [:to_server(revision.deciding_page(), :commit(revision.id))]
     :spreading(pages) => pages.map(page => Message.to_server(page, :commit(revision.id)))
+  }
+}
+
+// The rest of this file says how a publisher's state relates to the cluster's history.
+
+pub spec fn Publisher.fits(self, history: History) -> Bool {
+  every id: RevisionId {
+    if history.submitted.has(id) and id.publisher == @id {
+      id.number <= @last_number and (history.is_over(id) or @pending?.id == id)
+    }
+  } and if @pending is some(revision) { @phase.fits(revision, history) }
+}
+
+spec fn Phase.fits(self, revision: Revision, history: History) -> Bool {
+  parts = revision.correction.parts
+  history.is_submitted(revision) and match self {
+    :reserving(count) => count < parts.size
+      and every i in 0..count { history.reserved.has((revision.id, parts[i].page)) }
+    :deciding => history.has_reserved(revision)
+    :spreading(awaited) => history.is_committed(revision.id) and every part in parts {
+      awaited.has(part.page) or history.applied.has((revision.id, part.page))
+    }
+  }
+}
+
+// Other nodes' steps leave a publisher fitting.
+pub proof fn still_fits(publisher: Publisher, history: History, change: Change) {
+  require history.allows(change), publisher.fits(history)
+  require if change is :submit(revision) { revision.id.publisher != publisher.id }
+  claim publisher.fits(history.after(change))
+
+  prove every id: RevisionId {
+    if history.is_over(id) { history.after(change).is_over(id) }
+  } by {
+    histories.stays_over(history, change, id)
   }
 }
