@@ -3,6 +3,7 @@
 // It asks for the newest version of each page, and then moves each page that's behind forward by a
 // version at a time, until they match. Asking for the newest again could go on forever on a busy
 // night, since each new version may put another page behind.
+import ./histories { Change, History }
 import ./messages { Message, Order, OrderId, Output, PlantId, Wanted }
 import ./revisions { Page }
 import ./versions { Version }
@@ -21,15 +22,36 @@ pub type Plant {
   ticks_spent: Int = 0,  // This is saved, or a plant that kept crashing would never give up.
   progress: Progress = Progress {},
 }
+  claim every method { @id == old @id }
 
-pub fn Plant.new(id: PlantId) -> Plant { Plant { id } }
+pub fn Plant.new(id: PlantId) -> Plant {
+  claim result.id == id and result.fits(History.empty())
+
+  Plant { id }
+}
 
 pub fn Plant.restart(edit self) {
+  claim every history: History {
+    if (old self).fits(history) { @fits(history) }
+  }
+
   if @pending is some(order) { @progress = Progress.new(order) }
 }
 
 pub fn Plant.order(edit self, pages: [Page]) -> Output {
   require @pending is none and pages.size > 0
+  claim @pending is some(order)
+    and order.pages == pages
+    and order.id.plant == @id
+    and result.report is none
+  claim every history: History {
+    every floors: List<Int> {
+      if (old self).fits(history) and @pending is some(order) {
+        next = history.after(:order(order.id, floors))
+        history.allows(:order(order.id, floors)) and @fits(next) and next.backs_output(result)
+      }
+    }
+  }
 
   @last_number += 1
   order = Order { id: OrderId { plant: @id, number: @last_number }, pages }
@@ -40,6 +62,12 @@ pub fn Plant.order(edit self, pages: [Page]) -> Output {
 }
 
 pub fn Plant.receive(edit self, id: OrderId, version: Version) -> Output {
+  claim every history: History {
+    if (old self).fits(history) and history.backs_version(id, version) {
+      @fits(history) and history.backs_output(result)
+    }
+  }
+
   order = @pending else return Output {}
   if id != order.id or not @progress.awaits(version) { return Output {} }
   @progress.hold(version)
@@ -51,12 +79,16 @@ pub fn Plant.receive(edit self, id: OrderId, version: Version) -> Output {
     return Output { report: :accepted(order, order.pages.map(page => @progress.held[page])) }
   }
 
-  for page in behind { @progress.await_next(page) }
+  @progress.await_next(behind)
   Output { messages: @progress.requests(order.id) }
 }
 
 // Asks again for whatever hasn't come, or gives up.
 pub fn Plant.tick(edit self) -> Output {
+  claim every history: History {
+    if (old self).fits(history) { @fits(history) and history.backs_output(result) }
+  }
+
   order = @pending else return Output {}
   @ticks_spent += 1
   if @ticks_spent < patience { return Output { messages: @progress.requests(order.id) } }
@@ -65,6 +97,8 @@ pub fn Plant.tick(edit self) -> Output {
 }
 
 fn Progress.new(order: Order) -> Progress {
+  claim result.held.is_empty() and every _, wanted in result.awaited { wanted is :newest }
+
   var progress = Progress {}
   for page in order.pages { progress.awaited[page] = :newest }
   progress
@@ -83,11 +117,58 @@ fn Progress.hold(edit self, version: Version) {
   @held[version.page] = version
 }
 
-fn Progress.await_next(edit self, page: Page) {
-  stale = @held.swap_remove(page) else panic("only a page that's held can be behind")
-  @awaited[page] = :after(stale.number)
+fn Progress.await_next(edit self, behind: Set<Page>) {
+  claim every history: History {
+    every id: OrderId {
+      if (old self).fits(id, history) { @fits(id, history) }
+    }
+  }
+
+  for page in behind {
+    invariant every history: History {
+      every id: OrderId {
+        if (old self).fits(id, history) { @fits(id, history) }
+      }
+    }
+
+    stale = @held.swap_remove(page) else panic("only a page that's held can be behind")
+    @awaited[page] = :after(stale.number)
+  }
 }
 
 fn Progress.requests(self, id: OrderId) -> List<Message> {
+  claim every history: History {
+    if @fits(id, history) {
+      every message in result { history.backs(message) }
+    }
+  }
+
   @awaited.map((page, wanted) => Message.to_server(page, :fetch(id, wanted)))
+}
+
+// The rest of this file says how a plant's state relates to the cluster's history.
+
+pub spec fn Plant.fits(self, history: History) -> Bool {
+  every id: OrderId {
+    if history.floors.has(id) and id.plant == @id { id.number <= @last_number }
+  } and if @pending is some(order) { @progress.fits(order.id, history) }
+}
+
+spec fn Progress.fits(self, id: OrderId, history: History) -> Bool {
+  history.floors.has(id)
+    and every page, version in @held { version.page == page and history.backs_version(id, version) }
+    and every page, wanted in @awaited { history.backs_wanted(id, page, wanted) }
+}
+
+// Other nodes' steps leave a plant fitting.
+pub proof fn still_fits(plant: Plant, history: History, change: Change) {
+  require history.allows(change), plant.fits(history)
+  require if change is :order(id, _) { id.plant != plant.id }
+  claim plant.fits(history.after(change))
+
+  prove every _, version in plant.progress.held {
+    if version.follows(history.log) { version.follows(history.after(change).log) }
+  } by {
+    histories.stays_following(history, change, version)
+  }
 }

@@ -11,7 +11,7 @@ pub type Version {
   pub readonly stories: Map<Text, Text> = Map(),
   // For each page, how many of those revisions covered that page too. Naming just the latest
   // revision's pages wouldn't do, since a later revision would hide a half-applied earlier one.
-  shared: Map<Page, Int> = Map(),
+  shared: Map<Page, Size> = Map(),
 }
 
 pub fn Version.blank(page: Page) -> Version {
@@ -45,7 +45,11 @@ fn Version.shared_with(self, other: Page) -> Int { @shared.get(other) else 0 }
 // has. The versions match if there are none.
 pub fn pages_behind(versions: Map<Page, Version>) -> Set<Page> {
   claim if result.is_empty() {
-    every page, version in versions { version.leaves_none_behind(page, versions) }
+    every page, a in versions {
+      every other_page, b in versions {
+        if a.page == page and b.page == other_page { a.matches(b) }
+      }
+    }
   }
 
   var behind = Set<Page>()
@@ -117,7 +121,7 @@ pub spec fn Version.is_one_after(self, before: Version, revision: Revision) -> B
     }
 }
 
-pub spec fn Version.leaves_none_behind(self, page: Page, versions: Map<Page, Version>) -> Bool {
+spec fn Version.leaves_none_behind(self, page: Page, versions: Map<Page, Version>) -> Bool {
   every other_page, count in @shared {
     if versions.get(other_page) is some(other) { count <= other.shared_with(page) }
   }
