@@ -1,10 +1,13 @@
 // All the nodes, and the messages between them. Whoever drives a Cluster chooses what happens next,
 // and may deliver any message late, again or never, and tick or restart any node at any time.
-import ./messages { Message, Output, PlantId, Report }
+import ./histories { Change, History }
+import ./messages { Message, Output, PlantId, Report, Request }
 import ./plants { Plant }
 import ./publishers { Publisher }
 import ./revisions { Correction, Page, PublisherId }
 import ./servers { Server }
+
+part proofs/clusters
 
 pub type Node = server(Page) | publisher(PublisherId) | plant(PlantId)
 
@@ -19,7 +22,15 @@ pub type Cluster {
   pub readonly plants: List<Plant>,
   pub readonly in_flight: Map<Ticket, Message> = Map(),
   next_ticket: Ticket = 0,
+  history: ProofOnly<History> = proof_only(History.empty()),
 }
+  claim @history.is_sound()
+  claim every index, server in @servers { server.page() == index + 1 and server.fits(@history) }
+  claim every index, publisher in @publishers {
+    publisher.id == index + 1 and publisher.fits(@history)
+  }
+  claim every index, plant in @plants { plant.id == index + 1 and plant.fits(@history) }
+  claim every _, message in @in_flight { @history.backs(message) }
 
 pub fn Cluster.new(page_count: Size, publisher_count: Size, plant_count: Size) -> Cluster {
   Cluster {
@@ -47,20 +58,30 @@ pub fn recipient(message: Message) -> Node {
 pub fn Cluster.submit(edit self, publisher: PublisherId, correction: Correction) -> Effects {
   require every part in correction.parts { 1 <= part.page <= @servers.size }
 
-  @send(@publishers[publisher - 1].submit(correction))
+  spec before = self
+  output = @publishers[publisher - 1].submit(correction)
+  spec change = submitting(@publishers[publisher - 1])
+  proof others_still_fit(before, change)
+  @history = proof_only(@history.after(change))
+  @send(output)
 }
 
 // The plant must have nothing pending.
 pub fn Cluster.order(edit self, plant: PlantId, pages: [Page]) -> Effects {
   require every page in pages { 1 <= page <= @servers.size }
 
-  @send(@plants[plant - 1].order(pages))
+  spec before = self
+  output = @plants[plant - 1].order(pages)
+  spec change = ordering(@plants[plant - 1], @servers)
+  proof others_still_fit(before, change)
+  @history = proof_only(@history.after(change))
+  @send(output)
 }
 
 // The message stays in flight until it's discarded, so it can be delivered again.
 pub fn Cluster.deliver(edit self, ticket: Ticket) -> Effects {
   output = match @in_flight[ticket] {
-    :to_server(page, request) => reply(@servers[page - 1].receive(request))
+    :to_server(page, request) => @step_server(page, request)
     :to_publisher(answer) => @publishers[answer.id.publisher - 1].receive(answer)
     :to_plant(order, version) => @plants[order.plant - 1].receive(order, version)
   }
@@ -72,7 +93,7 @@ pub fn Cluster.discard(edit self, ticket: Ticket) { @in_flight.swap_remove(ticke
 
 pub fn Cluster.tick(edit self, node: Node) -> Effects {
   output = match node {
-    :server(page) => reply(@servers[page - 1].tick())
+    :server(page) => @step_server(page, none)
     :publisher(id) => @publishers[id - 1].tick()
     :plant(id) => @plants[id - 1].tick()
   }
@@ -89,11 +110,23 @@ pub fn Cluster.restart(edit self, node: Node) {
   }
 }
 
-fn reply(message: Message?) -> Output {
+// Gives the server a request, or a tick if there's none.
+fn Cluster.step_server(edit self, page: Page, request: Request?) -> Output {
+  proved require if request is some(given) { @history.backs_request(page, given) }
+  claim @history.backs_output(result)
+
+  spec before = self
+  edit server = @servers[page - 1]
+  message = if request is some(given) { server.receive(given) } else { server.tick() }
+  spec change = servers.change_between(before.servers[page - 1], @servers[page - 1])
+  proof others_still_fit(before, change)
+  @history = proof_only(@history.after(change))
   if message is some(only) { Output { messages: [only] } } else { Output {} }
 }
 
 fn Cluster.send(edit self, output: Output) -> Effects {
+  proved require @history.backs_output(output)
+
   var sent = List<Ticket>()
   for message in output.messages {
     @in_flight[@next_ticket] = message
