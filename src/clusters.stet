@@ -1,13 +1,14 @@
 // All the nodes, and the messages between them. Whoever drives a Cluster chooses what happens next,
 // and may deliver any message late, again or never, and tick or restart any node at any time.
 import ./histories { Change, History }
-import ./messages { Message, Output, PlantId, Report, Request }
+import ./messages { Message, Order, OrderId, Output, PlantId, Report, Request }
 import ./plants { Plant }
 import ./publishers { Publisher }
-import ./revisions { Correction, Page, PublisherId }
+import ./revisions { Correction, Page, PublisherId, Revision, RevisionId }
 import ./servers { Server }
+import ./versions { Version }
 
-part proofs/clusters
+part promises, proofs/clusters
 
 pub type Node = server(Page) | publisher(PublisherId) | plant(PlantId)
 
@@ -31,6 +32,7 @@ pub type Cluster {
   }
   claim every index, plant in @plants { plant.id == index + 1 and plant.fits(@history) }
   claim every _, message in @in_flight { @history.backs(message) }
+  claim every method { @comes_after(old self) }
 
 pub fn Cluster.new(page_count: Size, publisher_count: Size, plant_count: Size) -> Cluster {
   Cluster {
@@ -57,6 +59,10 @@ pub fn recipient(message: Message) -> Node {
 // The publisher must have nothing pending.
 pub fn Cluster.submit(edit self, publisher: PublisherId, correction: Correction) -> Effects {
   require every part in correction.parts { 1 <= part.page <= @servers.size }
+  claim result.report is none
+  claim @publishers[publisher - 1].pending is some(revision)
+    and revision.correction == correction
+    and @history.submitted == (old @history).submitted.with_entry(revision.id, revision)
 
   spec before = self
   output = @publishers[publisher - 1].submit(correction)
@@ -69,6 +75,10 @@ pub fn Cluster.submit(edit self, publisher: PublisherId, correction: Correction)
 // The plant must have nothing pending.
 pub fn Cluster.order(edit self, plant: PlantId, pages: [Page]) -> Effects {
   require every page in pages { 1 <= page <= @servers.size }
+  claim result.report is none
+  claim @plants[plant - 1].pending is some(order)
+    and order.pages == pages
+    and @has_just_taken(order)
 
   spec before = self
   output = @plants[plant - 1].order(pages)
@@ -80,6 +90,8 @@ pub fn Cluster.order(edit self, plant: PlantId, pages: [Page]) -> Effects {
 
 // The message stays in flight until it's discarded, so it can be delivered again.
 pub fn Cluster.deliver(edit self, ticket: Ticket) -> Effects {
+  claim if result.report is some(report) { @bears_out(report) }
+
   output = match @in_flight[ticket] {
     :to_server(page, request) => @step_server(page, request)
     :to_publisher(answer) => @publishers[answer.id.publisher - 1].receive(answer)
@@ -92,6 +104,8 @@ pub fn Cluster.deliver(edit self, ticket: Ticket) -> Effects {
 pub fn Cluster.discard(edit self, ticket: Ticket) { @in_flight.swap_remove(ticket) }
 
 pub fn Cluster.tick(edit self, node: Node) -> Effects {
+  claim if result.report is some(report) { @bears_out(report) }
+
   output = match node {
     :server(page) => @step_server(page, none)
     :publisher(id) => @publishers[id - 1].tick()
@@ -126,6 +140,9 @@ fn Cluster.step_server(edit self, page: Page, request: Request?) -> Output {
 
 fn Cluster.send(edit self, output: Output) -> Effects {
   proved require @history.backs_output(output)
+  claim if result.report is some(report) { @bears_out(report) } by {
+    if result.report is some(made) { reports_are_true(self, made) }
+  }
 
   var sent = List<Ticket>()
   for message in output.messages {

@@ -42,3 +42,48 @@ proof fn others_still_fit(cluster: Cluster, change: Change) {
     histories.stays_backed(cluster.history, change, message)
   }
 }
+
+proof fn reports_are_true(cluster: Cluster, report: Report) {
+  require cluster.history.backs_report(report)
+  claim cluster.bears_out(report)
+
+  log = cluster.history.log
+  if report is :accepted(_, edition) {
+    prove every a in edition {
+      every b in edition { are_whole(a, b, log) }
+    } by {
+      matching_is_whole(a, b, log)
+    }
+  }
+
+  if report is :published(revision) {
+    prove every server in cluster.servers {
+      if revision.covers(server.page()) { server.current.shows(log, revision) }
+    } by {
+      servers.shows_or_awaits(server, cluster.history, revision)
+    }
+  }
+}
+
+proof fn matching_is_whole(a: Version, b: Version, log: [Revision]) {
+  require a.follows(log), b.follows(log), a.matches(b)
+  claim are_whole(a, b, log)
+
+  prove every revision: Revision {
+    if revision.covers(a.page) and revision.covers(b.page) {
+      a.shows(log, revision) == b.shows(log, revision)
+    }
+  } by {
+    versions.all_or_none(a, b, log, revision)
+  }
+
+  prove every story: Text {
+    if is_revised_together(story, a.page, b.page, log) { have_one_source(story, a, b, log) }
+  } by {
+    versions.same_source(a, b, log, story)
+    versions.latest_is_in(versions.covering(log, a.page)[..a.number], story)
+    source = versions.latest(versions.covering(log, a.page)[..a.number], story)
+    prove a.says(story, source) and b.says(story, source)
+    prove if source is some(revision) { log.has(revision) }
+  }
+}

@@ -37,3 +37,10 @@ pub proof fn still_fits(server: Server, history: History, change: Change) {
   prove server.keeps_its_word(next)
   prove server.closed_fits(next)
 }
+
+pub proof fn shows_or_awaits(server: Server, history: History, revision: Revision) {
+  require server.fits(history), history.log.has(revision), revision.covers(server.page())
+  claim server.current.shows(history.log, revision) or server.reserved_for == revision
+
+  prove versions.covering(history.log, server.page()).has(revision)
+}

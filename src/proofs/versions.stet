@@ -117,3 +117,27 @@ pub proof fn same_source(a: Version, b: Version, log: [Revision], story: Text) {
   latest_of_covering(covering(log, a.page)[..a.number], b.page, story)
   latest_of_covering(covering(log, b.page)[..b.number], a.page, story)
 }
+
+pub proof fn latest_is_in(log: [Revision], story: Text) {
+  claim if latest(log, story) is some(revision) {
+    log.has(revision) and revision.correction.story == story
+  }
+
+  if log.size > 0 { latest_is_in(log[..log.size - 1], story) }
+}
+
+pub proof fn still_shows(
+  before: Version,
+  after: Version,
+  log: [Revision],
+  longer: [Revision],
+  revision: Revision,
+) {
+  require before.shows(log, revision), log.is_prefix_of(longer), after.follows(longer)
+  require after.page == before.page, after.number >= before.number
+  claim after.shows(longer, revision)
+
+  prove longer[..log.size] == log
+
+  covering_keeps_prefix(longer, log.size, before.page)
+}

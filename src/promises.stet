@@ -1,0 +1,136 @@
+// What a Cluster promises, after any sequence of its methods. The numbers are those in NOTES.md.
+part of clusters
+
+// What it means for a report to be true. `deliver` and `tick` claim this of every report.
+pub spec fn Cluster.bears_out(self, report: Report) -> Bool {
+  log = @history.log
+  match report {
+    :published(revision) => log.has(revision) and every server in @servers {
+      if revision.covers(server.page()) { server.current.shows(log, revision) }
+    }
+    :abandoned(revision) => @history.is_abandoned(revision.id)
+    :accepted(order, edition) => edition.size == order.pages.size
+      and every index, version in edition {
+        version.page == order.pages[index]
+          and version.follows(log)
+          and @history.is_fresh(order.id, version.page, version.number)
+      }
+      and every a in edition {
+        every b in edition { are_whole(a, b, log) }
+      }
+    :failed(_) => true
+  }
+}
+
+// Rule 1. The two pages show all of a revision's changes to them, or none. And in the words that a
+// reader would see, a new opening never meets an old continuation.
+pub spec fn are_whole(a: Version, b: Version, log: [Revision]) -> Bool {
+  every revision: Revision {
+    if revision.covers(a.page) and revision.covers(b.page) {
+      a.shows(log, revision) == b.shows(log, revision)
+    }
+  }
+    and every story: Text {
+      if is_revised_together(story, a.page, b.page, log) { have_one_source(story, a, b, log) }
+    }
+}
+
+pub spec fn is_revised_together(story: Text, a: Page, b: Page, log: [Revision]) -> Bool {
+  every revision in log {
+    if revision.correction.story == story { revision.covers(a) == revision.covers(b) }
+  }
+}
+
+// Neither page has the story yet, or both have the text that one revision gave them.
+pub spec fn have_one_source(story: Text, a: Version, b: Version, log: [Revision]) -> Bool {
+  (a.says(story, none) and b.says(story, none)) or any revision in log {
+    revision.correction.story == story and a.says(story, revision) and b.says(story, revision)
+  }
+}
+
+// Nothing that has happened is ever undone. Every method claims this.
+pub spec fn Cluster.comes_after(self, earlier: Cluster) -> Bool {
+  earlier.history.log.is_prefix_of(@history.log)
+    and @servers.size == earlier.servers.size
+    and every index, server in @servers {
+      server.current.number >= earlier.servers[index].current.number
+    }
+    and every id: RevisionId {
+      if earlier.history.is_abandoned(id) { @history.is_abandoned(id) }
+    }
+    and every id: OrderId {
+      if earlier.history.floors.has(id) {
+        @history.floors.get(id) == earlier.history.floors.get(id)
+      }
+    }
+}
+
+pub proof fn comes_after_any_number_of_steps(first: Cluster, second: Cluster, third: Cluster) {
+  require second.comes_after(first), third.comes_after(second)
+  claim third.comes_after(first)
+}
+
+// This holds as `order` returns.
+pub spec fn Cluster.has_just_taken(self, order: Order) -> Bool {
+  @history.floors.get(order.id) is some(floors)
+    and floors == @servers.map(server => server.current.number)
+}
+
+// Rule 2. A revision that was reported as published stays on all of its pages.
+pub proof fn stays_published(reported: Cluster, later: Cluster, revision: Revision) {
+  require reported.bears_out(:published(revision)), later.comes_after(reported)
+  claim later.bears_out(:published(revision))
+
+  prove every index, server in later.servers {
+    if revision.covers(server.page()) { server.current.shows(later.history.log, revision) }
+  } by {
+    before = reported.servers[index].current
+    versions.still_shows(before, server.current, reported.history.log, later.history.log, revision)
+  }
+}
+
+// Rule 2. So does every edition that's ordered afterward.
+pub proof fn later_editions_have_it(
+  ordered: Cluster,
+  accepted: Cluster,
+  revision: Revision,
+  order: Order,
+  edition: List<Version>,
+) {
+  require ordered.bears_out(:published(revision)), ordered.has_just_taken(order)
+  require every page in order.pages { 1 <= page <= ordered.servers.size }
+  require accepted.comes_after(ordered), accepted.bears_out(:accepted(order, edition))
+  claim every version in edition {
+    if revision.covers(version.page) { version.shows(accepted.history.log, revision) }
+  } by {
+    before = ordered.servers[version.page - 1].current
+    versions.still_shows(before, version, ordered.history.log, accepted.history.log, revision)
+  }
+}
+
+// Rule 3. A revision that was reported as abandoned is never in any version of a page.
+pub proof fn stays_abandoned(reported: Cluster, later: Cluster, revision: Revision) {
+  require reported.bears_out(:abandoned(revision)), later.comes_after(reported)
+  claim every version: Version { not version.shows(later.history.log, revision) }
+}
+
+// Rule 4. Each page says just what its share of one log wrote. That log has only revisions that
+// were submitted, and has none twice.
+pub proof fn pages_follow_one_log(cluster: Cluster) {
+  claim every server in cluster.servers { server.current.follows(cluster.history.log) }
+  claim every revision in cluster.history.log { cluster.history.is_submitted(revision) }
+  claim cluster.history.has_no_repeats()
+}
+
+// Half of rule 5. Once a revision is on one page, each of its other pages has it or is holding it.
+// That those pages then apply it is only tested.
+pub proof fn can_always_be_finished(cluster: Cluster, version: Version, revision: Revision) {
+  require version.shows(cluster.history.log, revision)
+  claim every server in cluster.servers {
+    if revision.covers(server.page()) {
+      server.current.shows(cluster.history.log, revision) or server.reserved_for == revision
+    }
+  } by {
+    servers.shows_or_awaits(server, cluster.history, revision)
+  }
+}
