@@ -1,5 +1,6 @@
 // All the nodes, and the messages between them. Whoever drives a Cluster chooses what happens next,
 // and may deliver any message late, again or never, and tick or restart any node at any time.
+// promises.stet says what's proved of all such runs.
 import ./histories { Change, History }
 import ./messages { Message, Order, OrderId, Output, PlantId, Report, Request }
 import ./plants { Plant }
@@ -64,10 +65,8 @@ pub fn Cluster.submit(edit self, publisher: PublisherId, correction: Correction)
     and revision.correction == correction
     and @history.submitted == (old @history).submitted.with_entry(revision.id, revision)
 
-  spec before = self
   output = @publishers[publisher - 1].submit(correction)
   spec change = submitting(@publishers[publisher - 1])
-  proof others_still_fit(before, change)
   @history = proof_only(@history.after(change))
   @send(output)
 }

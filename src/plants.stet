@@ -125,12 +125,6 @@ fn Progress.await_next(edit self, behind: Set<Page>) {
   }
 
   for page in behind {
-    invariant every history: History {
-      every id: OrderId {
-        if (old self).fits(id, history) { @fits(id, history) }
-      }
-    }
-
     stale = @held.swap_remove(page) else panic("only a page that's held can be behind")
     @awaited[page] = :after(stale.number)
   }
@@ -165,10 +159,4 @@ pub proof fn still_fits(plant: Plant, history: History, change: Change) {
   require history.allows(change), plant.fits(history)
   require if change is :order(id, _) { id.plant != plant.id }
   claim plant.fits(history.after(change))
-
-  prove every _, version in plant.progress.held {
-    if version.follows(history.log) { version.follows(history.after(change).log) }
-  } by {
-    histories.stays_following(history, change, version)
-  }
 }

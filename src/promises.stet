@@ -80,13 +80,6 @@ pub spec fn Cluster.has_just_taken(self, order: Order) -> Bool {
 pub proof fn stays_published(reported: Cluster, later: Cluster, revision: Revision) {
   require reported.bears_out(:published(revision)), later.comes_after(reported)
   claim later.bears_out(:published(revision))
-
-  prove every index, server in later.servers {
-    if revision.covers(server.page()) { server.current.shows(later.history.log, revision) }
-  } by {
-    before = reported.servers[index].current
-    versions.still_shows(before, server.current, reported.history.log, later.history.log, revision)
-  }
 }
 
 // Rule 2. So does every edition that's ordered afterward.

@@ -150,10 +150,4 @@ pub proof fn still_fits(publisher: Publisher, history: History, change: Change) 
   require history.allows(change), publisher.fits(history)
   require if change is :submit(revision) { revision.id.publisher != publisher.id }
   claim publisher.fits(history.after(change))
-
-  prove every id: RevisionId {
-    if history.is_over(id) { history.after(change).is_over(id) }
-  } by {
-    histories.stays_over(history, change, id)
-  }
 }

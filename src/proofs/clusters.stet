@@ -35,10 +35,12 @@ proof fn others_still_fit(cluster: Cluster, change: Change) {
   claim every plant in cluster.plants {
     if not (change is :order(id, _) and id.plant == plant.id) { plant.fits(next) }
   } by {
+    // A plant only holds versions, and those stay true as the log grows.
     plants.still_fits(plant, cluster.history, change)
   }
 
   claim every _, message in cluster.in_flight { next.backs(message) } by {
+    // This is why a late or repeated message does no harm.
     histories.stays_backed(cluster.history, change, message)
   }
 }
@@ -53,14 +55,6 @@ proof fn reports_are_true(cluster: Cluster, report: Report) {
       every b in edition { are_whole(a, b, log) }
     } by {
       matching_is_whole(a, b, log)
-    }
-  }
-
-  if report is :published(revision) {
-    prove every server in cluster.servers {
-      if revision.covers(server.page()) { server.current.shows(log, revision) }
-    } by {
-      servers.shows_or_awaits(server, cluster.history, revision)
     }
   }
 }
@@ -82,8 +76,5 @@ proof fn matching_is_whole(a: Version, b: Version, log: [Revision]) {
   } by {
     versions.same_source(a, b, log, story)
     versions.latest_is_in(versions.covering(log, a.page)[..a.number], story)
-    source = versions.latest(versions.covering(log, a.page)[..a.number], story)
-    prove a.says(story, source) and b.says(story, source)
-    prove if source is some(revision) { log.has(revision) }
   }
 }

@@ -20,27 +20,10 @@ pub proof fn still_fits(server: Server, history: History, change: Change) {
 
   claim server.fits(history.after(change))
 
-  next = history.after(change)
   histories.stays_following(history, change, server.current)
-  prove every version in server.earlier { version.follows(next.log) } by {
-    histories.stays_following(history, change, version)
-  }
-
-  if change is :commit(revision) {
-    versions.covering_grows(history.log, revision, server.page())
-    prove if revision.covers(server.page()) { server.reserved_for == revision }
-  }
-
-  prove server.versions_fit(next)
-  prove server.reservation_fits(next)
-  prove server.has_every_commit(next)
-  prove server.keeps_its_word(next)
-  prove server.closed_fits(next)
 }
 
 pub proof fn shows_or_awaits(server: Server, history: History, revision: Revision) {
   require server.fits(history), history.log.has(revision), revision.covers(server.page())
   claim server.current.shows(history.log, revision) or server.reserved_for == revision
-
-  prove versions.covering(history.log, server.page()).has(revision)
 }

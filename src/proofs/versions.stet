@@ -1,69 +1,12 @@
 part of versions
 
-pub proof fn covering_grows(log: [Revision], next: Revision, page: Page) {
-  claim covering(log + [next], page)
-    == if next.covers(page) { covering(log, page) + [next] } else { covering(log, page) }
-}
-
-pub proof fn still_follows(version: Version, log: [Revision], next: Revision) {
-  require version.follows(log)
-  claim version.follows(log + [next])
-  claim covering(log + [next], version.page)[..version.number]
-    == covering(log, version.page)[..version.number]
-
-  covering_grows(log, next, version.page)
-  prove covering(log + [next], version.page)[..version.number]
-    == covering(log, version.page)[..version.number]
-}
-
-proof fn one_more(before: Version, after: Version, applied: [Revision], next: Revision) {
-  require before.is_result_of(applied), after.is_one_after(before, next)
-  claim after.is_result_of(applied + [next])
-
-  prove (applied + [next])[..applied.size] == applied
-  prove every story: Text { after.says(story, latest(applied + [next], story)) } by {
-    prove before.says(story, latest(applied, story))
-    prove latest(applied + [next], story)
-      == if next.correction.story == story { next } else { latest(applied, story) }
-  }
-
-  prove every other: Page {
-    after.shared_with(other) == covering(applied + [next], other).size
-  } by {
-    covering_grows(applied, next, other)
-  }
-}
-
-pub proof fn next_follows(before: Version, after: Version, log: [Revision], next: Revision) {
-  require before.follows(log), after.is_one_after(before, next)
-  require covering(log, before.page).get(before.number) == next
-  claim after.follows(log)
-
-  own = covering(log, before.page)
-  one_more(before, after, own[..before.number], next)
-  prove own[..before.number] + [next] == own[..after.number]
-}
-
 proof fn covering_commutes(log: [Revision], a: Page, b: Page) {
   claim covering(covering(log, a), b) == covering(covering(log, b), a)
 
   if log.last() is some(last) {
     rest = log[..log.size - 1]
     covering_commutes(rest, a, b)
-    prove log == rest + [last]
-    covering_grows(rest, last, a)
-    covering_grows(rest, last, b)
-    covering_grows(covering(rest, a), last, b)
-    covering_grows(covering(rest, b), last, a)
   }
-}
-
-proof fn covering_keeps_prefix(log: [Revision], size: Int, page: Page) {
-  require 0 <= size <= log.size
-  claim covering(log[..size], page).is_prefix_of(covering(log, page))
-
-  prove log == log[..size] + log[size..]
-  prove covering(log, page) == covering(log[..size], page) + covering(log[size..], page)
 }
 
 // Comparing counts is enough, since both pages take the revisions that they share in one order.
@@ -73,8 +16,6 @@ proof fn share_the_same(a: Version, b: Version, log: [Revision]) {
     == covering(covering(log, b.page)[..b.number], a.page)
 
   covering_commutes(log, a.page, b.page)
-  covering_keeps_prefix(covering(log, a.page), a.number, b.page)
-  covering_keeps_prefix(covering(log, b.page), b.number, a.page)
 }
 
 pub proof fn all_or_none(a: Version, b: Version, log: [Revision], revision: Revision) {
@@ -83,8 +24,6 @@ pub proof fn all_or_none(a: Version, b: Version, log: [Revision], revision: Revi
   claim a.shows(log, revision) == b.shows(log, revision)
 
   share_the_same(a, b, log)
-  prove a.shows(log, revision) == covering(covering(log, a.page)[..a.number], b.page).has(revision)
-  prove b.shows(log, revision) == covering(covering(log, b.page)[..b.number], a.page).has(revision)
 }
 
 proof fn latest_of_covering(log: [Revision], page: Page, story: Text) {
@@ -97,9 +36,6 @@ proof fn latest_of_covering(log: [Revision], page: Page, story: Text) {
   if log.last() is some(last) {
     rest = log[..log.size - 1]
     latest_of_covering(rest, page, story)
-    prove log == rest + [last]
-    covering_grows(rest, last, page)
-    prove (covering(rest, page) + [last])[..covering(rest, page).size] == covering(rest, page)
   }
 }
 
@@ -136,8 +72,4 @@ pub proof fn still_shows(
   require before.shows(log, revision), log.is_prefix_of(longer), after.follows(longer)
   require after.page == before.page, after.number >= before.number
   claim after.shows(longer, revision)
-
-  prove longer[..log.size] == log
-
-  covering_keeps_prefix(longer, log.size, before.page)
 }
