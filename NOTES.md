@@ -24,3 +24,20 @@
    of its pages, even if its publisher never comes back.
 6. A plant that stays up answers every order, with just the pages that were asked for or with a
    failure. When nothing is going wrong or being revised, it's the pages.
+
+## Other rules that a user would notice
+
+- Every page starts blank, at version 0.
+- A publisher has one revision out at a time, and a plant one order. Each resumes it after a crash.
+- Every node ticks each 100 ms while it's up, and sends again whatever hasn't been answered.
+- A revision is abandoned if it isn't committed within 2 s for each page that it covers, from when
+  its first page was reserved. Time that the first page's server spends down doesn't count.
+- While that server is down, the revision's other reserved pages take no new revisions. Plants can
+  still fetch them.
+- A committed revision waits for a server that's down, however long that takes, and so does its
+  publisher. Plants may get the revision before it's reported as published.
+- Revisions that wait for the same page aren't served in any set order.
+- A plant reports failure after 5 s on one order, not counting time that it spends down.
+- In the simulation, a crashed node is down for up to 3 s. A message that reaches it meanwhile is
+  dropped, and isn't counted as lost.
+- The summary counts as orphans the revisions whose publishers never came back to report them.
