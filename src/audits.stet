@@ -10,6 +10,8 @@ pub type Violation =
   | torn(OrderId, RevisionId)   // An edition has some of a revision's changes, and not others.
   | stale(OrderId, RevisionId)  // It lacks a revision that was published before it was ordered.
   | wrong_pages(OrderId)        // It doesn't have the pages that were ordered.
+  | not_ordered(OrderId)        // A plant answered an order that it didn't have open.
+  | unanswered(OrderId)         // A plant dropped an order without a word.
   | wrong_text(Page)            // A page doesn't say what its revisions wrote.
   | incomplete(RevisionId)      // It's published or settled, but is missing from a page.
   | abandoned_but_shown(RevisionId)
@@ -31,13 +33,15 @@ type PageRecord {
   published_version: Int = 0,
 }
 
+// What an order asked for, with each of those pages' published version when it was placed.
+data OpenOrder { pages: List<Page>, owed: List<Int> }
+
 pub type Audit {
   pages: List<PageRecord>,
   revisions: Map<RevisionId, Tracked> = Map(),
   authors: Map<(Page, Text, Text), RevisionId> = Map(),
   partly_applied: Set<RevisionId> = Set(),
-  // For each open order, its pages' published versions at the time that it was placed.
-  owed: Map<OrderId, List<Int>> = Map(),
+  open_orders: Map<OrderId, OpenOrder> = Map(),
 }
 
 pub fn Audit.new(page_count: Size) -> Audit {
@@ -52,7 +56,8 @@ pub fn Audit.note_revision(edit self, revision: Revision) {
 }
 
 pub fn Audit.note_order(edit self, order: Order) {
-  @owed[order.id] = order.pages.map(page => @pages[page - 1].published_version)
+  owed = order.pages.map(page => @pages[page - 1].published_version)
+  @open_orders[order.id] = OpenOrder { pages: order.pages, owed }
 }
 
 // Call this with a server's current version after each of its steps.
@@ -83,13 +88,18 @@ pub fn Audit.check_report(edit self, report: Report) {
     :published(revision) => @check_outcome(revision.id, was_published: true)
     :abandoned(revision) => @check_outcome(revision.id, was_published: false)
     :accepted(order, edition) => @check_edition(order, edition)
-    :failed(order) => _ = @owed.swap_remove(order.id)
+    :failed(order) => _ = @close_order(order)
   }
 }
 
 // Call this once no page is reserved.
 pub fn Audit.check_settled(self) {
   for id in @partly_applied { fail Violation.incomplete(id) }
+}
+
+// Call this once no plant has an order pending.
+pub fn Audit.check_answered(self) {
+  for id, _ in @open_orders { fail Violation.unanswered(id) }
 }
 
 pub fn Audit.is_on_any_page(self, id: RevisionId) -> Bool {
@@ -110,9 +120,16 @@ fn Audit.check_outcome(edit self, id: RevisionId, was_published: Bool) {
   }
 }
 
+// Returns the order as it was placed. The copy in a report is only the plant's word for it.
+fn Audit.close_order(edit self, reported: Order) -> OpenOrder {
+  placed = @open_orders.swap_remove(reported.id) else fail Violation.not_ordered(reported.id)
+  if reported.pages != placed.pages { fail Violation.wrong_pages(reported.id) }
+  placed
+}
+
 fn Audit.check_edition(edit self, order: Order, edition: [Version]) {
-  owed = @owed.swap_remove(order.id) else fail Violation.wrong_pages(order.id)
-  if edition.map(version => version.page) != order.pages { fail Violation.wrong_pages(order.id) }
+  OpenOrder { pages, owed } = @close_order(order)
+  if edition.map(version => version.page) != pages { fail Violation.wrong_pages(order.id) }
   numbers = Map.of(edition, version => (version.page, version.number))
   for index, version in edition {
     record = @pages[version.page - 1]

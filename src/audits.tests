@@ -44,6 +44,48 @@ test "an edition with a missing page or the wrong text is caught" {
   expect wrong.check_report(:accepted(order, [fresh(1), forged])) fails :wrong_text(2)
 }
 
+test "a report that names other pages than were ordered is caught, though its edition agrees" {
+  var audit = applied_to([1, 2])
+  pages = each<List<Page>>([1], [2, 1], [1, 2, 2])
+  renamed = Order { ..order, pages }
+  report: Report = if each(true, false) {
+    :accepted(renamed, pages.map(fresh))
+  } else {
+    :failed(renamed)
+  }
+
+  expect audit.check_report(report) fails :wrong_pages(_)
+}
+
+test "an order has to be answered, and only once" {
+  var audit = applied_to([])
+  answers: List<Report> = [:accepted(order, [blank(1), blank(2)]), :failed(order)]
+  expect audit.check_answered() fails :unanswered(_)
+  audit.check_report(answers[each(0..2)])
+  expect audit.check_answered() succeeds
+  expect audit.check_report(answers[each(0..2)]) fails :not_ordered(_)
+}
+
+test "an edition with a version that its server never had is caught" {
+  var audit = applied_to([])
+  expect audit.check_report(:accepted(order, [fresh(1), fresh(2)])) fails :wrong_text(1)
+}
+
+test "a page that goes back to an earlier revision, or miscounts its versions, is caught" {
+  var replayed = applied_to([1]), skipped = applied_to([])
+  second = fresh(1).revised(next_flood)
+  replayed.check_page(second)
+  expect replayed.check_page(second.revised(flood)) fails :wrong_text(1)
+  expect skipped.check_page(second) fails :wrong_text(1)
+}
+
+test "a page that drops one story as it gains another is caught" {
+  var audit = applied_to([1])
+  budget = revision(2, 1, "budget", [1])
+  audit.note_revision(budget)
+  expect audit.check_page(blank(1).revised(budget).revised(budget)) fails :wrong_text(1)
+}
+
 test "a page that loses a revision, or applies one twice or that nobody sent, is caught" {
   var audit = applied_to([1])
   unknown = revision(2, 1, "flood", [1])

@@ -203,4 +203,5 @@ test "whatever has happened, the servers can settle it alone, and then everyone 
   game.settle(game.cluster.nodes(), ticks: 3)
   expect game.cluster.publishers.all(publisher => publisher.pending is none)
   expect game.cluster.plants.all(plant => plant.pending is none)
+  game.audit.check_answered()
 }

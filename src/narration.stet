@@ -94,7 +94,9 @@ pub fn describe_violation(violation: Violation) -> Text {
   match violation {
     :torn(order, id) => "{order} was accepted with only part of {id}"
     :stale(order, id) => "{order} was accepted without {id}, which was published before it"
-    :wrong_pages(order) => "{order} was accepted with the wrong pages"
+    :wrong_pages(order) => "{order} was answered with the wrong pages"
+    :not_ordered(order) => "{order} was answered twice, or never placed"
+    :unanswered(order) => "{order} was never answered"
     :wrong_text(page) => "page {page} doesn't say what its revisions wrote"
     :incomplete(id) => "{id} is missing from one of its pages"
     :abandoned_but_shown(id) => "{id} was reported as abandoned, but is on a page"

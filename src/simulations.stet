@@ -78,6 +78,7 @@ pub fn run(plan: Plan, seed: i128, observe: fn(Duration, Event)) {
   for plant in 1..=plan.plants { night.order(plant, night.newsroom.all_pages()) }
   night.settle(observe)
   night.audit.check_settled()
+  night.audit.check_answered()
   for publisher in night.cluster.publishers {
     revision = publisher.pending else continue
     observe(night.now, :orphaned(revision, night.audit.is_on_any_page(revision.id)))
