@@ -68,21 +68,7 @@ type Night {
 // events that led to it.
 pub fn run(plan: Plan, seed: i128, observe: fn(Duration, Event)) {
   var night = Night(plan, seed)
-  night.run_until(observe, state => state.now >= plan.rush)
-
-  night.stage = :settling
-  night.events.push(:calmed)
-  night.settle(observe)
-
-  night.stage = :last_orders
-  for plant in 1..=plan.plants { night.order(plant, night.newsroom.all_pages()) }
-  night.settle(observe)
-  night.audit.check_settled()
-  night.audit.check_answered()
-  for publisher in night.cluster.publishers {
-    revision = publisher.pending else continue
-    observe(night.now, :orphaned(revision, night.audit.is_on_any_page(revision.id)))
-  }
+  night.play(observe)
 }
 
 fn Night.new(plan: Plan, seed: i128) -> Night {
@@ -95,6 +81,24 @@ fn Night.new(plan: Plan, seed: i128) -> Night {
   }
 
   night
+}
+
+fn Night.play(edit self, observe: fn(Duration, Event)) {
+  @run_until(observe, state => state.now >= state.plan.rush)
+
+  @stage = :settling
+  @events.push(:calmed)
+  @settle(observe)
+
+  @stage = :last_orders
+  for plant in 1..=@plan.plants { @order(plant, @newsroom.all_pages()) }
+  @settle(observe)
+  @audit.check_settled()
+  @audit.check_answered()
+  for publisher in @cluster.publishers {
+    revision = publisher.pending else continue
+    observe(@now, :orphaned(revision, @audit.is_on_any_page(revision.id)))
+  }
 }
 
 fn Night.run_until(edit self, observe: fn(Duration, Event), is_done: fn(Night) -> Bool) {

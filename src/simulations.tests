@@ -1,3 +1,7 @@
+import ./audits { Violation }
+import ./messages { OrderId }
+import ./samples { correction, revision }
+
 const stormy = Plan {
   pages: 4,
   publishers: 3,
@@ -75,4 +79,152 @@ test "the servers finish some of the lost publishers' revisions, and abandon the
   }
 
   expect outcomes.size == 2
+}
+
+// A correct cluster never fails a night, so the rest of this file tampers with one before it
+// starts.
+const quiet = Plan {
+  pages: 2,
+  publishers: 1,
+  plants: 1,
+  rush: 0s,
+  network: networks.healthy,
+  crashes: 0,
+  loses_publishers: false,
+}
+
+const flood = revision(1, 1, "flood", [1, 2])
+
+fn Night.finish(edit self) {
+  @play((_, _) => {})
+}
+
+// Delivers the messages that this many steps lead to, and loses the rest. The audit sees none of
+// it.
+fn Night.relay(edit self, steps: Int) {
+  for _ in 0..steps {
+    ticket = @cluster.in_flight.keys().min() else panic("there's another step")
+    _ = @cluster.deliver(ticket)
+    @cluster.discard(ticket)
+  }
+
+  for ticket in @cluster.in_flight.keys() { @cluster.discard(ticket) }
+}
+
+// The node gets no more ticks, though it still gets its messages.
+fn Night.stop_clock(edit self, stopped: Node) {
+  @agenda = Heap()
+  for node in @cluster.nodes() {
+    if node != stopped { @schedule(tick_interval, :tick(node)) }
+  }
+}
+
+// The publisher has `flood` pending, and this many of its messages have arrived.
+fn with_flood(steps: Int, plan: Plan = quiet) -> Night {
+  var night = Night(plan, 1)
+  _ = night.cluster.submit(1, flood.correction)
+  night.audit.note_revision(flood)
+  night.relay(steps)
+  night
+}
+
+fn Night.lose_publisher(edit self) {
+  @plan.loses_publishers = true
+  @down.add(:publisher(1))
+  @stop_clock(:publisher(1))
+}
+
+test "the tampering alone breaks no rule" {
+  var night = with_flood(each(0..=5))
+  if each(true, false) { night.lose_publisher() }
+  expect night.finish() succeeds
+}
+
+test "a page that says what nobody wrote fails the night" {
+  var night = with_flood(0)
+  night.audit = Audit(2)
+  expect night.finish() fails Violation.wrong_text(1)
+}
+
+test "a revision that's reported as published too soon fails the night" {
+  var night = with_flood(0)
+  night.audit.note_revision(revision(1, 1, "flood", [1, 2, 3]))
+  var events = List<Event>()
+  expect night.play((_, event) => events.push(event)) fails Violation.incomplete(flood.id)
+
+  // The trace goes right up to the broken rule.
+  expect events.last() == :reported(:published(flood))
+}
+
+test "a second report of an abandoned revision fails the night" {
+  var night = with_flood(1)
+  for _ in 0..40 { _ = night.cluster.tick(:server(1)) }
+  night.relay(0)
+  night.audit.check_report(:abandoned(flood))
+  expect night.finish() fails Violation.reported_twice(flood.id)
+}
+
+test "an edition or a failure that nobody ordered fails the night" {
+  var night = Night(quiet, 1)
+  _ = night.cluster.order(1, [1])
+  if each(true, false) {
+    for _ in 1..plants.patience { _ = night.cluster.tick(:plant(1)) }
+  }
+
+  night.relay(0)
+  expect night.finish() fails Violation.not_ordered(OrderId { plant: 1, number: 1 })
+}
+
+test "an order that's never answered fails the night" {
+  var night = Night(quiet, 1)
+  id = OrderId { plant: 1, number: 99 }
+  night.audit.note_order(Order { id, pages: [1] })
+  expect night.finish() fails Violation.unanswered(id)
+}
+
+test "a revision that's left half applied fails the night, though nobody reports or fetches it" {
+  var night = with_flood(5)
+  night.lose_publisher()
+  night.audit.note_revision(revision(1, 1, "flood", [1, 2, 3]))
+  expect night.finish() fails Violation.incomplete(flood.id)
+}
+
+test "a page that stays reserved fails the night" {
+  var night = with_flood(3)
+  night.lose_publisher()
+  night.agenda = Heap()
+  night.schedule(tick_interval, :tick(:server(each(1, 2))))
+  expect night.finish() fails Stall.never_settled
+}
+
+test "a publisher that's up and never reports fails the night" {
+  var night = with_flood(0)
+  night.stop_clock(:publisher(1))
+  expect night.finish() fails Stall.never_settled
+}
+
+test "a plant that never answers fails the night" {
+  var night = Night(quiet, 1)
+  _ = night.cluster.order(1, [1])
+  night.relay(0)
+  night.stop_clock(:plant(1))
+  expect night.finish() fails Stall.never_settled
+}
+
+test "a night isn't over while a message is on its way, or a node has yet to restart" {
+  var night = Night(quiet, 1)
+  if each(true, false) {
+    night.down.add(night.cluster.nodes()[each(0..4)])
+  } else {
+    _ = night.cluster.order(1, [1])
+    for _ in 0..plants.patience { _ = night.cluster.tick(:plant(1)) }
+  }
+
+  expect night.finish() fails Stall.never_settled
+}
+
+test "a plant that gives up on its last order fails the night" {
+  var night = Night(quiet, 1)
+  for _ in 0..plants.patience { night.schedule(0s, :tick(:plant(1))) }
+  expect night.finish() fails Stall.last_order_failed
 }
