@@ -12,6 +12,16 @@ const stormy = Plan {
   loses_publishers: false,
 }
 
+const quiet = Plan {
+  pages: 2,
+  publishers: 1,
+  plants: 1,
+  rush: 0s,
+  network: networks.healthy,
+  crashes: 0,
+  loses_publishers: false,
+}
+
 fn events_of(plan: Plan, seed: i128) -> List<Event> {
   var events = List<Event>()
   run(plan, seed, (_, event) => events.push(event))
@@ -81,18 +91,123 @@ test "the servers finish some of the lost publishers' revisions, and abandon the
   expect outcomes.size == 2
 }
 
-// A correct cluster never fails a night, so the rest of this file tampers with one before it
-// starts.
-const quiet = Plan {
-  pages: 2,
-  publishers: 1,
-  plants: 1,
-  rush: 0s,
-  network: networks.healthy,
-  crashes: 0,
-  loses_publishers: false,
+// The faults have to be real, or a night would show nothing.
+fn timed_events_of(plan: Plan, seed: i128) -> List<(Duration, Event)> {
+  var events = List<(Duration, Event)>()
+  run(plan, seed, (time, event) => events.push((time, event)))
+  events
 }
 
+// The messages that were sent in the same step as this event.
+fn sent_after(events: [Event], index: Int) -> List<Message> {
+  var messages = List<Message>()
+  for event in events[index + 1..] {
+    :sent(message, _) = event else break
+    messages.push(message)
+  }
+
+  messages
+}
+
+test "a publisher or a plant that crashes loses its progress, and starts its work over" {
+  events = events_of(Plan { ..stormy, rush: 60s, crashes: 30 }, 1)
+  var opening = Map<Node, List<Message>>(), started_over = Set<Node>()
+  for index, event in events {
+    match event {
+      :submitted(revision) => opening[:publisher(revision.id.publisher)] = [
+        :to_server(revision.deciding_page(), :prepare(revision)),
+      ]
+      :ordered(order) => opening[:plant(order.id.plant)] =
+        order.pages.map(page => Message.to_server(page, :fetch(order.id, :newest)))
+      :reported(:published(revision) | :abandoned(revision)) => {
+        opening.swap_remove(:publisher(revision.id.publisher))
+      }
+      :reported(:accepted(order, _) | :failed(order)) => opening.swap_remove(:plant(order.id.plant))
+      :restarted(node) => if opening.get(node) is some(expected) {
+        // It may crash again at once, or be out of time.
+        if events[index + 1] is :crashed(_) | :reported(:failed(_)) { continue }
+        expect sent_after(events, index).first_items(expected.size) == expected
+        started_over.add(node)
+      }
+      else => {}
+    }
+  }
+
+  expect started_over.size == stormy.publishers + stormy.plants
+}
+
+// Returns none for a commit or an abandon, which don't name their sender.
+fn sender(message: Message) -> Node? {
+  match message {
+    :to_publisher(answer) => :server(answer.page)
+    :to_plant(_, version) => :server(version.page)
+    :to_server(_, :ask(_, asker)) => :server(asker)
+    :to_server(_, :prepare(revision)) => :publisher(revision.id.publisher)
+    :to_server(_, :fetch(order, _)) => :plant(order.plant)
+    :to_server(_, :commit(_) | :abandon(_)) => none
+  }
+}
+
+test "a node that's down hears and says nothing, and is back in 3 s unless it's lost" {
+  loses_publishers = each(true, false)
+  var down_since = Map<Node, Duration>(), longest = 0s
+  for (time, event) in timed_events_of(Plan { ..stormy, crashes: 30, loses_publishers }, 1) {
+    match event {
+      :crashed(node) => expect down_since.put(node, time) is none
+      :restarted(node) => {
+        longest = max(longest, time - (down_since.swap_remove(node) else panic("it had crashed")))
+        expect not (loses_publishers and node is :publisher(_))
+      }
+      :delivered(message) => expect not down_since.has(clusters.recipient(message))
+      :sent(message, _) => if sender(message) is some(node) { expect not down_since.has(node) }
+      else => {}
+    }
+  }
+
+  expect 2500ms < longest <= 3s
+  expect down_since.size == if loses_publishers { stormy.publishers } else { 0 }
+}
+
+test "each kind of node crashes as often as the plan says" {
+  // With 1.5 s of downtime for every 5 s that it's up, a node crashes about 46 times in 300 s.
+  network = Network { ..networks.healthy, loss: 100 }
+  events = events_of(Plan { ..quiet, rush: 300s, network, crashes: 20 }, 1)
+  for node in Cluster(2, 1, 1).nodes() {
+    expect 30 < events.count(event => event == :crashed(node)) < 62
+  }
+}
+
+test "every copy of a message is delivered, and the faults stop when the rush does" {
+  var copies_sent = List<Int>(), delivered = 0, calmed_at: Duration? = none
+  for (time, event) in timed_events_of(Plan { ..stormy, crashes: 0 }, 1) {
+    match event {
+      :sent(_, copies) => {
+        expect calmed_at is none or copies == 1
+        copies_sent.push(copies)
+      }
+      :delivered(_) => delivered += 1
+      :calmed => calmed_at = time
+      else => {}
+    }
+  }
+
+  expect copies_sent.has(0) and copies_sent.has(2) and delivered == copies_sent.sum()
+  expect calmed_at is some(time) and 20s <= time <= 20100ms
+}
+
+test "with no answers, a plant asks every 100 ms and gives up after 5 s" {
+  network = Network { ..networks.healthy, loss: 100 }
+  events = timed_events_of(Plan { ..quiet, pages: 1, rush: 10s, network }, 1)
+  (ordered_at, _) = events.first_where(((_, event)) => event is :ordered(_)) else panic("it's busy")
+  id = OrderId { plant: 1, number: 1 }
+  fetch = Event.sent(:to_server(1, :fetch(id, :newest)), 0)
+  asked_at = events.filter(((_, event)) => event == fetch).map(((time, _)) => time - ordered_at)
+  expect asked_at == List.filled_by(50, index => 100ms * index)
+  expect events.has((ordered_at + 5s, :reported(:failed(Order { id, pages: [1] }))))
+}
+
+// A correct cluster never fails a night, so the rest of this file tampers with one before it
+// starts.
 const flood = revision(1, 1, "flood", [1, 2])
 
 fn Night.finish(edit self) {
