@@ -62,10 +62,31 @@ fn run_night(options: Options, seed: i128, edit tally: Tally) {
   }
 }
 
+// Says why a night failed, and returns the exit code.
+fn report_broken_rule(seed: i128, reason: Str) -> u8 {
+  io.print_error("pressrun: a rule was broken with seed {seed}: {reason}")
+  1
+}
+
+fn print_verdict(tally: Tally) {
+  for line in tally.lines() { Console.print(line) }
+  Console.print("every rule held")
+}
+
 fn main() -> u8 {
+  // A correct cluster never fails a night, so no test of the command could show these.
+  claim simulations.run never failed or result == 1
+  claim result != 0 or print_verdict called or cli.read<Options> failed _
+  claim before print_verdict(_) {
+    simulations.run never failed
+      and any cli.read<Options> returned options { simulations.run.calls.size == options.nights }
+  }
+
   options = cli.read<Options>("pressrun") catch e { return cli.report(e) }
   var tally = Tally()
   for night in 0..options.nights {
+    invariant simulations.run.calls.size == night and simulations.run never failed
+
     seed = i128(options.seed) + night
     run_night(options, seed, edit tally) catch problem {
       reason = match problem {
@@ -73,12 +94,10 @@ fn main() -> u8 {
         Stall(stall) => narration.describe_stall(stall)
       }
 
-      io.print_error("pressrun: a rule was broken with seed {seed}: {reason}")
-      return 1
+      return report_broken_rule(seed, reason)
     }
   }
 
-  for line in tally.lines() { Console.print(line) }
-  Console.print("every rule held")
+  print_verdict(tally)
   0
 }

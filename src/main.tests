@@ -59,3 +59,70 @@ test "an option that's out of range is refused" with scenarios {
     expect result.exit_code == 2 and result.stdout == ""
   })
 }
+
+test "a broken rule is reported with its seed, on standard error" with scenarios {
+  scenarios.run(
+    () => report_broken_rule(7, narration.describe_stall(:never_settled)),
+    autostart: false,
+    () => {
+      stderr = "pressrun: a rule was broken with seed 7: the cluster didn't settle once the faults had stopped\n"
+      expect run_command("") == CommandResult { exit_code: 1, stderr }
+    },
+  )
+}
+
+test "each option goes to its own part of the plan" {
+  options = Options {
+    pages: 1,
+    publishers: 2,
+    plants: 3,
+    rush: 4s,
+    loss: 5,
+    repeats: 6,
+    late: 7,
+    delay: 8ms,
+    crashes: 9,
+    lose_publishers: true,
+    trace: false,
+    messages: false,
+    show: false,
+  }
+
+  network = Network { loss: 5, repeats: 6, late: 7, delay: 8ms }
+  expect options.plan() == Plan {
+    pages: 1,
+    publishers: 2,
+    plants: 3,
+    rush: 4s,
+    network,
+    crashes: 9,
+    loses_publishers: true,
+  }
+}
+
+test "the summary counts every kind of outcome that the trace shows" with scenarios {
+  with_tool(() => {
+    out = run_command(
+      "--rush 20s --nights 6 --loss 60 --crashes 10 --lose-publishers --messages"
+    ).stdout
+    counts = [
+      " published\n", "reports r", "was finished\n", "was abandoned\n", " accepts ", " failed\n",
+      "lost: ", "sent twice: ", " sent: ", " crashes\n",
+    ].map(words => out.count(words))
+    [published, reported, finished, abandoned, accepted, failed, lost, twice, once, crashes] =
+      counts else panic("there are ten")
+    refetches =
+      out.lines().count(line => line.contains("version after") and not line.contains("delivered"))
+    expect counts.all(count => count > 0) and reported > published and refetches > 0
+    summary = """
+      revisions  {published} published, {reported - published} abandoned
+      orphans    {finished} finished, {abandoned} abandoned
+      editions   {accepted} accepted, {failed} failed, {refetches} requests for a page that was behind
+      messages   {lost + once + twice} sent, {lost} lost, {twice} repeated
+      crashes    {crashes}
+      every rule held
+
+      """
+    expect out.last_bytes(summary.size) == summary
+  })
+}

@@ -67,6 +67,8 @@ type Night {
 // Fails with a Violation or a Stall if the cluster breaks a rule, once `observe` has seen all the
 // events that led to it.
 pub fn run(plan: Plan, seed: i128, observe: fn(Duration, Event)) {
+  claim if succeeds { Night.play returned _ }
+
   var night = Night(plan, seed)
   night.play(observe)
 }
