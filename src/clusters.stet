@@ -34,6 +34,7 @@ pub type Cluster {
   claim every index, plant in @plants { plant.id == index + 1 and plant.fits(@history) }
   claim every _, message in @in_flight { @history.backs(message) }
   claim every method { @comes_after(old self) }
+  claim every method except [submit] { @history.submitted == (old @history).submitted }
 
 pub fn Cluster.new(page_count: Size, publisher_count: Size, plant_count: Size) -> Cluster {
   Cluster {

@@ -2,7 +2,7 @@
 //
 // Each node's module says what it means for the node to fit a History, and claims that its steps
 // keep it so. A message only says things that stay true, so it does no harm late or twice.
-import ./messages { Answer, Message, OrderId, Output, Report, Request, Wanted }
+import ./messages { Answer, Message, Order, OrderId, Output, Report, Request, Wanted }
 import ./revisions { Page, PublisherId, Revision, RevisionId }
 import ./versions { Version }
 
@@ -17,6 +17,8 @@ pub spec data History {
   decisions: SpecMap<RevisionId, Bool>,
   // The committed revisions, in the order that they were decided.
   log: List<Revision>,
+  // Each order, with the pages that were asked for.
+  orders: SpecMap<OrderId, Order>,
   // The version numbers that the servers were at when each order was placed.
   floors: SpecMap<OrderId, List<Int>>,
 }
@@ -28,7 +30,7 @@ pub type Change =
   | commit(Revision)       // The deciding page applies it.
   | apply(Revision, Page)  // Another page does.
   | abandon(Revision)
-  | order(OrderId, floors: List<Int>)
+  | order(Order, floors: List<Int>)
 
 pub spec fn History.empty() -> History {
   History {
@@ -37,6 +39,7 @@ pub spec fn History.empty() -> History {
     applied: SpecSet<(RevisionId, Page)>(),
     decisions: SpecMap<RevisionId, Bool>(),
     log: [],
+    orders: SpecMap<OrderId, Order>(),
     floors: SpecMap<OrderId, List<Int>>(),
   }
 }
@@ -52,7 +55,7 @@ pub spec fn History.allows(self, change: Change) -> Bool {
     :commit(revision) => @is_undecided(revision) and @has_reserved(revision)
     :apply(revision, _) => @is_submitted(revision) and @is_committed(revision.id)
     :abandon(revision) => @is_undecided(revision)
-    :order(id, _) => not @floors.has(id)
+    :order(order, _) => not @floors.has(order.id)
   }
 }
 
@@ -72,7 +75,11 @@ pub spec fn History.after(self, change: Change) -> History {
     }
     :apply(revision, page) => History { ..self, applied: @applied.with_key((revision.id, page)) }
     :abandon(revision) => History { ..self, decisions: @decisions.with_entry(revision.id, false) }
-    :order(id, floors) => History { ..self, floors: @floors.with_entry(id, floors) }
+    :order(order, floors) => History {
+      ..self,
+      orders: @orders.with_entry(order.id, order),
+      floors: @floors.with_entry(order.id, floors),
+    }
   }
 }
 
@@ -134,6 +141,10 @@ pub spec fn History.is_published(self, id: RevisionId) -> Bool {
 
 pub spec fn History.is_over(self, id: RevisionId) -> Bool { @is_abandoned(id) or @is_published(id) }
 
+pub spec fn History.is_placed(self, order: Order) -> Bool {
+  @orders.get(order.id) == order and @floors.has(order.id)
+}
+
 // The page's server had no later version than this when the order was placed.
 pub spec fn History.is_fresh(self, order: OrderId, page: Page, number: Int) -> Bool {
   @floors.get(order) is some(floors) and every index, floor in floors {
@@ -182,14 +193,15 @@ pub spec fn History.backs_report(self, report: Report) -> Bool {
   match report {
     :published(revision) => @is_submitted(revision) and @is_published(revision.id)
     :abandoned(revision) => @is_submitted(revision) and @is_abandoned(revision.id)
-    :accepted(order, edition) => edition.size == order.pages.size
+    :accepted(order, edition) => @is_placed(order)
+      and edition.size == order.pages.size
       and every index, version in edition {
         version.page == order.pages[index] and @backs_version(order.id, version)
       }
       and every a in edition {
         every b in edition { a.matches(b) }
       }
-    :failed(_) => true
+    :failed(order) => @is_placed(order)
   }
 }
 

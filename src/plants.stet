@@ -47,8 +47,8 @@ pub fn Plant.order(edit self, pages: [Page]) -> Output {
   claim every history: History {
     every floors: List<Int> {
       if (old self).fits(history) and @pending is some(order) {
-        next = history.after(:order(order.id, floors))
-        history.allows(:order(order.id, floors)) and @fits(next) and next.backs_output(result)
+        next = history.after(:order(order, floors))
+        history.allows(:order(order, floors)) and @fits(next) and next.backs_output(result)
       }
     }
   }
@@ -145,7 +145,10 @@ fn Progress.requests(self, id: OrderId) -> List<Message> {
 pub spec fn Plant.fits(self, history: History) -> Bool {
   every id: OrderId {
     if history.floors.has(id) and id.plant == @id { id.number <= @last_number }
-  } and if @pending is some(order) { @progress.fits(order.id, history) }
+  }
+    and if @pending is some(order) {
+      history.is_placed(order) and @progress.fits(order.id, history)
+    }
 }
 
 spec fn Progress.fits(self, id: OrderId, history: History) -> Bool {
@@ -157,6 +160,6 @@ spec fn Progress.fits(self, id: OrderId, history: History) -> Bool {
 // Other nodes' steps leave a plant fitting.
 pub proof fn still_fits(plant: Plant, history: History, change: Change) {
   require history.allows(change), plant.fits(history)
-  require if change is :order(id, _) { id.plant != plant.id }
+  require if change is :order(order, _) { order.id.plant != plant.id }
   claim plant.fits(history.after(change))
 }

@@ -8,8 +8,9 @@ pub spec fn Cluster.bears_out(self, report: Report) -> Bool {
     :published(revision) => log.has(revision) and every server in @servers {
       if revision.covers(server.page()) { server.current.shows(log, revision) }
     }
-    :abandoned(revision) => @history.is_abandoned(revision.id)
-    :accepted(order, edition) => edition.size == order.pages.size
+    :abandoned(revision) => @history.is_submitted(revision) and @history.is_abandoned(revision.id)
+    :accepted(order, edition) => @history.is_placed(order)
+      and edition.size == order.pages.size
       and every index, version in edition {
         version.page == order.pages[index]
           and version.follows(log)
@@ -18,7 +19,7 @@ pub spec fn Cluster.bears_out(self, report: Report) -> Bool {
       and every a in edition {
         every b in edition { are_whole(a, b, log) }
       }
-    :failed(_) => true
+    :failed(order) => @history.is_placed(order)
   }
 }
 
@@ -61,6 +62,7 @@ pub spec fn Cluster.comes_after(self, earlier: Cluster) -> Bool {
     and every id: OrderId {
       if earlier.history.floors.has(id) {
         @history.floors.get(id) == earlier.history.floors.get(id)
+          and @history.orders.get(id) == earlier.history.orders.get(id)
       }
     }
 }
@@ -72,7 +74,8 @@ pub proof fn comes_after_any_number_of_steps(first: Cluster, second: Cluster, th
 
 // This holds as `order` returns.
 pub spec fn Cluster.has_just_taken(self, order: Order) -> Bool {
-  @history.floors.get(order.id) is some(floors)
+  @history.is_placed(order)
+    and @history.floors.get(order.id) is some(floors)
     and floors == @servers.map(server => server.current.number)
 }
 
@@ -126,4 +129,17 @@ pub proof fn can_always_be_finished(cluster: Cluster, version: Version, revision
   } by {
     servers.shows_or_awaits(server, cluster.history, revision)
   }
+}
+
+// Rule 6. An edition has just the pages that were ordered, whichever ones its report names.
+pub proof fn has_the_pages_ordered(
+  ordered: Cluster,
+  accepted: Cluster,
+  order: Order,
+  named: Order,
+  edition: List<Version>,
+) {
+  require ordered.has_just_taken(order), named.id == order.id
+  require accepted.comes_after(ordered), accepted.bears_out(:accepted(named, edition))
+  claim edition.map(version => version.page) == order.pages
 }

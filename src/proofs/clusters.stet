@@ -6,7 +6,7 @@ spec fn submitting(publisher: Publisher) -> Change {
 
 spec fn ordering(plant: Plant, all: List<Server>) -> Change {
   order = plant.pending else return :nothing
-  :order(order.id, all.map(server => server.current.number))
+  :order(order, all.map(server => server.current.number))
 }
 
 // One node's step leaves every other node fitting, and every message true.
@@ -33,7 +33,7 @@ proof fn others_still_fit(cluster: Cluster, change: Change) {
   }
 
   claim every plant in cluster.plants {
-    if not (change is :order(id, _) and id.plant == plant.id) { plant.fits(next) }
+    if not (change is :order(order, _) and order.id.plant == plant.id) { plant.fits(next) }
   } by {
     // A plant only holds versions, and those stay true as the log grows.
     plants.still_fits(plant, cluster.history, change)
