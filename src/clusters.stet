@@ -35,6 +35,9 @@ pub type Cluster {
   claim every _, message in @in_flight { @history.backs(message) }
   claim every method { @comes_after(old self) }
   claim every method except [submit] { @history.submitted == (old @history).submitted }
+  claim every pub method except [submit, order, deliver, tick] {
+    @accounts_for_work(old self, none)
+  }
 
 pub fn Cluster.new(page_count: Size, publisher_count: Size, plant_count: Size) -> Cluster {
   Cluster {
@@ -65,6 +68,7 @@ pub fn Cluster.submit(edit self, publisher: PublisherId, correction: Correction)
   claim @publishers[publisher - 1].pending is some(revision)
     and revision.correction == correction
     and @history.submitted == (old @history).submitted.with_entry(revision.id, revision)
+  claim @keeps_orders(old self, besides: none) and @keeps_revisions(old self, besides: publisher)
 
   output = @publishers[publisher - 1].submit(correction)
   spec change = submitting(@publishers[publisher - 1])
@@ -79,6 +83,7 @@ pub fn Cluster.order(edit self, plant: PlantId, pages: [Page]) -> Effects {
   claim @plants[plant - 1].pending is some(order)
     and order.pages == pages
     and @has_just_taken(order)
+  claim @keeps_orders(old self, besides: plant) and @keeps_revisions(old self, besides: none)
 
   spec before = self
   output = @plants[plant - 1].order(pages)
@@ -90,6 +95,7 @@ pub fn Cluster.order(edit self, plant: PlantId, pages: [Page]) -> Effects {
 
 // The message stays in flight until it's discarded, so it can be delivered again.
 pub fn Cluster.deliver(edit self, ticket: Ticket) -> Effects {
+  claim @accounts_for_work(old self, result.report)
   claim if result.report is some(report) { @bears_out(report) }
 
   output = match @in_flight[ticket] {
@@ -104,6 +110,11 @@ pub fn Cluster.deliver(edit self, ticket: Ticket) -> Effects {
 pub fn Cluster.discard(edit self, ticket: Ticket) { @in_flight.swap_remove(ticket) }
 
 pub fn Cluster.tick(edit self, node: Node) -> Effects {
+  claim @accounts_for_work(old self, result.report)
+  claim if node is :plant(id) and @plants[id - 1].pending is not none {
+    @plants[id - 1].ticks_left() < (old @plants)[id - 1].ticks_left()
+  }
+
   claim if result.report is some(report) { @bears_out(report) }
 
   output = match node {
@@ -127,7 +138,7 @@ pub fn Cluster.restart(edit self, node: Node) {
 // Gives the server a request, or a tick if there's none.
 fn Cluster.step_server(edit self, page: Page, request: Request?) -> Output {
   proved require if request is some(given) { @history.backs_request(page, given) }
-  claim @history.backs_output(result)
+  claim @history.backs_output(result) and result.report is none
 
   spec before = self
   edit server = @servers[page - 1]
@@ -140,6 +151,7 @@ fn Cluster.step_server(edit self, page: Page, request: Request?) -> Output {
 
 fn Cluster.send(edit self, output: Output) -> Effects {
   proved require @history.backs_output(output)
+  claim identical(result.report, output.report)
   claim if result.report is some(report) { @bears_out(report) } by {
     if result.report is some(made) { reports_are_true(self, made) }
   }

@@ -42,3 +42,11 @@ pub type Report =
 
 // What a node does in one step, once it has saved its changes.
 pub data Output { messages: List<Message> = [], report: Report? = none }
+
+pub spec fn answered_order(report: Report?) -> Order? {
+  if report is some(:accepted(order, _) | :failed(order)) { order } else { none }
+}
+
+pub spec fn reported_revision(report: Report?) -> Revision? {
+  if report is some(:published(revision) | :abandoned(revision)) { revision } else { none }
+}

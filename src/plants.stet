@@ -4,7 +4,7 @@
 // version at a time, until they match. Asking for the newest again could go on forever on a busy
 // night, since each new version may put another page behind.
 import ./histories { Change, History }
-import ./messages { Message, Order, OrderId, Output, PlantId, Wanted }
+import ./messages { Message, Order, OrderId, Output, PlantId, Report, Wanted }
 import ./revisions { Page }
 import ./versions { Version }
 
@@ -22,6 +22,7 @@ pub type Plant {
   ticks_spent: Int = 0,  // This is saved, or a plant that kept crashing would never give up.
   progress: Progress = Progress {},
 }
+  claim if @pending is some(order) { order.id.plant == @id and 0 <= @ticks_spent < patience }
   claim every method { @id == old @id }
 
 pub fn Plant.new(id: PlantId) -> Plant {
@@ -31,6 +32,7 @@ pub fn Plant.new(id: PlantId) -> Plant {
 }
 
 pub fn Plant.restart(edit self) {
+  claim @keeps_order(old self)
   claim every history: History {
     if (old self).fits(history) { @fits(history) }
   }
@@ -43,6 +45,7 @@ pub fn Plant.order(edit self, pages: [Page]) -> Output {
   claim @pending is some(order)
     and order.pages == pages
     and order.id.plant == @id
+    and @ticks_left() == patience
     and result.report is none
   claim every history: History {
     every floors: List<Int> {
@@ -62,6 +65,7 @@ pub fn Plant.order(edit self, pages: [Page]) -> Output {
 }
 
 pub fn Plant.receive(edit self, id: OrderId, version: Version) -> Output {
+  claim @answers_or_keeps(old self, result.report)
   claim every history: History {
     if (old self).fits(history) and history.backs_version(id, version) {
       @fits(history) and history.backs_output(result)
@@ -85,6 +89,8 @@ pub fn Plant.receive(edit self, id: OrderId, version: Version) -> Output {
 
 // Asks again for whatever hasn't come, or gives up.
 pub fn Plant.tick(edit self) -> Output {
+  claim @answers_or_keeps(old self, result.report)
+  claim @pending is none or @ticks_left() == (old self).ticks_left() - 1
   claim every history: History {
     if (old self).fits(history) { @fits(history) and history.backs_output(result) }
   }
@@ -140,7 +146,18 @@ fn Progress.requests(self, id: OrderId) -> List<Message> {
   @awaited.map((page, wanted) => Message.to_server(page, :fetch(id, wanted)))
 }
 
-// The rest of this file says how a plant's state relates to the cluster's history.
+// The rest of this file says what a plant owes, and how its state relates to the cluster's history.
+
+pub spec fn Plant.ticks_left(self) -> Int { patience - @ticks_spent }
+
+pub spec fn Plant.keeps_order(self, before: Plant) -> Bool {
+  @pending == before.pending and @ticks_left() <= before.ticks_left()
+}
+
+pub spec fn Plant.answers_or_keeps(self, before: Plant, report: Report?) -> Bool {
+  if report is none { return @keeps_order(before) }
+  before.pending is some(order) and messages.answered_order(report) == order and @pending is none
+}
 
 pub spec fn Plant.fits(self, history: History) -> Bool {
   every id: OrderId {

@@ -53,6 +53,8 @@ pub spec fn have_one_source(story: Text, a: Version, b: Version, log: [Revision]
 pub spec fn Cluster.comes_after(self, earlier: Cluster) -> Bool {
   earlier.history.log.is_prefix_of(@history.log)
     and @servers.size == earlier.servers.size
+    and @publishers.size == earlier.publishers.size
+    and @plants.size == earlier.plants.size
     and every index, server in @servers {
       server.current.number >= earlier.servers[index].current.number
     }
@@ -142,4 +144,42 @@ pub proof fn has_the_pages_ordered(
   require ordered.has_just_taken(order), named.id == order.id
   require accepted.comes_after(ordered), accepted.bears_out(:accepted(named, edition))
   claim edition.map(version => version.page) == order.pages
+}
+
+// Rule 6, and the same for revisions. A step only reports on work that was pending, which then
+// isn't. It drops and changes no other work, so nothing is reported twice or ends without a report.
+pub spec fn Cluster.accounts_for_work(self, before: Cluster, report: Report?) -> Bool {
+  answered = messages.answered_order(report)
+  reported = messages.reported_revision(report)
+  @keeps_orders(before, besides: answered?.id.plant)
+    and @keeps_revisions(before, besides: reported?.id.publisher)
+    and if answered is some(order) {
+      before.plants.get(order.id.plant - 1)?.pending == order
+        and @plants.get(order.id.plant - 1)?.pending is none
+    }
+    and if reported is some(revision) {
+      before.publishers.get(revision.id.publisher - 1)?.pending == revision
+        and @publishers.get(revision.id.publisher - 1)?.pending is none
+    }
+}
+
+// Each plant has the order that it had, and no more time for it.
+pub spec fn Cluster.keeps_orders(self, before: Cluster, besides: PlantId?) -> Bool {
+  @plants.size == before.plants.size and every index, plant in @plants {
+    plant.id == besides or plant.keeps_order(before.plants[index])
+  }
+}
+
+pub spec fn Cluster.keeps_revisions(self, before: Cluster, besides: PublisherId?) -> Bool {
+  @publishers.size == before.publishers.size and every index, publisher in @publishers {
+    publisher.id == besides or publisher.pending == before.publishers[index].pending
+  }
+}
+
+// Rule 6. `tick` claims to use up one of these, and nothing gives one back. So an order is answered
+// by its plant's 50th tick, however often the plant crashes.
+pub proof fn no_order_waits_forever(cluster: Cluster) {
+  claim every plant in cluster.plants {
+    if plant.pending is not none { 1 <= plant.ticks_left() <= 50 }
+  }
 }

@@ -1,6 +1,6 @@
 // The rules of a publisher, which sends out one revision at a time.
 import ./histories { Change, History }
-import ./messages { Answer, Message, Output }
+import ./messages { Answer, Message, Output, Report }
 import ./revisions { Correction, Page, PublisherId, Revision, RevisionId }
 
 type Phase =
@@ -15,6 +15,7 @@ pub type Publisher {
   pub readonly pending: Revision? = none,
   phase: Phase = :reserving(0),
 }
+  claim if @pending is some(revision) { revision.id.publisher == @id }
   claim every method { @id == old @id }
 
 pub fn Publisher.new(id: PublisherId) -> Publisher {
@@ -25,6 +26,7 @@ pub fn Publisher.new(id: PublisherId) -> Publisher {
 
 // It starts the pending revision over, and the servers' answers tell it how far that had got.
 pub fn Publisher.restart(edit self) {
+  claim @pending == old @pending
   claim every history: History {
     if (old self).fits(history) { @fits(history) }
   }
@@ -53,6 +55,7 @@ pub fn Publisher.submit(edit self, correction: Correction) -> Output {
 }
 
 pub fn Publisher.receive(edit self, answer: Answer) -> Output {
+  claim @reports_or_keeps(old self, result.report)
   claim every history: History {
     if (old self).fits(history) and history.backs_answer(answer) {
       @fits(history) and history.backs_output(result)
@@ -73,6 +76,7 @@ pub fn Publisher.receive(edit self, answer: Answer) -> Output {
 
 // Sends again whatever hasn't been answered.
 pub fn Publisher.tick(self) -> Output {
+  claim result.report is none
   claim every history: History {
     if @fits(history) { history.backs_output(result) }
   }
@@ -123,7 +127,15 @@ fn requests(revision: Revision, phase: Phase) -> List<Message> {
   }
 }
 
-// The rest of this file says how a publisher's state relates to the cluster's history.
+// The rest of this file says what a publisher owes, and how its state relates to the cluster's
+// history.
+
+pub spec fn Publisher.reports_or_keeps(self, before: Publisher, report: Report?) -> Bool {
+  if report is none { return @pending == before.pending }
+  before.pending is some(revision)
+    and messages.reported_revision(report) == revision
+    and @pending is none
+}
 
 pub spec fn Publisher.fits(self, history: History) -> Bool {
   every id: RevisionId {
