@@ -9,7 +9,7 @@ import ./revisions { Correction, Page, PublisherId, Revision, RevisionId }
 import ./servers { Server }
 import ./versions { Version }
 
-part promises, proofs/clusters
+part promises, progress, proofs/clusters
 
 pub type Node = server(Page) | publisher(PublisherId) | plant(PlantId)
 
@@ -34,6 +34,9 @@ pub type Cluster {
   claim every index, plant in @plants { plant.id == index + 1 and plant.fits(@history) }
   claim every _, message in @in_flight { @history.backs(message) }
   claim every method { @comes_after(old self) }
+  claim every method {
+    every index, server in @servers { server.gains_no_time((old @servers)[index]) }
+  }
   claim every method except [submit] { @history.submitted == (old @history).submitted }
   claim every pub method except [submit, order, deliver, tick] {
     @accounts_for_work(old self, none)
@@ -95,6 +98,10 @@ pub fn Cluster.order(edit self, plant: PlantId, pages: [Page]) -> Effects {
 
 // The message stays in flight until it's discarded, so it can be delivered again.
 pub fn Cluster.deliver(edit self, ticket: Ticket) -> Effects {
+  claim if (old @in_flight).get(ticket) is some(:to_server(page, request)) {
+    result.sent.size <= 1 and @has_stepped(old self, page, request, @first_message(result.sent))
+  }
+
   claim @accounts_for_work(old self, result.report)
   claim if result.report is some(report) { @bears_out(report) }
 
@@ -110,6 +117,10 @@ pub fn Cluster.deliver(edit self, ticket: Ticket) -> Effects {
 pub fn Cluster.discard(edit self, ticket: Ticket) { @in_flight.swap_remove(ticket) }
 
 pub fn Cluster.tick(edit self, node: Node) -> Effects {
+  claim if node is :server(page) {
+    result.sent.size <= 1 and @has_stepped(old self, page, none, @first_message(result.sent))
+  }
+
   claim @accounts_for_work(old self, result.report)
   claim if node is :plant(id) and @plants[id - 1].pending is not none {
     @plants[id - 1].ticks_left() < (old @plants)[id - 1].ticks_left()
@@ -139,6 +150,7 @@ pub fn Cluster.restart(edit self, node: Node) {
 fn Cluster.step_server(edit self, page: Page, request: Request?) -> Output {
   proved require if request is some(given) { @history.backs_request(page, given) }
   claim @history.backs_output(result) and result.report is none
+  claim result.messages.size <= 1 and @has_stepped(old self, page, request, result.messages.first())
 
   spec before = self
   edit server = @servers[page - 1]
@@ -151,13 +163,16 @@ fn Cluster.step_server(edit self, page: Page, request: Request?) -> Output {
 
 fn Cluster.send(edit self, output: Output) -> Effects {
   proved require @history.backs_output(output)
-  claim identical(result.report, output.report)
+  claim identical(result.report, output.report) and @has_sent(result.sent, output.messages)
   claim if result.report is some(report) { @bears_out(report) } by {
     if result.report is some(made) { reports_are_true(self, made) }
   }
 
   var sent = List<Ticket>()
-  for message in output.messages {
+  for index, message in output.messages {
+    invariant @has_sent(sent, output.messages[..index])
+    invariant every ticket in sent { ticket < @next_ticket }
+
     @in_flight[@next_ticket] = message
     sent.push(@next_ticket)
     @next_ticket += 1

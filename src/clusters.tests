@@ -205,3 +205,12 @@ test "whatever has happened, the servers can settle it alone, and then everyone 
   expect game.cluster.plants.all(plant => plant.pending is none)
   game.audit.check_answered()
 }
+
+// Its claims are about the calls that return, so this shows that they do.
+test "the run that's proved to settle a cluster gets to its end" (moves: [Move; 120]) {
+  var game = Game {}
+  for move in moves { game.play(move) }
+  let_servers_settle(edit game.cluster)
+  for server in game.cluster.servers { game.audit.check_page(server.current) }
+  expect game.audit.check_settled() succeeds
+}

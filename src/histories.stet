@@ -133,6 +133,11 @@ pub spec fn History.has_reserved(self, revision: Revision) -> Bool {
   every part in revision.correction.parts { @reserved.has((revision.id, part.page)) }
 }
 
+// Its deciding page has reserved it, and so will decide it sooner or later.
+pub spec fn History.has_reached_decider(self, revision: Revision) -> Bool {
+  @reserved.has((revision.id, revision.deciding_page()))
+}
+
 pub spec fn History.is_published(self, id: RevisionId) -> Bool {
   @is_committed(id)
     and @submitted.get(id) is some(revision)
@@ -162,7 +167,9 @@ pub spec fn History.backs(self, message: Message) -> Bool {
 
 pub spec fn History.backs_request(self, page: Page, request: Request) -> Bool {
   match request {
-    :prepare(revision) => @is_submitted(revision) and revision.covers(page)
+    :prepare(revision) => @is_submitted(revision)
+      and revision.covers(page)
+      and (page == revision.deciding_page() or @has_reached_decider(revision))
     :commit(id) => @is_committed(id)
       or (@submitted.get(id) is some(revision)
         and page == revision.deciding_page()

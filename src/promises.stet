@@ -121,7 +121,7 @@ pub proof fn pages_follow_one_log(cluster: Cluster) {
 }
 
 // Half of rule 5. Once a revision is on one page, each of its other pages has it or is holding it.
-// That those pages then apply it is only tested.
+// `let_servers_settle` shows that they can then apply it.
 pub proof fn can_always_be_finished(cluster: Cluster, version: Version, revision: Revision) {
   require version.shows(cluster.history.log, revision)
   claim every server in cluster.servers {
@@ -130,6 +130,33 @@ pub proof fn can_always_be_finished(cluster: Cluster, version: Version, revision
     }
   } by {
     servers.shows_or_awaits(server, cluster.history, revision)
+  }
+}
+
+// Rule 5. Each revision that got as far as a page was abandoned, or is on all of its pages.
+pub spec fn Cluster.has_nothing_half_done(self) -> Bool {
+  every server in @servers {
+    every id: RevisionId {
+      if @history.reserved.has((id, server.page())) { @history.decisions.has(id) }
+    }
+      and every revision in @history.log {
+        if revision.covers(server.page()) { server.current.shows(@history.log, revision) }
+      }
+  }
+}
+
+pub proof fn settled_once_free(cluster: Cluster) {
+  require every server in cluster.servers { server.reserved_for is none }
+  claim cluster.has_nothing_half_done()
+}
+
+// Rule 5. Each tick uses up one of these, and nothing gives one back. So a deciding page holds a
+// revision for at most 20 of its ticks for each page that the revision covers.
+pub proof fn no_decision_waits_forever(cluster: Cluster) {
+  claim every server in cluster.servers {
+    if server.reserved_for is some(revision) and revision.deciding_page() == server.page() {
+      1 <= server.ticks_left() <= 20 * revision.correction.parts.size
+    }
   }
 }
 

@@ -31,6 +31,7 @@ pub type Server {
   closed: Map<PublisherId, Closed> = Map(),
   ticks_reserved: Int = 0,
 }
+  claim @ticks_reserved >= 0
 
 pub fn Server.new(page: Page) -> Server {
   claim result.page() == page and result.fits(History.empty())
@@ -41,7 +42,8 @@ pub fn Server.new(page: Page) -> Server {
 pub fn Server.page(self) -> Page { @current.page }
 
 pub fn Server.receive(edit self, request: Request) -> Message? {
-  claim @page() == old @page()
+  claim @page() == old @page() and @gains_no_time(old self)
+  claim @does_its_part(old self, request, result)
   claim every history: History {
     if history.is_sound() and (old self).fits(history) and history.backs_request(@page(), request) {
       is_safe_step(history, old self, self, result)
@@ -67,7 +69,8 @@ pub fn Server.receive(edit self, request: Request) -> Message? {
 }
 
 pub fn Server.tick(edit self) -> Message? {
-  claim @page() == old @page()
+  claim @page() == old @page() and @gains_no_time(old self)
+  claim @presses_on(old self, result)
   claim every history: History {
     if history.is_sound() and (old self).fits(history) {
       is_safe_step(history, old self, self, result)
@@ -168,7 +171,47 @@ fn Server.find(self, wanted: Wanted) -> Version? {
   @earlier.first_where(version => version.number > number) else @current
 }
 
-// The rest of this file says how a server's state relates to the cluster's history.
+// The rest of this file says what a server owes, and how its state relates to the cluster's
+// history.
+
+// Returns 0 if it isn't waiting for a revision that's its own to decide.
+pub spec fn Server.ticks_left(self) -> Int {
+  revision = @reserved_for else return 0
+  if revision.deciding_page() != @page() { return 0 }
+  max(patience_per_page * revision.correction.parts.size - @ticks_reserved, 1)
+}
+
+// A reservation may end, but it's never prolonged or swapped for another.
+pub spec fn Server.gains_no_time(self, before: Server) -> Bool {
+  before.reserved_for is none
+    or @reserved_for is none
+    or (@reserved_for == before.reserved_for and @ticks_left() <= before.ticks_left())
+}
+
+// At each tick, a page that's reserved counts down to its own decision, or asks for another's.
+pub spec fn Server.presses_on(self, before: Server, sent: Message?) -> Bool {
+  revision = before.reserved_for else return @reserved_for is none and sent is none
+  if revision.deciding_page() == @page() {
+    @ticks_left() == before.ticks_left() - 1 and sent is none | some(:to_publisher(_))
+  } else {
+    sent == :to_server(revision.deciding_page(), :ask(revision.id, @page()))
+  }
+}
+
+// It acts on a decision, and answers a question whenever it can.
+pub spec fn Server.does_its_part(self, before: Server, request: Request, sent: Message?) -> Bool {
+  match request {
+    :prepare(_) => true
+    :commit(id) | :abandon(id) => if before.is_reserved_for(id) { @reserved_for is none }
+    :ask(id, asker) => identical(self, before)
+      and if @has_closed(id) {
+        sent == :to_server(asker, :commit(id)) or sent == :to_server(asker, :abandon(id))
+      } else {
+        sent is none
+      }
+    :fetch(_, _) => identical(self, before)
+  }
+}
 
 pub spec fn change_between(before: Server, after: Server) -> Change {
   page = before.page()
@@ -215,6 +258,7 @@ pub spec fn Server.reservation_fits(self, history: History) -> Bool {
     and revision.covers(@page())
     and not @has_closed(revision.id)
     and history.reserved.has((revision.id, @page()))
+    and history.has_reached_decider(revision)
     and if revision.deciding_page() == @page() { history.is_undecided(revision) }
 }
 

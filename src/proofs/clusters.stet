@@ -78,3 +78,9 @@ proof fn matching_is_whole(a: Version, b: Version, log: [Revision]) {
     versions.latest_is_in(versions.covering(log, a.page)[..a.number], story)
   }
 }
+
+spec fn Cluster.has_sent(self, tickets: [Ticket], sent: [Message]) -> Bool {
+  tickets.size == sent.size and every index, ticket in tickets {
+    @in_flight.get(ticket) is some(message) and identical(message, sent[index])
+  }
+}
