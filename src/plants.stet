@@ -5,7 +5,7 @@
 // night, since each new version may put another page behind.
 import ./histories { Change, History }
 import ./messages { Message, Order, OrderId, Output, PlantId, Report, Wanted }
-import ./revisions { Page }
+import ./revisions { Page, Revision }
 import ./versions { Version }
 
 // How many ticks a plant spends on an order before it reports failure.
@@ -47,6 +47,7 @@ pub fn Plant.order(edit self, pages: [Page]) -> Output {
     and order.id.plant == @id
     and @ticks_left() == patience
     and result.report is none
+  claim @is_starting(result.messages)
   claim every history: History {
     every floors: List<Int> {
       if (old self).fits(history) and @pending is some(order) {
@@ -66,6 +67,7 @@ pub fn Plant.order(edit self, pages: [Page]) -> Output {
 
 pub fn Plant.receive(edit self, id: OrderId, version: Version) -> Output {
   claim @answers_or_keeps(old self, result.report)
+  claim every history: History { @collects(old self, id, version, result.report, history.log) }
   claim every history: History {
     if (old self).fits(history) and history.backs_version(id, version) {
       @fits(history) and history.backs_output(result)
@@ -76,6 +78,16 @@ pub fn Plant.receive(edit self, id: OrderId, version: Version) -> Output {
   if id != order.id or not @progress.awaits(version) { return Output {} }
   @progress.hold(version)
   if not @progress.awaited.is_empty() { return Output {} }
+
+  prove every history: History {
+    every page: Page {
+      if @progress.is_up_to_date(history.log) { not versions.lags(page, @progress.held) }
+    }
+  } by {
+    if @progress.is_up_to_date(history.log) {
+      versions.none_lags(@progress.held, history.log, page)
+    }
+  }
 
   behind = versions.pages_behind(@progress.held)
   if behind.is_empty() {
@@ -104,6 +116,7 @@ pub fn Plant.tick(edit self) -> Output {
 
 fn Progress.new(order: Order) -> Progress {
   claim result.held.is_empty() and every _, wanted in result.awaited { wanted is :newest }
+  claim every page: Page { result.awaited.has(page) == order.pages.has(page) }
 
   var progress = Progress {}
   for page in order.pages { progress.awaited[page] = :newest }
@@ -157,6 +170,50 @@ pub spec fn Plant.keeps_order(self, before: Plant) -> Bool {
 pub spec fn Plant.answers_or_keeps(self, before: Plant, report: Report?) -> Bool {
   if report is none { return @keeps_order(before) }
   before.pending is some(order) and messages.answered_order(report) == order and @pending is none
+}
+
+pub spec fn Plant.awaits(self, page: Page) -> Bool {
+  @pending is not none and @progress.awaited.has(page)
+}
+
+// It holds no page yet, and these messages ask for the newest version of each.
+pub spec fn Plant.is_starting(self, sent: [Message]) -> Bool {
+  order = @pending else return false
+  @progress.held.is_empty()
+    and not @progress.awaited.is_empty()
+    and every page, wanted in @progress.awaited {
+      wanted is :newest and sent.has(:to_server(page, :fetch(order.id, :newest)))
+    }
+    and every message in sent {
+      message is :to_server(_, :fetch(id, :newest)) and id == order.id
+    }
+}
+
+// It's waiting for some pages, and those that it has are up to date.
+pub spec fn Plant.is_on_course(self, log: [Revision]) -> Bool {
+  @pending is not none and not @progress.awaited.is_empty() and @progress.is_up_to_date(log)
+}
+
+// A plant that only gets up-to-date pages takes each one, and accepts them once it has them all.
+pub spec fn Plant.collects(
+  self,
+  before: Plant,
+  id: OrderId,
+  version: Version,
+  report: Report?,
+  log: [Revision],
+) -> Bool {
+  if before.is_on_course(log) and before.pending?.id == id and version.is_up_to_date(log) {
+    report is some(:accepted(_, _))
+      or (report is none and @is_on_course(log) and every page: Page {
+        if @awaits(page) { before.awaits(page) and page != version.page }
+      })
+  }
+}
+
+spec fn Progress.is_up_to_date(self, log: [Revision]) -> Bool {
+  every page, version in @held { version.page == page and version.is_up_to_date(log) }
+    and every _, wanted in @awaited { wanted is :newest }
 }
 
 pub spec fn Plant.fits(self, history: History) -> Bool {

@@ -209,7 +209,10 @@ pub spec fn Server.does_its_part(self, before: Server, request: Request, sent: M
       } else {
         sent is none
       }
-    :fetch(_, _) => identical(self, before)
+    :fetch(order, wanted) => identical(self, before)
+      and if wanted is :newest {
+        sent is some(:to_plant(id, version)) and id == order and identical(version, @current)
+      }
   }
 }
 

@@ -52,6 +52,8 @@ pub fn pages_behind(versions: Map<Page, Version>) -> Set<Page> {
     }
   }
 
+  claim every page in result { lags(page, versions) }
+
   var behind = Set<Page>()
   for page, version in versions {
     invariant every done, other in versions {
@@ -119,6 +121,17 @@ pub spec fn Version.is_one_after(self, before: Version, revision: Revision) -> B
     and every other: Page {
       @shared_with(other) == before.shared_with(other) + if revision.covers(other) { 1 } else { 0 }
     }
+}
+
+// It has every revision in the log that covers its page.
+pub spec fn Version.is_up_to_date(self, log: [Revision]) -> Bool {
+  @follows(log) and @number == covering(log, @page).size
+}
+
+// Another of the versions has more of the revisions that it shares with this page.
+pub spec fn lags(page: Page, versions: Map<Page, Version>) -> Bool {
+  version = versions.get(page) else return false
+  any other_page, other in versions { version.shared_with(other_page) < other.shared_with(page) }
 }
 
 spec fn Version.leaves_none_behind(self, page: Page, versions: Map<Page, Version>) -> Bool {

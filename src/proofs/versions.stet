@@ -73,3 +73,14 @@ pub proof fn still_shows(
   require after.page == before.page, after.number >= before.number
   claim after.shows(longer, revision)
 }
+
+pub proof fn none_lags(versions: Map<Page, Version>, log: [Revision], page: Page) {
+  require every held, version in versions { version.page == held and version.is_up_to_date(log) }
+  claim not lags(page, versions)
+
+  prove every other_page, _ in versions {
+    covering(covering(log, page), other_page) == covering(covering(log, other_page), page)
+  } by {
+    covering_commutes(log, page, other_page)
+  }
+}
