@@ -33,6 +33,8 @@ pub type Cluster {
   }
   claim every index, plant in @plants { plant.id == index + 1 and plant.fits(@history) }
   claim every _, message in @in_flight { @history.backs(message) }
+  claim every ticket, _ in @in_flight { ticket < @next_ticket }
+  claim every method except [discard] { @keeps_messages(old self) }
   claim every method { @comes_after(old self) }
   claim every method {
     every index, server in @servers { server.gains_no_time((old @servers)[index]) }
@@ -87,6 +89,7 @@ pub fn Cluster.order(edit self, plant: PlantId, pages: [Page]) -> Effects {
     and order.pages == pages
     and @has_just_taken(order)
   claim @keeps_orders(old self, besides: plant) and @keeps_revisions(old self, besides: none)
+  claim identical(@servers, old @servers) and @has_asked_for_pages(plant, result.sent)
 
   spec before = self
   output = @plants[plant - 1].order(pages)
@@ -98,6 +101,10 @@ pub fn Cluster.order(edit self, plant: PlantId, pages: [Page]) -> Effects {
 
 // The message stays in flight until it's discarded, so it can be delivered again.
 pub fn Cluster.deliver(edit self, ticket: Ticket) -> Effects {
+  claim if (old @in_flight).get(ticket) is some(:to_plant(order, version)) {
+    @has_collected(old self, order, version, result.report)
+  }
+
   claim if (old @in_flight).get(ticket) is some(:to_server(page, request)) {
     result.sent.size <= 1 and @has_stepped(old self, page, request, @first_message(result.sent))
   }
@@ -171,7 +178,8 @@ fn Cluster.send(edit self, output: Output) -> Effects {
   var sent = List<Ticket>()
   for index, message in output.messages {
     invariant @has_sent(sent, output.messages[..index])
-    invariant every ticket in sent { ticket < @next_ticket }
+    invariant every ticket, _ in @in_flight { ticket < @next_ticket }
+    invariant @keeps_messages(old self)
 
     @in_flight[@next_ticket] = message
     sent.push(@next_ticket)

@@ -206,11 +206,17 @@ test "whatever has happened, the servers can settle it alone, and then everyone 
   game.audit.check_answered()
 }
 
-// Its claims are about the calls that return, so this shows that they do.
-test "the run that's proved to settle a cluster gets to its end" (moves: [Move; 120]) {
+// Their claims are about the calls that return, so this shows that they do.
+test "the runs that are proved to settle a cluster and fetch its pages get to their ends" (
+  moves: [Move; 120],
+) {
   var game = Game {}
   for move in moves { game.play(move) }
   let_servers_settle(edit game.cluster)
   for server in game.cluster.servers { game.audit.check_page(server.current) }
   expect game.audit.check_settled() succeeds
+
+  for _ in 0..plants.patience { _ = game.cluster.tick(:plant(1)) }
+  expect fetch_in_peace(edit game.cluster, 1, [3, 1, 3]) is some(:accepted(_, edition))
+    and edition == [3, 1, 3].map(page => game.cluster.servers[page - 1].current)
 }

@@ -204,7 +204,7 @@ pub spec fn Plant.collects(
   log: [Revision],
 ) -> Bool {
   if before.is_on_course(log) and before.pending?.id == id and version.is_up_to_date(log) {
-    report is some(:accepted(_, _))
+    (report is some(:accepted(order, _)) and before.pending == order)
       or (report is none and @is_on_course(log) and every page: Page {
         if @awaits(page) { before.awaits(page) and page != version.page }
       })

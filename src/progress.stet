@@ -64,6 +64,100 @@ fn ask_decider(edit cluster: Cluster, page: Page) {
   _ = cluster.deliver(decision)
 }
 
+// Rule 6. No page is reserved, and the order's messages get through.
+pub fn fetch_in_peace(edit cluster: Cluster, plant: PlantId, pages: [Page]) -> Report? {
+  require every page in pages { 1 <= page <= cluster.servers.size }
+  proved require every server in cluster.servers { server.reserved_for is none }
+  claim terminates
+  claim result is some(:accepted(_, edition)) and edition.map(version => version.page) == pages
+
+  requests = cluster.order(plant, pages).sent
+  spec ordered = cluster
+  for index, request in requests {
+    invariant identical(cluster.servers, ordered.servers) and cluster.keeps_messages(ordered)
+    invariant cluster.plants.size == ordered.plants.size
+    invariant cluster.plants[plant - 1].pending == ordered.plants[plant - 1].pending
+    invariant cluster.plants[plant - 1].is_on_course(cluster.history.log)
+    invariant every page: Page {
+      if cluster.plants[plant - 1].awaits(page) {
+        any later in index..requests.size {
+          ordered.in_flight.get(requests[later]) is some(:to_server(to, _)) and to == page
+        }
+      }
+    }
+
+    if fetch_page(edit cluster, plant, request) is some(report) { return report }
+  }
+
+  none
+}
+
+fn fetch_page(edit cluster: Cluster, plant: PlantId, request: Ticket) -> Report? {
+  proved require every server in cluster.servers { server.reserved_for is none }
+  proved require 1 <= plant <= cluster.plants.size
+    and cluster.plants[plant - 1].is_on_course(cluster.history.log)
+  proved require cluster.in_flight.get(request) is some(:to_server(_, :fetch(id, :newest)))
+    and cluster.plants[plant - 1].pending?.id == id
+  claim terminates
+  claim identical(cluster.servers, (old cluster).servers) and cluster.keeps_messages(old cluster)
+  claim cluster.plants.size == (old cluster).plants.size
+  claim if result is some(report) {
+    report is :accepted(order, _)
+      and (old cluster).plants[plant - 1].pending == order
+      and cluster.bears_out(report)
+  } else {
+    cluster.plants[plant - 1].pending == (old cluster).plants[plant - 1].pending
+      and cluster.plants[plant - 1].is_on_course(cluster.history.log)
+      and every page: Page {
+        if cluster.plants[plant - 1].awaits(page) {
+          (old cluster).plants[plant - 1].awaits(page)
+            and recipient((old cluster).in_flight[request]) != :server(page)
+        }
+      }
+  }
+
+  [reply] = cluster.deliver(request).sent else return none
+  cluster.deliver(reply).report
+}
+
+// The rest of this file says what a step does, in as much detail as those proofs need.
+
+pub spec fn Cluster.keeps_messages(self, before: Cluster) -> Bool {
+  every ticket, message in before.in_flight {
+    @in_flight.get(ticket) is some(kept) and identical(kept, message)
+  }
+}
+
+spec fn Cluster.has_asked_for_pages(self, id: PlantId, tickets: [Ticket]) -> Bool {
+  plant = @plants.get(id - 1) else return false
+  plant.is_on_course(@history.log)
+    and every ticket in tickets {
+      @in_flight.get(ticket) is some(:to_server(_, :fetch(order, :newest)))
+        and plant.pending?.id == order
+    }
+    and every page: Page {
+      if plant.awaits(page) {
+        any index in 0..tickets.size {
+          @in_flight.get(tickets[index]) is some(:to_server(to, _)) and to == page
+        }
+      }
+    }
+}
+
+spec fn Cluster.has_collected(
+  self,
+  before: Cluster,
+  order: OrderId,
+  version: Version,
+  report: Report?,
+) -> Bool {
+  plant = @plants.get(order.plant - 1) else return false
+  was = before.plants.get(order.plant - 1) else return false
+  identical(@servers, before.servers)
+    and @history.log == before.history.log
+    and plant.collects(was, order, version, report, @history.log)
+}
+
 // The page's server has taken this request, or a tick if there's none, and sent this message.
 spec fn Cluster.has_stepped(
   self,
@@ -75,6 +169,8 @@ spec fn Cluster.has_stepped(
   server = @servers.get(page - 1) else return false
   was = before.servers.get(page - 1) else return false
   @keeps_servers(before, besides: page)
+    and identical(@plants, before.plants)
+    and (request is not some(:fetch(_, _)) or @history.log == before.history.log)
     and if request is some(given) {
       server.does_its_part(was, given, sent)
     } else {
