@@ -67,8 +67,10 @@ test "an order has to be answered, and only once" {
 }
 
 test "an edition with a version that its server never had is caught" {
-  var audit = applied_to([])
+  var audit = applied_to([]), same_text = applied_to([1, 2])
   expect audit.check_report(:accepted(order, [fresh(1), fresh(2)])) fails :wrong_text(1)
+  renumbered = fresh(1).revised(flood)
+  expect same_text.check_report(:accepted(order, [renumbered, fresh(2)])) fails :wrong_text(1)
 }
 
 test "a page that goes back to an earlier revision, or miscounts its versions, is caught" {
@@ -77,6 +79,11 @@ test "a page that goes back to an earlier revision, or miscounts its versions, i
   replayed.check_page(second)
   expect replayed.check_page(second.revised(flood)) fails :wrong_text(1)
   expect skipped.check_page(second) fails :wrong_text(1)
+}
+
+test "a page whose text changes without a new version is caught" {
+  var audit = applied_to([1])
+  expect audit.check_page(blank(1).revised(next_flood)) fails :wrong_text(1)
 }
 
 test "a page that drops one story as it gains another is caught" {
@@ -105,4 +112,48 @@ test "an abandoned revision can't be applied or reported later" {
   audit.check_report(:abandoned(flood))
   expect audit.check_report(:abandoned(flood)) fails :reported_twice(_)
   expect audit.check_page(fresh(1)) fails :abandoned_but_shown(_)
+}
+
+// The page once it has had its share of these revisions.
+fn after(page: Page, log: [Revision]) -> Version {
+  var version = blank(page)
+  for entry in log {
+    if entry.covers(page) { version = version.revised(entry) }
+  }
+
+  version
+}
+
+test "an edition passes just when it's whole and has what was published, in every small paper" {
+  spreads: List<List<Page>> = [[1], [2], [1, 2]]
+  log = List.filled_by(3, index => revision(index + 1, 1, "flood", spreads[each(0..3)]))
+  for published in 0..=3 {
+    var audit = Audit(2)
+    for index, entry in log {
+      audit.note_revision(entry)
+      for page in entry.pages() { audit.check_page(after(page, log[..=index])) }
+    }
+
+    // Publishers needn't report in the order that their revisions were applied.
+    for entry in reverse log[..published] { audit.check_report(:published(entry)) }
+    for front in 0..=3 {
+      for inside in 0..=3 {
+        is_torn = log[min(front, inside)..max(front, inside)].any(entry => entry.pages() == [1, 2])
+        is_stale = log[min(front, published)..published].any(entry => entry.covers(1))
+          or log[min(inside, published)..published].any(entry => entry.covers(2))
+
+        audit.note_order(order)
+        report = Report.accepted(order, [after(1, log[..front]), after(2, log[..inside])])
+        if not is_torn and not is_stale {
+          expect audit.check_report(report) succeeds
+        } else if not is_stale {
+          expect audit.check_report(report) fails :torn(_, _)
+        } else if not is_torn {
+          expect audit.check_report(report) fails :stale(_, _)
+        } else {
+          expect audit.check_report(report) fails :torn(_, _) | :stale(_, _)
+        }
+      }
+    }
+  }
 }
