@@ -86,6 +86,11 @@ fn Night.new(plan: Plan, seed: i128) -> Night {
 }
 
 fn Night.play(edit self, observe: fn(Duration, Event)) {
+  claim if succeeds { audit_found_nothing() }
+  claim if succeeds {
+    Audit.check_settled returned _ and Audit.check_answered returned _
+  }
+
   @run_until(observe, state => state.now >= state.plan.rush)
 
   @stage = :settling
@@ -93,18 +98,33 @@ fn Night.play(edit self, observe: fn(Duration, Event)) {
   @settle(observe)
 
   @stage = :last_orders
-  for plant in 1..=@plan.plants { @order(plant, @newsroom.all_pages()) }
+  for plant in 1..=@plan.plants {
+    invariant audit_found_nothing()
+
+    @order(plant, @newsroom.all_pages())
+  }
+
   @settle(observe)
   @audit.check_settled()
   @audit.check_answered()
   for publisher in @cluster.publishers {
+    invariant audit_found_nothing()
+
     revision = publisher.pending else continue
     observe(@now, :orphaned(revision, @audit.is_on_any_page(revision.id)))
   }
 }
 
+spec fn audit_found_nothing() -> Bool {
+  Audit.check_page never failed and Audit.check_report never failed
+}
+
 fn Night.run_until(edit self, observe: fn(Duration, Event), is_done: fn(Night) -> Bool) {
+  claim if succeeds { audit_found_nothing() }
+
   loop {
+    invariant audit_found_nothing()
+
     @flush(observe)
     if is_done(self) { return }
     @step() catch problem {
@@ -121,6 +141,8 @@ fn Night.flush(edit self, observe: fn(Duration, Event)) {
 
 // Runs until nothing is left to do, and no old message is left that could stir anything up.
 fn Night.settle(edit self, observe: fn(Duration, Event)) {
+  claim if succeeds { audit_found_nothing() }
+
   deadline = @now + @plan.settling_time()
   @run_until(observe, state => state.now > deadline or state.is_settled())
   if not @is_settled() { fail Stall.never_settled }
@@ -157,6 +179,17 @@ fn Night.schedule(edit self, delay: Duration, action: Action) {
 }
 
 fn Night.step(edit self) {
+  claim if succeeds { audit_found_nothing() }
+
+  // No node does anything unwatched.
+  claim if succeeds {
+    Night.follow_up.calls.size
+      == Cluster.deliver.calls.size
+        + Cluster.tick.calls.size
+        + Cluster.submit.calls.size
+        + Cluster.order.calls.size
+  }
+
   next = @agenda.pop(comes_first) else panic("every server has a tick or a restart to come")
   @now = next.time
   match next.action {
@@ -215,6 +248,8 @@ fn Night.submit(edit self, publisher: Int) {
 }
 
 fn Night.order(edit self, plant: Int, pages: [Page]) {
+  claim if succeeds { audit_found_nothing() }
+
   // allow(slow-guard): checking the pages costs less than sending to them.
   effects = @cluster.order(plant, pages)
   order = @cluster.plants[plant - 1].pending else panic("it has just been ordered")
@@ -225,6 +260,9 @@ fn Night.order(edit self, plant: Int, pages: [Page]) {
 
 // Puts what a node sent on the network, and audits what it did.
 fn Night.follow_up(edit self, node: Node, effects: Effects) {
+  claim if succeeds and node is :server(_) { Audit.check_page returned _ }
+  claim if succeeds and effects.report is not none { Audit.check_report returned _ }
+
   for ticket in effects.sent { @transmit(ticket) }
   if node is :server(page) { @audit.check_page(@cluster.servers[page - 1].current) }
   report = effects.report else return
