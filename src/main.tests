@@ -126,3 +126,13 @@ test "the summary counts every kind of outcome that the trace shows" with scenar
     expect out.last_bytes(summary.size) == summary
   })
 }
+
+test "--show prints the last edition that was accepted" with scenarios {
+  with_tool(() => {
+    lines = run_command("--rush 5s --trace --show").stdout.lines()
+    accepted =
+      lines.last_where(line => line.contains(" accepts ")) else panic("each plant gets one")
+    shown = lines.filter(line => line.starts_with("  page ")).map(line => line.trim())
+    expect shown.size == 6 and accepted.ends_with(": {shown.join(", ")}")
+  })
+}

@@ -68,3 +68,11 @@ test "corrections stay inside the paper, and never repeat a text" (seed: u32) {
     expect pages.size > 0 and pages.all(page => 1 <= page <= page_count)
   }
 }
+
+test "stories jump, and share the front page, so that revisions overlap" (seed: u32) {
+  var rng = random.new(seed)
+  stories = Newsroom(20, edit rng).stories
+  expect stories[..3].all(story => story.pages[0] == 1)
+  expect stories[1..3].all(story => story.pages.size > 1)
+  expect stories.all(story => story.pages.size <= most_pages_per_story)
+}

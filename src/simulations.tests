@@ -1,5 +1,5 @@
 import ./audits { Violation }
-import ./messages { OrderId }
+import ./messages { OrderId, Request }
 import ./samples { correction, revision }
 
 const stormy = Plan {
@@ -195,6 +195,19 @@ test "every copy of a message is delivered, and the faults stop when the rush do
   expect calmed_at is some(time) and 20s <= time <= 20100ms
 }
 
+test "a late message really is held up, for longer than any node would wait" {
+  network = Network { ..networks.healthy, late: 20 }
+  var last_sent = Map<Request, Duration>(), longest = 0s
+  for (time, event) in timed_events_of(Plan { ..stormy, network, crashes: 0 }, 1) {
+    if event is :sent(:to_server(_, request), _) { last_sent[request] = time }
+    if event is :delivered(:to_server(_, request)) {
+      longest = max(longest, time - last_sent[request])
+    }
+  }
+
+  expect 6s < longest <= 10s + network.delay
+}
+
 test "with no answers, a plant asks every 100 ms and gives up after 5 s" {
   network = Network { ..networks.healthy, loss: 100 }
   events = timed_events_of(Plan { ..quiet, pages: 1, rush: 10s, network }, 1)
@@ -253,6 +266,14 @@ test "the tampering alone breaks no rule" {
   var night = with_flood(each(0..=5))
   if each(true, false) { night.lose_publisher() }
   expect night.finish() succeeds
+}
+
+test "an orphan is finished just if its commit had arrived" {
+  steps = each(0..=5)
+  var night = with_flood(steps), events = List<Event>()
+  night.lose_publisher()
+  night.play((_, event) => events.push(event))
+  expect events.last() == :orphaned(flood, steps == 5)
 }
 
 test "a page that says what nobody wrote fails the night" {

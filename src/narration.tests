@@ -1,0 +1,25 @@
+import ./messages { OrderId }
+import ./revisions { RevisionId }
+import ./samples { revision }
+
+const order = OrderId { plant: 2, number: 5 }
+const id = RevisionId { publisher: 1, number: 3 }
+
+test describe_violation {
+  :torn(order, id)         => "o2.5 was accepted with only part of r1.3"
+  :stale(order, id)        => "o2.5 was accepted without r1.3, which was published before it"
+  :wrong_pages(order)      => "o2.5 was answered with the wrong pages"
+  :not_ordered(order)      => "o2.5 was answered twice, or never placed"
+  :unanswered(order)       => "o2.5 was never answered"
+  :wrong_text(4)           => "page 4 doesn't say what its revisions wrote"
+  :incomplete(id)          => "r1.3 is missing from one of its pages"
+  :abandoned_but_shown(id) => "r1.3 was reported as abandoned, but is on a page"
+  :reported_twice(id)      => "r1.3 was reported twice"
+}
+
+test "an edition is printed with each page's own text, and its stories in order" {
+  flood = revision(1, 1, "flood", [1, 4])
+  front = Version.blank(1).revised(flood).revised(revision(2, 1, "budget", [1]))
+  expect edition_lines([front, Version.blank(4).revised(flood)])
+    == ["  page 1 v2", "    budget: r2.1", "    flood: r1.1", "  page 4 v1", "    flood: r1.1"]
+}
