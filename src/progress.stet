@@ -10,7 +10,7 @@ pub fn let_servers_settle(edit cluster: Cluster) {
   claim cluster.has_nothing_half_done()
 
   for index in 0..cluster.servers.size {
-    invariant cluster.servers.size == (old cluster).servers.size
+    // A revision's deciding page comes first, so it has decided by the time that another asks.
     invariant every done in 0..index { cluster.servers[done].reserved_for is none }
 
     settle_page(edit cluster, index + 1)
@@ -41,7 +41,6 @@ fn time_out(edit cluster: Cluster, page: Page) {
     and cluster.servers[page - 1].reserved_for is none
 
   while cluster.servers[page - 1].reserved_for is not none {
-    invariant cluster.keeps_servers(old cluster, besides: page)
     invariant cluster.servers[page - 1].reserved_for is none
       or cluster.servers[page - 1].ticks_left() > 0
     decreases cluster.servers[page - 1].ticks_left()

@@ -129,6 +129,7 @@ pub proof fn can_always_be_finished(cluster: Cluster, version: Version, revision
       server.current.shows(cluster.history.log, revision) or server.reserved_for == revision
     }
   } by {
+    // The only committed revision that a page can lack is the one that it's reserved for.
     servers.shows_or_awaits(server, cluster.history, revision)
   }
 }

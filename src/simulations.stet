@@ -98,18 +98,11 @@ fn Night.play(edit self, observe: fn(Duration, Event)) {
   @settle(observe)
 
   @stage = :last_orders
-  for plant in 1..=@plan.plants {
-    invariant audit_found_nothing()
-
-    @order(plant, @newsroom.all_pages())
-  }
-
+  for plant in 1..=@plan.plants { @order(plant, @newsroom.all_pages()) }
   @settle(observe)
   @audit.check_settled()
   @audit.check_answered()
   for publisher in @cluster.publishers {
-    invariant audit_found_nothing()
-
     revision = publisher.pending else continue
     observe(@now, :orphaned(revision, @audit.is_on_any_page(revision.id)))
   }

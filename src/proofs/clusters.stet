@@ -29,6 +29,7 @@ proof fn others_still_fit(cluster: Cluster, change: Change) {
       publisher.fits(next)
     }
   } by {
+    // A publisher only relies on reservations and decisions, and the history keeps those.
     publishers.still_fits(publisher, cluster.history, change)
   }
 
