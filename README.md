@@ -47,14 +47,45 @@ restarts. `src/promises.stet` states them.
 - Each page, on a server or in an edition, says just what its revisions wrote. Those were all
   submitted, each is applied once, and all pages take them in the same order.
 - Once a revision is on one page, each of its other pages has it or is reserved for it.
+- An edition has just the pages that were ordered, in that order.
+- A report is about the very order or revision that its node was given. None is reported twice, or
+  dropped without a report.
+- A plant answers each order by its 50th tick. The server of a revision's first page holds it for at
+  most 20 ticks for each page that it covers. No message or crash gives either more time.
 
-The proofs are of the simulated cluster. There a node's step is atomic, what it has saved survives a
-crash, and no message is forged or corrupted. They don't rule out a panic: indexes, counters and a
-few internal assumptions are checked at run time.
+A cluster also can't get stuck. `src/progress.stet` proves these from any state that it could be in,
+but each for just one order of events, in which nothing else happens meanwhile.
+
+- If the servers get their ticks and hear each other, every page is freed, and every revision that
+  reached a page is abandoned or is on all of its pages. That needs no publisher.
+- If no page is reserved and an order's messages get through, the plant accepts an edition.
+
+The command's verdict is proved to depend on the audit. The audit is run after each step of a server
+and on each report, and whatever it finds fails the night. A failed night exits with 1. The verdict,
+"every rule held", comes only after as many nights as were asked for, each with the audit's closing
+checks.
+
+## What the proofs assume
+
+- **Nothing is really saved.** There's no disk, and a restart just resets the fields that a node is
+  said not to save. A publisher loses how far its revision had got, and a plant loses the pages that
+  it had fetched.
+- **A page server's restart changes nothing at all.** It's taken to have saved all of its state
+  before it sent anything, so a crash only costs it time and messages. That a published revision
+  survives a server's crash is therefore assumed, and is neither proved nor tested. A lost or torn
+  write could break any rule.
+- A node's step is atomic, and no message is forged or corrupted.
+- Nothing panics. Indexes, counters and a few internal assumptions are checked at run time, and the
+  proofs say nothing about a step that fails one of those checks.
 
 ## What's only tested
 
-That anything gets done. Once the faults stop, every revision is finished or abandoned everywhere,
-with or without its publisher, and every order gets an edition or a failure. That's tried on scripted
-crashes, generated schedules and simulated nights. The cleanup, the simulator, the audit and the
-command are only tested too.
+- That revisions get published, and that a publisher that's up gets to make its report. A cluster
+  that abandoned every revision would meet the proofs.
+- That the cluster settles in other orders of events, and that a plant gets a matching set while
+  pages are being revised. That's tried on scripted crashes, generated schedules and simulated nights.
+- The cleanup of old versions.
+- That the audit is shown the right things, and judges them rightly. It's given each kind of broken
+  rule by hand, and compared with a plain definition of torn and stale editions.
+- That a night fails if it doesn't settle. That's tried on nights that were tampered with.
+- That the simulated faults really happen, and all of the command's options and output.

@@ -1,6 +1,6 @@
 // All the nodes, and the messages between them. Whoever drives a Cluster chooses what happens next,
 // and may deliver any message late, again or never, and tick or restart any node at any time.
-// promises.stet says what's proved of all such runs.
+// promises.stet says what's proved of all such runs, and progress.stet that none gets stuck.
 import ./histories { Change, History }
 import ./messages { Message, Order, OrderId, Output, PlantId, Report, Request }
 import ./plants { Plant }
@@ -147,7 +147,7 @@ pub fn Cluster.tick(edit self, node: Node) -> Effects {
 // The node loses all that it hadn't saved. While it's down, it just gets no messages or ticks.
 pub fn Cluster.restart(edit self, node: Node) {
   match node {
-    :server(_) => {}  // It saves everything.
+    :server(_) => {}  // It's assumed to have saved everything, as README.md says.
     :publisher(id) => @publishers[id - 1].restart()
     :plant(id) => @plants[id - 1].restart()
   }

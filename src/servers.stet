@@ -22,8 +22,9 @@ pub const earlier_versions_kept = 8
 // applied everywhere.
 data Closed { number: Int, was_applied: Bool }
 
-// A server saves all of this before it sends anything, so a crash only costs it time and messages.
-// That includes `ticks_reserved`, or a deciding page that kept crashing would never give up.
+// A server is assumed to save all of this before it sends anything, so a crash only costs it time
+// and messages. That includes `ticks_reserved`, or a deciding page that kept crashing would never
+// give up.
 pub type Server {
   pub readonly current: Version,
   earlier: List<Version> = [],  // The oldest is first.
