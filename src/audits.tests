@@ -100,6 +100,13 @@ test "a page that loses a revision, or applies one twice or that nobody sent, is
   expect audit.check_page(wrong[each(0..3)]) fails :wrong_text(1)
 }
 
+test "a new opening with an old continuation is caught, though both pages have both revisions" {
+  var audit = applied_to([1])
+  audit.check_page(fresh(1).revised(next_flood))
+  audit.check_page(blank(2).revised(next_flood))
+  expect audit.check_page(blank(2).revised(next_flood).revised(flood)) fails _
+}
+
 test "a half-applied revision can't be published, abandoned or left" {
   var published = applied_to([1]), abandoned = applied_to([1])
   expect published.check_settled() fails :incomplete(_)
