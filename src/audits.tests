@@ -164,3 +164,45 @@ test "an edition passes just when it's whole and has what was published, in ever
     }
   }
 }
+
+table Spread | pages: List<Page> {
+  jump       | [1, 2]
+  back       | [2, 3]
+  everywhere | [1, 2, 3]
+}
+
+type Third = Int where 0 <= it <= 2
+
+fn agree_on_order(a: [Revision], b: [Revision]) -> Bool {
+  a.filter(entry => b.has(entry)) == b.filter(entry => a.has(entry))
+}
+
+test "pages pass just while they agree on the order of what they share, and no takes are mixed" (
+  spreads: [Spread; 3],
+  steps: [(Third, Third); 30],
+) {
+  sent = List.filled_by(3, at => revision(at + 1, 1, spreads[at].name, spreads[at].pages))
+  var audit = Audit(3), taken = List.filled(3, List<Revision>())
+  for entry in sent { audit.note_revision(entry) }
+  for (which, index) in steps {
+    if not sent[which].covers(index + 1) or taken[index].has(sent[which]) { continue }
+    taken[index].push(sent[which])
+    version = after(index + 1, taken[index])
+    if not taken.all(other => agree_on_order(taken[index], other)) {
+      expect audit.check_page(version) fails _
+      return
+    }
+
+    expect audit.check_page(version) succeeds
+  }
+
+  // Whatever the audit's rules are, a reader must find one take of each story.
+  whole = Order { ..order, pages: [1, 2, 3] }
+  edition = whole.pages.map(page => after(page, taken[page - 1]))
+  audit.note_order(whole)
+  audit.check_report(:accepted(whole, edition)) catch _ { return }
+  for spread in Spread.all {
+    middle = edition[1].stories.get(spread.name)
+    expect spread.pages.all(page => edition[page - 1].stories.get(spread.name) == middle)
+  }
+}
