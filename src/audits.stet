@@ -16,6 +16,7 @@ pub type Violation =
   | incomplete(RevisionId)      // It's published or settled, but is missing from a page.
   | abandoned_but_shown(RevisionId)
   | reported_twice(RevisionId)
+  | out_of_order(RevisionId, RevisionId)  // Two pages took these in opposite orders.
 
 type Tracked {
   revision: Revision,
@@ -81,6 +82,7 @@ pub fn Audit.check_page(edit self, version: Version) {
 
   if tracked.was_published == false { fail Violation.abandoned_but_shown(id) }
   if tracked.is_everywhere() { @partly_applied.swap_remove(id) } else { @partly_applied.add(id) }
+  @check_sequence(id, page)
 }
 
 pub fn Audit.check_report(edit self, report: Report) {
@@ -107,6 +109,15 @@ pub fn Audit.is_on_any_page(self, id: RevisionId) -> Bool {
 }
 
 fn Tracked.is_everywhere(self) -> Bool { @first_versions.size == @revision.correction.parts.size }
+
+// The page has just taken this revision, so it mustn't have one that another page took afterward.
+fn Audit.check_sequence(self, id: RevisionId, page: Page) {
+  for other, number in @revisions[id].first_versions {
+    for later in @pages[other - 1].edits[number..] {
+      if @revisions[later.id].first_versions.has(page) { fail Violation.out_of_order(id, later.id) }
+    }
+  }
+}
 
 fn Audit.check_outcome(edit self, id: RevisionId, was_published: Bool) {
   edit tracked = @revisions[id]

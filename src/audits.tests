@@ -104,7 +104,9 @@ test "a new opening with an old continuation is caught, though both pages have b
   var audit = applied_to([1])
   audit.check_page(fresh(1).revised(next_flood))
   audit.check_page(blank(2).revised(next_flood))
-  expect audit.check_page(blank(2).revised(next_flood).revised(flood)) fails _
+  expect audit.check_page(blank(2).revised(next_flood).revised(flood)) fails Violation.out_of_order(
+    flood.id, next_flood.id,
+  )
 }
 
 test "a half-applied revision can't be published, abandoned or left" {
@@ -189,7 +191,7 @@ test "pages pass just while they agree on the order of what they share, and no t
     taken[index].push(sent[which])
     version = after(index + 1, taken[index])
     if not taken.all(other => agree_on_order(taken[index], other)) {
-      expect audit.check_page(version) fails _
+      expect audit.check_page(version) fails :out_of_order(_, _)
       return
     }
 

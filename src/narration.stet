@@ -101,6 +101,7 @@ pub fn describe_violation(violation: Violation) -> Text {
     :incomplete(id) => "{id} is missing from one of its pages"
     :abandoned_but_shown(id) => "{id} was reported as abandoned, but is on a page"
     :reported_twice(id) => "{id} was reported twice"
+    :out_of_order(a, b) => "two pages took {a} and {b} in opposite orders"
   }
 }
 

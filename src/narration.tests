@@ -4,6 +4,7 @@ import ./samples { revision }
 
 const order = OrderId { plant: 2, number: 5 }
 const id = RevisionId { publisher: 1, number: 3 }
+const other = RevisionId { publisher: 2, number: 1 }
 
 test describe_violation {
   :torn(order, id)         => "o2.5 was accepted with only part of r1.3"
@@ -15,6 +16,7 @@ test describe_violation {
   :incomplete(id)          => "r1.3 is missing from one of its pages"
   :abandoned_but_shown(id) => "r1.3 was reported as abandoned, but is on a page"
   :reported_twice(id)      => "r1.3 was reported twice"
+  :out_of_order(id, other) => "two pages took r1.3 and r2.1 in opposite orders"
 }
 
 test "an edition is printed with each page's own text, and its stories in order" {
