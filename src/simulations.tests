@@ -195,6 +195,11 @@ test "every copy of a message is delivered, and the faults stop when the rush do
   expect calmed_at is some(time) and 20s <= time <= 20100ms
 }
 
+test "no node crashes after a rush that ends between two steps" {
+  events = timed_events_of(Plan { ..quiet, rush: 1ms, crashes: 100 }, 24)
+  expect events.first() == (1ms, :calmed)
+}
+
 test "a late message really is held up, for longer than any node would wait" {
   network = Network { ..networks.healthy, late: 20 }
   var last_sent = Map<Request, Duration>(), longest = 0s
