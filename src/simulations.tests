@@ -192,12 +192,25 @@ test "every copy of a message is delivered, and the faults stop when the rush do
   }
 
   expect copies_sent.has(0) and copies_sent.has(2) and delivered == copies_sent.sum()
-  expect calmed_at is some(time) and 20s <= time <= 20100ms
+  expect calmed_at == 20s
 }
 
 test "no node crashes after a rush that ends between two steps" {
   events = timed_events_of(Plan { ..quiet, rush: 1ms, crashes: 100 }, 24)
   expect events.first() == (1ms, :calmed)
+}
+
+test "the rush lasts just as long as the plan says, and has all the faults and corrections" (
+  seed: u32,
+  rush_ms: u8,
+) {
+  plan = Plan { ..stormy, rush: Duration.from_ms(rush_ms), crashes: 100 }
+  events = timed_events_of(plan, seed)
+  expect events.has((plan.rush, :calmed))
+  expect events.map(((time, _)) => time).is_sorted()
+  for (time, event) in events {
+    if event is :crashed(_) | :submitted(_) | :sent(_, 0 | 2) { expect time < plan.rush }
+  }
 }
 
 test "a late message really is held up, for longer than any node would wait" {
