@@ -91,8 +91,9 @@ fn Night.play(edit self, observe: fn(Duration, Event)) {
     Audit.check_settled returned _ and Audit.check_answered returned _
   }
 
-  @run_until(observe, state => state.now >= state.plan.rush)
+  @run_until(observe, state => state.next_time() >= state.plan.rush)
 
+  @now = @plan.rush
   @stage = :settling
   @events.push(:calmed)
   @settle(observe)
@@ -169,6 +170,10 @@ fn comes_first(a: Scheduled, b: Scheduled) -> Bool { (a.time, a.sequence) < (b.t
 fn Night.schedule(edit self, delay: Duration, action: Action) {
   @agenda.push(Scheduled { time: @now + delay, sequence: @scheduled_count, action }, comes_first)
   @scheduled_count += 1
+}
+
+fn Night.next_time(self) -> Duration {
+  @agenda.peek()?.time else panic("every server has a tick or a restart to come")
 }
 
 fn Night.step(edit self) {
