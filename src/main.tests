@@ -44,6 +44,21 @@ test "each of several nights is the one that its seed gives alone" with scenario
   })
 }
 
+test "each night can be run again by the seed that's printed for it" with scenarios {
+  with_tool(() => {
+    first = each(Int.min_value(), -1, Int.max_value() - 1, Int.max_value())
+    (trace, _) =
+      run_command("--rush 1s --seed {first} --nights 3 --trace").stdout.cut_text("revisions  ")
+    nights = trace.split_text("seed ").list()
+    expect nights.size == 4
+    for night in nights[1..] {
+      (seed, some(lines)) = night.cut('\n') else panic("a seed has a line to itself")
+      alone = run_command("--rush 1s --seed {seed} --trace")
+      expect alone.stderr == "" and alone.stdout.starts_with("{lines}revisions  ")
+    }
+  })
+}
+
 test "an option that's out of range is refused" with scenarios {
   with_tool(() => {
     result = run_command(
