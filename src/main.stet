@@ -41,7 +41,7 @@ fn Options.plan(self) -> Plan {
   }
 }
 
-fn run_night(options: Options, seed: i128, edit tally: Tally) {
+fn run_night(options: Options, seed: Int, edit tally: Tally) {
   var last_edition = List<Version>()
   if options.nights > 1 and (options.trace or options.messages or options.show) {
     Console.print("seed {seed}")
@@ -63,7 +63,7 @@ fn run_night(options: Options, seed: i128, edit tally: Tally) {
 }
 
 // Says why a night failed, and returns the exit code.
-fn report_broken_rule(seed: i128, reason: Str) -> u8 {
+fn report_broken_rule(seed: Int, reason: Str) -> u8 {
   io.print_error("pressrun: a rule was broken with seed {seed}: {reason}")
   1
 }
@@ -87,7 +87,7 @@ fn main() -> u8 {
   for night in 0..options.nights {
     invariant simulations.run.calls.size == night and simulations.run never failed
 
-    seed = i128(options.seed) + night
+    seed = options.seed +% night  // It wraps, so that --seed accepts every night's.
     run_night(options, seed, edit tally) catch problem {
       reason = match problem {
         Violation(violation) => narration.describe_violation(violation)

@@ -66,14 +66,14 @@ type Night {
 
 // Fails with a Violation or a Stall if the cluster breaks a rule, once `observe` has seen all the
 // events that led to it.
-pub fn run(plan: Plan, seed: i128, observe: fn(Duration, Event)) {
+pub fn run(plan: Plan, seed: Int, observe: fn(Duration, Event)) {
   claim if succeeds { Night.play returned _ }
 
   var night = Night(plan, seed)
   night.play(observe)
 }
 
-fn Night.new(plan: Plan, seed: i128) -> Night {
+fn Night.new(plan: Plan, seed: Int) -> Night {
   var rng = random.new(seed)
   newsroom = Newsroom(plan.pages, edit rng)
   cluster = Cluster(plan.pages, plan.publishers, plan.plants)

@@ -22,7 +22,7 @@ const quiet = Plan {
   loses_publishers: false,
 }
 
-fn events_of(plan: Plan, seed: i128) -> List<Event> {
+fn events_of(plan: Plan, seed: Int) -> List<Event> {
   var events = List<Event>()
   run(plan, seed, (_, event) => events.push(event))
   events
@@ -92,7 +92,7 @@ test "the servers finish some of the lost publishers' revisions, and abandon the
 }
 
 // The faults have to be real, or a night would show nothing.
-fn timed_events_of(plan: Plan, seed: i128) -> List<(Duration, Event)> {
+fn timed_events_of(plan: Plan, seed: Int) -> List<(Duration, Event)> {
   var events = List<(Duration, Event)>()
   run(plan, seed, (time, event) => events.push((time, event)))
   events
