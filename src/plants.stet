@@ -91,8 +91,10 @@ pub fn Plant.receive(edit self, id: OrderId, version: Version) -> Output {
 
   behind = versions.pages_behind(@progress.held)
   if behind.is_empty() {
+    // `order` is only borrowed if its last use comes before `pending` changes.
+    report = Report.accepted(order, order.pages.map(page => @progress.held[page]))
     @pending = none
-    return Output { report: :accepted(order, order.pages.map(page => @progress.held[page])) }
+    return Output { report }
   }
 
   @progress.await_next(behind)
@@ -110,8 +112,9 @@ pub fn Plant.tick(edit self) -> Output {
   order = @pending else return Output {}
   @ticks_spent += 1
   if @ticks_spent < patience { return Output { messages: @progress.requests(order.id) } }
+  report = Report.failed(order)
   @pending = none
-  Output { report: :failed(order) }
+  Output { report }
 }
 
 fn Progress.new(order: Order) -> Progress {

@@ -91,9 +91,8 @@ fn Night.play(edit self, observe: fn(Duration, Event)) {
     Audit.check_settled returned _ and Audit.check_answered returned _
   }
 
-  @run_until(observe, state => state.next_time() >= state.plan.rush)
+  @run_for(@plan.rush, observe)
 
-  @now = @plan.rush
   @stage = :settling
   @events.push(:calmed)
   @settle(observe)
@@ -113,19 +112,23 @@ spec fn audit_found_nothing() -> Bool {
   Audit.check_page never failed and Audit.check_report never failed
 }
 
-fn Night.run_until(edit self, observe: fn(Duration, Event), is_done: fn(Night) -> Bool) {
+fn Night.run_for(edit self, length: Duration, observe: fn(Duration, Event)) {
   claim if succeeds { audit_found_nothing() }
 
-  loop {
+  end = @now + length
+  @flush(observe)
+  while @next_time() < end {
     invariant audit_found_nothing()
 
-    @flush(observe)
-    if is_done(self) { return }
     @step() catch problem {
       @flush(observe)
       fail problem
     }
+
+    @flush(observe)
   }
+
+  @now = end
 }
 
 fn Night.flush(edit self, observe: fn(Duration, Event)) {
@@ -138,8 +141,14 @@ fn Night.settle(edit self, observe: fn(Duration, Event)) {
   claim if succeeds { audit_found_nothing() }
 
   deadline = @now + @plan.settling_time()
-  @run_until(observe, state => state.now > deadline or state.is_settled())
-  if not @is_settled() { fail Stall.never_settled }
+  while not @is_settled() {
+    invariant audit_found_nothing()
+
+    if @now > deadline { fail Stall.never_settled }
+
+    // Looking at every node is too much to do after each step.
+    @run_for(tick_interval, observe)
+  }
 }
 
 // At worst, the last late message arrives, and then each publisher's revision times out in turn.
