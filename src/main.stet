@@ -19,8 +19,8 @@ data Options {
   loss: Percent = 10,      // percent of messages that are lost
   repeats: Percent = 10,   // percent of the rest that arrive twice
   late: Percent = 2,       // percent that are held up for as much as 10s more
-  delay: Duration = 40ms,  // the longest that any other message takes
-  crashes: Percent = 3,    // each node's percent chance of a crash in a second
+  delay: Duration = 40ms,  // the longest that any other message takes, during the rush
+  crashes: Percent = 3,    // each node's average crashes for every 100s that it's up
   lose_publishers: Bool,   // a publisher that crashes never restarts
   trace: Bool,             // print each revision, order, report and crash
   messages: Bool,          // print those, and each message too

@@ -28,7 +28,7 @@ pub data Plan {
   plants: Count,
   rush: Duration,
   network: Network,
-  crashes: Percent,  // Each node's chance of a crash in a second.
+  crashes: Percent,  // How often each node crashes on average, in 100 s of being up.
   loses_publishers: Bool,
 }
 
