@@ -68,6 +68,8 @@ type Night {
 // events that led to it.
 pub fn run(plan: Plan, seed: Int, observe: fn(Duration, Event)) {
   claim if succeeds { Night.play returned _ }
+  claim never uses Cluster.deliver except [Night.deliver]
+  claim never uses Cluster.tick except [Night.give_tick]
 
   var night = Night(plan, seed)
   night.play(observe)
@@ -110,6 +112,15 @@ fn Night.play(edit self, observe: fn(Duration, Event)) {
 
 spec fn audit_found_nothing() -> Bool {
   Audit.check_page never failed and Audit.check_report never failed
+}
+
+// No node did anything unwatched.
+spec fn all_was_followed_up() -> Bool {
+  Night.follow_up.calls.size
+    == Cluster.deliver.calls.size
+      + Cluster.tick.calls.size
+      + Cluster.submit.calls.size
+      + Cluster.order.calls.size
 }
 
 fn Night.run_for(edit self, length: Duration, observe: fn(Duration, Event)) {
@@ -186,16 +197,7 @@ fn Night.next_time(self) -> Duration {
 }
 
 fn Night.step(edit self) {
-  claim if succeeds { audit_found_nothing() }
-
-  // No node does anything unwatched.
-  claim if succeeds {
-    Night.follow_up.calls.size
-      == Cluster.deliver.calls.size
-        + Cluster.tick.calls.size
-        + Cluster.submit.calls.size
-        + Cluster.order.calls.size
-  }
+  claim if succeeds { audit_found_nothing() and all_was_followed_up() }
 
   next = @agenda.pop(comes_first) else panic("every server has a tick or a restart to come")
   @now = next.time
@@ -208,18 +210,15 @@ fn Night.step(edit self) {
       @tick(node)
     }
     :arrive(ticket, is_last_copy) => {
-      node = clusters.recipient(@cluster.in_flight[ticket])
-      if not @down.has(node) {
-        @events.push(:delivered(@cluster.in_flight[ticket]))
-        @follow_up(node, @cluster.deliver(ticket))
-      }
-
+      if not @down.has(clusters.recipient(@cluster.in_flight[ticket])) { @deliver(ticket) }
       if is_last_copy { @cluster.discard(ticket) }
     }
   }
 }
 
 fn Night.tick(edit self, node: Node) {
+  claim if succeeds { audit_found_nothing() and all_was_followed_up() }
+
   if @stage == :rush and @rng.below(100 * 1s.ms()) < @plan.crashes * tick_interval.ms() {
     @down.add(node)
     @events.push(:crashed(node))
@@ -230,9 +229,45 @@ fn Night.tick(edit self, node: Node) {
     return
   }
 
-  @follow_up(node, @cluster.tick(node))
+  @give_tick(node)
   if @stage == :rush and networks.happens(work_chance, edit @rng) { @offer_work(node) }
   @schedule(tick_interval, :tick(node))
+}
+
+// Only these two functions make a node take a step.
+fn Night.deliver(edit self, ticket: Ticket) {
+  claim if succeeds { audit_found_nothing() and all_was_followed_up() }
+  claim if succeeds and (old @cluster).in_flight.get(ticket) is some(:to_server(page, _)) {
+    was_page_audited(@cluster, page)
+  }
+
+  claim if succeeds {
+    after Cluster.deliver(_, _) returned effects { was_report_audited(effects.report) }
+  }
+
+  message = @cluster.in_flight[ticket]
+  @events.push(:delivered(message))
+  @follow_up(clusters.recipient(message), @cluster.deliver(ticket))
+}
+
+fn Night.give_tick(edit self, node: Node) {
+  claim if succeeds { audit_found_nothing() and all_was_followed_up() }
+  claim if succeeds and node is :server(page) { was_page_audited(@cluster, page) }
+  claim if succeeds {
+    after Cluster.tick(_, _) returned effects { was_report_audited(effects.report) }
+  }
+
+  @follow_up(node, @cluster.tick(node))
+}
+
+spec fn was_page_audited(cluster: Cluster, page: Page) -> Bool {
+  any Audit.check_page(_, version) returned _ {
+    cluster.servers.get(page - 1) is some(server) and identical(version, server.current)
+  }
+}
+
+spec fn was_report_audited(made: Report?) -> Bool {
+  made is none or any Audit.check_report(_, report) returned _ { identical(made, some(report)) }
 }
 
 fn Night.offer_work(edit self, node: Node) {
@@ -267,8 +302,8 @@ fn Night.order(edit self, plant: Int, pages: [Page]) {
 
 // Puts what a node sent on the network, and audits what it did.
 fn Night.follow_up(edit self, node: Node, effects: Effects) {
-  claim if succeeds and node is :server(_) { Audit.check_page returned _ }
-  claim if succeeds and effects.report is not none { Audit.check_report returned _ }
+  claim if succeeds and node is :server(page) { was_page_audited(@cluster, page) }
+  claim if succeeds { was_report_audited(effects.report) }
 
   for ticket in effects.sent { @transmit(ticket) }
   if node is :server(page) { @audit.check_page(@cluster.servers[page - 1].current) }
