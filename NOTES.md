@@ -24,6 +24,7 @@
    of its pages, even if its publisher never comes back.
 6. A plant that stays up answers every order, with just the pages that were asked for or with a
    failure. When nothing is going wrong or being revised, it's the pages.
+7. When nothing is going wrong and no other revision is in its way, a revision gets published.
 
 ## Other rules that a user would notice
 

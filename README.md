@@ -58,6 +58,7 @@ but each for just one order of events, in which nothing else happens meanwhile.
 
 - If the servers get their ticks and hear each other, every page is freed, and every revision that
   reached a page is abandoned or is on all of its pages. That needs no publisher.
+- If no page is reserved and a revision's messages get through, it's reported as published.
 - If no page is reserved and an order's messages get through, the plant accepts an edition.
 
 The command's verdict is proved to depend on the audit. The audit is run after each step of a server
@@ -80,8 +81,8 @@ checks.
 
 ## What's only tested
 
-- That revisions get published, and that a publisher that's up gets to make its report. A cluster
-  that abandoned every revision would meet the proofs.
+- That revisions get published despite faults and each other, and that a publisher that's up then
+  gets to make its report.
 - That the cluster settles in other orders of events, and that a plant gets a matching set while
   pages are being revised. That's tried on scripted crashes, generated schedules and simulated nights.
 - The cleanup of old versions.

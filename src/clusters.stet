@@ -2,7 +2,7 @@
 // and may deliver any message late, again or never, and tick or restart any node at any time.
 // promises.stet says what's proved of all such runs, and progress.stet that none gets stuck.
 import ./histories { Change, History }
-import ./messages { Message, Order, OrderId, Output, PlantId, Report, Request }
+import ./messages { Answer, Message, Order, OrderId, Output, PlantId, Report, Request }
 import ./plants { Plant }
 import ./publishers { Publisher }
 import ./revisions { Correction, Page, PublisherId, Revision, RevisionId }
@@ -74,6 +74,7 @@ pub fn Cluster.submit(edit self, publisher: PublisherId, correction: Correction)
     and revision.correction == correction
     and @history.submitted == (old @history).submitted.with_entry(revision.id, revision)
   claim @keeps_orders(old self, besides: none) and @keeps_revisions(old self, besides: publisher)
+  claim identical(@servers, old @servers) and @has_a_new_revision(publisher)
 
   output = @publishers[publisher - 1].submit(correction)
   spec change = submitting(@publishers[publisher - 1])
@@ -105,6 +106,10 @@ pub fn Cluster.deliver(edit self, ticket: Ticket) -> Effects {
     @has_collected(old self, order, version, result.report)
   }
 
+  claim if (old @in_flight).get(ticket) is some(:to_publisher(answer)) {
+    @has_heard(old self, answer, result.report)
+  }
+
   claim if (old @in_flight).get(ticket) is some(:to_server(page, request)) {
     result.sent.size <= 1 and @has_stepped(old self, page, request, @first_message(result.sent))
   }
@@ -126,6 +131,12 @@ pub fn Cluster.discard(edit self, ticket: Ticket) { @in_flight.swap_remove(ticke
 pub fn Cluster.tick(edit self, node: Node) -> Effects {
   claim if node is :server(page) {
     result.sent.size <= 1 and @has_stepped(old self, page, none, @first_message(result.sent))
+  }
+
+  claim if node is :publisher(id) {
+    identical(@servers, old @servers)
+      and identical(@publishers, old @publishers)
+      and @publishers[id - 1].leads_with(@first_message(result.sent))
   }
 
   claim @accounts_for_work(old self, result.report)

@@ -220,3 +220,18 @@ test "the runs that are proved to settle a cluster and fetch its pages get to th
   expect fetch_in_peace(edit game.cluster, 1, [3, 1, 3]) is some(:accepted(_, edition))
     and edition == [3, 1, 3].map(page => game.cluster.servers[page - 1].current)
 }
+
+test "the run that's proved to publish a revision gets to its end, and a plant then has it" (
+  moves: [Move; 120],
+  spread: Spread,
+) {
+  var game = Game {}
+  for move in moves { game.play(move) }
+  game.settle(game.cluster.nodes(), ticks: 125)
+  let_servers_settle(edit game.cluster)
+
+  late_news = correction("late news", spread.pages, "stop press")
+  expect publish_in_peace(edit game.cluster, 1, late_news) is some(:published(_))
+  expect fetch_in_peace(edit game.cluster, 1, spread.pages) is some(:accepted(_, edition))
+    and edition.all(version => version.stories.get("late news") == "stop press")
+}

@@ -63,6 +63,44 @@ fn ask_decider(edit cluster: Cluster, page: Page) {
   _ = cluster.deliver(decision)
 }
 
+// Rule 7. No page is reserved, and the first message of each of the publisher's ticks gets through.
+pub fn publish_in_peace(
+  edit cluster: Cluster,
+  publisher: PublisherId,
+  correction: Correction,
+) -> Report? {
+  require every part in correction.parts { 1 <= part.page <= cluster.servers.size }
+  proved require every server in cluster.servers { server.reserved_for is none }
+  claim terminates
+  claim result is some(:published(revision)) and revision.correction == correction
+
+  _ = cluster.submit(publisher, correction)
+  loop {
+    invariant cluster.has_a_clear_way(publisher)
+    invariant cluster.publishers[publisher - 1].pending?.correction == correction
+    decreases cluster.publishers[publisher - 1].answers_needed()
+
+    if ask_next_page(edit cluster, publisher) is some(report) { return report }
+  }
+}
+
+fn ask_next_page(edit cluster: Cluster, publisher: PublisherId) -> Report? {
+  proved require cluster.has_a_clear_way(publisher)
+  spec before = (old cluster).publishers[publisher - 1]
+  claim terminates
+  claim if result is some(report) {
+    report is :published(revision) and before.pending == revision
+  } else {
+    cluster.has_a_clear_way(publisher)
+      and cluster.publishers[publisher - 1].pending == before.pending
+      and cluster.publishers[publisher - 1].answers_needed() < before.answers_needed()
+  }
+
+  [request, ..] = cluster.tick(:publisher(publisher)).sent else return none
+  [answer] = cluster.deliver(request).sent else return none
+  cluster.deliver(answer).report
+}
+
 // Rule 6. No page is reserved, and the order's messages get through.
 pub fn fetch_in_peace(edit cluster: Cluster, plant: PlantId, pages: [Page]) -> Report? {
   require every page in pages { 1 <= page <= cluster.servers.size }
@@ -127,6 +165,37 @@ pub spec fn Cluster.keeps_messages(self, before: Cluster) -> Bool {
   }
 }
 
+spec fn Cluster.has_a_new_revision(self, id: PublisherId) -> Bool {
+  publisher = @publishers.get(id - 1) else return false
+  revision = publisher.pending else return false
+  publisher.is_starting() and every server in @servers {
+    if server.reserved_for is none { server.is_open_to(revision.id) }
+  }
+}
+
+// Each page that the publisher still needs is free for its revision, or is already holding it.
+spec fn Cluster.has_a_clear_way(self, id: PublisherId) -> Bool {
+  publisher = @publishers.get(id - 1) else return false
+  revision = publisher.pending else return false
+  publisher.next_page() is not none and every page: Page {
+    if publisher.has_yet_to_commit(page) {
+      @servers.get(page - 1) is some(server)
+        and if publisher.has_yet_to_reserve(page) {
+          server.is_open_to(revision.id)
+        } else {
+          server.reserved_for == revision
+        }
+    }
+  }
+}
+
+spec fn Cluster.has_heard(self, before: Cluster, answer: Answer, report: Report?) -> Bool {
+  publisher = @publishers.get(answer.id.publisher - 1) else return false
+  was = before.publishers.get(answer.id.publisher - 1) else return false
+  identical(@servers, before.servers)
+    and if was.hopes_for(answer) { publisher.moves_on(was, answer.page, report) }
+}
+
 spec fn Cluster.has_asked_for_pages(self, id: PlantId, tickets: [Ticket]) -> Bool {
   plant = @plants.get(id - 1) else return false
   plant.is_on_course(@history.log)
@@ -168,6 +237,7 @@ spec fn Cluster.has_stepped(
   server = @servers.get(page - 1) else return false
   was = before.servers.get(page - 1) else return false
   @keeps_servers(before, besides: page)
+    and identical(@publishers, before.publishers)
     and identical(@plants, before.plants)
     and (request is not some(:fetch(_, _)) or @history.log == before.history.log)
     and if request is some(given) {

@@ -40,6 +40,7 @@ pub fn Publisher.submit(edit self, correction: Correction) -> Output {
     and revision.correction == correction
     and revision.id.publisher == @id
     and result.report is none
+  claim @is_starting()
   claim every history: History {
     if (old self).fits(history) and @pending is some(revision) {
       next = history.after(:submit(revision))
@@ -56,6 +57,7 @@ pub fn Publisher.submit(edit self, correction: Correction) -> Output {
 
 pub fn Publisher.receive(edit self, answer: Answer) -> Output {
   claim @reports_or_keeps(old self, result.report)
+  claim if (old self).hopes_for(answer) { @moves_on(old self, answer.page, result.report) }
   claim every history: History {
     if (old self).fits(history) and history.backs_answer(answer) {
       @fits(history) and history.backs_output(result)
@@ -77,6 +79,7 @@ pub fn Publisher.receive(edit self, answer: Answer) -> Output {
 // Sends again whatever hasn't been answered.
 pub fn Publisher.tick(self) -> Output {
   claim result.report is none
+  claim @leads_with(result.messages.first())
   claim every history: History {
     if @fits(history) { history.backs_output(result) }
   }
@@ -135,6 +138,74 @@ pub spec fn Publisher.reports_or_keeps(self, before: Publisher, report: Report?)
   before.pending is some(revision)
     and messages.reported_revision(report) == revision
     and @pending is none
+}
+
+// The page whose answer it needs next.
+pub spec fn Publisher.next_page(self) -> Page? {
+  revision = try @pending
+  match @phase {
+    :reserving(count) => revision.correction.parts.get(count)?.page
+    :deciding => revision.deciding_page()
+    :spreading(pages) => pages.first()
+  }
+}
+
+pub spec fn Publisher.has_yet_to_reserve(self, page: Page) -> Bool {
+  revision = @pending else return false
+  :reserving(count) = @phase else return false
+  any index, part in revision.correction.parts { index >= count and part.page == page }
+}
+
+pub spec fn Publisher.has_yet_to_commit(self, page: Page) -> Bool {
+  revision = @pending else return false
+  if @phase is :spreading(pages) { pages.has(page) } else { revision.covers(page) }
+}
+
+pub spec fn Publisher.answers_needed(self) -> Int {
+  revision = @pending else return 0
+  size = revision.correction.parts.size
+  match @phase {
+    :reserving(count) => size + max(size - count, 0)
+    :deciding => size
+    :spreading(pages) => pages.size
+  }
+}
+
+pub spec fn Publisher.is_starting(self) -> Bool { @phase == :reserving(0) }
+
+// It asks the next page to reserve the revision, or else to commit it.
+pub spec fn Publisher.leads_with(self, sent: Message?) -> Bool {
+  revision = @pending else return true
+  page = @next_page() else return true
+  if @has_yet_to_reserve(page) {
+    sent == :to_server(page, :prepare(revision))
+  } else {
+    sent == :to_server(page, :commit(revision.id)) and @has_yet_to_commit(page)
+  }
+}
+
+pub spec fn Publisher.hopes_for(self, answer: Answer) -> Bool {
+  @pending?.id == answer.id
+    and @next_page() == answer.page
+    and answer.status == if @has_yet_to_reserve(answer.page) { :prepared } else { :applied }
+}
+
+// The page has done as it was asked, so that's crossed off, and nothing else is added.
+pub spec fn Publisher.moves_on(self, before: Publisher, done: Page, report: Report?) -> Bool {
+  if report is some(made) {
+    return made is :published(revision) and before.pending == revision
+  }
+
+  @next_page() is not none
+    and @answers_needed() < before.answers_needed()
+    and every page: Page {
+      @has_yet_to_reserve(page) == (before.has_yet_to_reserve(page) and page != done)
+    }
+    and every page: Page {
+      if @has_yet_to_commit(page) {
+        before.has_yet_to_commit(page) and (page != done or before.has_yet_to_reserve(done))
+      }
+    }
 }
 
 pub spec fn Publisher.fits(self, history: History) -> Bool {

@@ -199,11 +199,22 @@ pub spec fn Server.presses_on(self, before: Server, sent: Message?) -> Bool {
   }
 }
 
-// It acts on a decision, and answers a question whenever it can.
+pub spec fn Server.is_open_to(self, id: RevisionId) -> Bool {
+  @reserved_for is none and not @has_closed(id)
+}
+
+// It takes a new revision if it's free, acts on a decision, and answers whenever it can.
 pub spec fn Server.does_its_part(self, before: Server, request: Request, sent: Message?) -> Bool {
   match request {
-    :prepare(_) => true
-    :commit(id) | :abandon(id) => if before.is_reserved_for(id) { @reserved_for is none }
+    :prepare(revision) => if before.is_open_to(revision.id) {
+      @reserved_for == revision
+        and sent == :to_publisher(Answer { id: revision.id, page: @page(), status: :prepared })
+    }
+    :commit(id) => if before.is_reserved_for(id) {
+      @reserved_for is none
+        and sent == :to_publisher(Answer { id, page: @page(), status: :applied })
+    }
+    :abandon(id) => if before.is_reserved_for(id) { @reserved_for is none }
     :ask(id, asker) => identical(self, before)
       and if @has_closed(id) {
         sent == :to_server(asker, :commit(id)) or sent == :to_server(asker, :abandon(id))
