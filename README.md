@@ -52,6 +52,8 @@ restarts. `src/promises.stet` states them.
   dropped without a report.
 - A plant answers each order by its 50th tick. The server of a revision's first page holds it for at
   most 20 ticks for each page that it covers. No message or crash gives either more time.
+- A plant only reports failure on the last of those ticks.
+- A server never keeps more than eight old versions.
 
 A cluster also can't get stuck. `src/progress.stet` proves these from any state that it could be in,
 but each for just one order of events, in which nothing else happens meanwhile.
@@ -85,7 +87,7 @@ checks.
   gets to make its report.
 - That the cluster settles in other orders of events, and that a plant gets a matching set while
   pages are being revised. That's tried on scripted crashes, generated schedules and simulated nights.
-- The cleanup of old versions.
+- That cleanup drops the oldest version, and that a plant that wants it gets the next one.
 - That the audit is shown the right things, and judges them rightly. It's given each kind of broken
   rule by hand, and compared with a plain definition of torn and stale editions.
 - That a night fails if it doesn't settle. That's tried on nights that were tampered with.

@@ -24,6 +24,7 @@ pub type Plant {
 }
   claim if @pending is some(order) { order.id.plant == @id and 0 <= @ticks_spent < patience }
   claim every method { @id == old @id }
+  claim every method except [order, tick] { @ticks_spent == old @ticks_spent }
 
 pub fn Plant.new(id: PlantId) -> Plant {
   claim result.id == id and result.fits(History.empty())
@@ -66,7 +67,7 @@ pub fn Plant.order(edit self, pages: [Page]) -> Output {
 }
 
 pub fn Plant.receive(edit self, id: OrderId, version: Version) -> Output {
-  claim @answers_or_keeps(old self, result.report)
+  claim @answers_or_keeps(old self, result.report) and result.report is not some(:failed(_))
   claim every history: History { @collects(old self, id, version, result.report, history.log) }
   claim every history: History {
     if (old self).fits(history) and history.backs_version(id, version) {
@@ -105,6 +106,7 @@ pub fn Plant.receive(edit self, id: OrderId, version: Version) -> Output {
 pub fn Plant.tick(edit self) -> Output {
   claim @answers_or_keeps(old self, result.report)
   claim @pending is none or @ticks_left() == (old self).ticks_left() - 1
+  claim result.report is none or (old self).ticks_left() == 1
   claim every history: History {
     if (old self).fits(history) { @fits(history) and history.backs_output(result) }
   }

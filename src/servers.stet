@@ -33,6 +33,7 @@ pub type Server {
   ticks_reserved: Int = 0,
 }
   claim @ticks_reserved >= 0
+  claim @earlier.size <= 8
 
 pub fn Server.new(page: Page) -> Server {
   claim result.page() == page and result.fits(History.empty())
