@@ -78,8 +78,10 @@ checks.
   survives a server's crash is therefore assumed, and is neither proved nor tested. A lost or torn
   write could break any rule.
 - A node's step is atomic, and no message is forged or corrupted.
-- Nothing panics. Indexes, counters and a few internal assumptions are checked at run time, and the
-  proofs say nothing about a step that fails one of those checks.
+- Nothing panics. That's proved of the code in the three nodes' files, unless a 64-bit counter runs
+  out. The rest is checked at run time, including the counts in a version, that a message's
+  recipient exists, and that work only goes to an idle node. The proofs say nothing about a step
+  that fails one of those checks.
 
 ## What's only tested
 

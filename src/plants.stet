@@ -3,6 +3,8 @@
 // It asks for the newest version of each page, and then moves each page that's behind forward by a
 // version at a time, until they match. Asking for the newest again could go on forever on a busy
 // night, since each new version may put another page behind.
+must only panic explicitly
+
 import ./histories { Change, History }
 import ./messages { Message, Order, OrderId, Output, PlantId, Report, Wanted }
 import ./revisions { Page, Revision }
@@ -23,6 +25,9 @@ pub type Plant {
   progress: Progress = Progress {},
 }
   claim if @pending is some(order) { order.id.plant == @id and 0 <= @ticks_spent < patience }
+  claim if @pending is some(order) {
+    every page in order.pages { @progress.has(page) }
+  }
   claim every method { @id == old @id }
   claim every method except [order, tick] { @ticks_spent == old @ticks_spent }
 
@@ -142,6 +147,11 @@ fn Progress.hold(edit self, version: Version) {
 }
 
 fn Progress.await_next(edit self, behind: Set<Page>) {
+  proved require every page in behind { @held.has(page) }
+  claim every page: Page {
+    if (old self).has(page) { @has(page) }
+  }
+
   claim every history: History {
     every id: OrderId {
       if (old self).fits(id, history) { @fits(id, history) }
@@ -149,7 +159,11 @@ fn Progress.await_next(edit self, behind: Set<Page>) {
   }
 
   for page in behind {
-    stale = @held.swap_remove(page) else panic("only a page that's held can be behind")
+    invariant every later: Page {
+      if _rest.has(later) { @held.has(later) }
+    }
+
+    stale = @held.swap_remove(page) else never
     @awaited[page] = :after(stale.number)
   }
 }
@@ -215,6 +229,8 @@ pub spec fn Plant.collects(
       })
   }
 }
+
+spec fn Progress.has(self, page: Page) -> Bool { @held.has(page) or @awaited.has(page) }
 
 spec fn Progress.is_up_to_date(self, log: [Revision]) -> Bool {
   every page, version in @held { version.page == page and version.is_up_to_date(log) }

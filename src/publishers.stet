@@ -1,4 +1,6 @@
 // The rules of a publisher, which sends out one revision at a time.
+must only panic explicitly
+
 import ./histories { Change, History }
 import ./messages { Answer, Message, Output, Report }
 import ./revisions { Correction, Page, PublisherId, Revision, RevisionId }
@@ -16,6 +18,7 @@ pub type Publisher {
   phase: Phase = :reserving(0),
 }
   claim if @pending is some(revision) { revision.id.publisher == @id }
+  claim if @pending is some(revision) { @phase.is_within(revision) }
   claim every method { @id == old @id }
 
 pub fn Publisher.new(id: PublisherId) -> Publisher {
@@ -96,6 +99,8 @@ pub fn Publisher.tick(self) -> Output {
 }
 
 fn Publisher.note_prepared(edit self, revision: Revision, page: Page) -> Output {
+  proved require @pending == revision
+
   :reserving(count) = @phase else return Output {}
   parts = revision.correction.parts
   if parts[count].page != page { return Output {} }
@@ -117,6 +122,7 @@ fn Publisher.note_applied(edit self, revision: Revision, page: Page) -> Output {
 }
 
 fn requests(revision: Revision, phase: Phase) -> List<Message> {
+  proved require phase.is_within(revision)
   claim every history: History {
     if phase.fits(revision, history) {
       every message in result { history.backs(message) }
@@ -214,6 +220,10 @@ pub spec fn Publisher.fits(self, history: History) -> Bool {
       id.number <= @last_number and (history.is_over(id) or @pending?.id == id)
     }
   } and if @pending is some(revision) { @phase.fits(revision, history) }
+}
+
+spec fn Phase.is_within(self, revision: Revision) -> Bool {
+  if self is :reserving(count) { count < revision.correction.parts.size }
 }
 
 spec fn Phase.fits(self, revision: Revision, history: History) -> Bool {

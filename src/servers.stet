@@ -4,6 +4,8 @@
 // page decides it: the revision is committed at the moment that server applies it, and abandoned if
 // that server gets tired of waiting first. The other servers ask that one, so nothing depends on a
 // publisher coming back.
+must only panic explicitly
+
 import ./histories { Change, History }
 import ./messages { Answer, Message, OrderId, Request, Status, Wanted }
 import ./revisions { Page, PublisherId, Revision, RevisionId }
@@ -34,6 +36,7 @@ pub type Server {
 }
   claim @ticks_reserved >= 0
   claim @earlier.size <= 8
+  claim if @reserved_for is some(revision) { revision.covers(@current.page) }
 
 pub fn Server.new(page: Page) -> Server {
   claim result.page() == page and result.fits(History.empty())
@@ -44,6 +47,7 @@ pub fn Server.new(page: Page) -> Server {
 pub fn Server.page(self) -> Page { @current.page }
 
 pub fn Server.receive(edit self, request: Request) -> Message? {
+  proved require if request is :prepare(revision) { revision.covers(@page()) }
   claim @page() == old @page() and @gains_no_time(old self)
   claim @does_its_part(old self, request, result)
   claim every history: History {
@@ -100,6 +104,7 @@ fn Server.has_closed(self, id: RevisionId) -> Bool {
 
 // If the page is taken, the publisher gets no answer, and asks again later.
 fn Server.reserve(edit self, revision: Revision) {
+  proved require revision.covers(@page())
   claim @page() == old @page()
   claim every history: History {
     if history.is_sound()
@@ -115,6 +120,7 @@ fn Server.reserve(edit self, revision: Revision) {
 }
 
 fn Server.apply(edit self) {
+  proved require @reserved_for is not none
   claim @page() == old @page()
   claim every history: History {
     if history.is_sound()
@@ -125,7 +131,7 @@ fn Server.apply(edit self) {
     }
   }
 
-  revision = @reserved_for.take() else panic("only a revision that has the page is applied")
+  revision = @reserved_for.take() else never
   if @earlier.size == earlier_versions_kept { @earlier.remove(0) }
   @earlier.push(@current)
   @current = @current.revised(revision)
@@ -133,6 +139,7 @@ fn Server.apply(edit self) {
 }
 
 fn Server.release(edit self) {
+  proved require @reserved_for is not none
   claim @page() == old @page()
   claim every history: History {
     if history.is_sound()
@@ -143,7 +150,7 @@ fn Server.release(edit self) {
     }
   }
 
-  revision = @reserved_for.take() else panic("only a revision that has the page is abandoned")
+  revision = @reserved_for.take() else never
   @closed[revision.id.publisher] = Closed { number: revision.id.number, was_applied: false }
 }
 

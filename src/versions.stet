@@ -21,6 +21,7 @@ pub fn Version.blank(page: Page) -> Version {
 }
 
 pub fn Version.revised(self, revision: Revision) -> Version {
+  proved require revision.text_on(@page) is not none
   claim result.is_one_after(self, revision)
 
   text = revision.text_on(@page) else panic("a page only gets the revisions that cover it")
