@@ -16,7 +16,8 @@ and repeated, and any node may crash and restart.
 A night begins with a rush of made-up corrections and orders, on a faulty network. Then the faults
 stop, the cluster has to settle, and each plant has to get the whole paper. An audit watches every
 step, and the same options always give the same night. The command exits with 0 if every rule held,
-with 1 and the night's seed if one was broken, and with 2 for a bad option.
+with 1 and the night's seed if one was broken, and with 2 for a bad option. A night isn't failed for
+abandoning revisions, however many.
 
 ## How it works
 
@@ -63,10 +64,10 @@ but each for just one order of events, in which nothing else happens meanwhile.
 - If no page is reserved and a revision's messages get through, it's reported as published.
 - If no page is reserved and an order's messages get through, the plant accepts an edition.
 
-The command's verdict is proved to depend on the audit. The audit is run after each step of a server
-and on each report, and whatever it finds fails the night. A failed night exits with 1. The verdict,
-"every rule held", comes only after as many nights as were asked for, each with the audit's closing
-checks.
+The command's verdict is proved to depend on the audit. The audit is shown a server's page after
+each of its steps, and each report just as it was made. Whatever it finds fails the night, and a
+failed night exits with 1. The verdict, "every rule held", comes only after as many nights as were
+asked for, each with the audit's closing checks.
 
 ## What the proofs assume
 
@@ -90,7 +91,9 @@ checks.
 - That the cluster settles in other orders of events, and that a plant gets a matching set while
   pages are being revised. That's tried on scripted crashes, generated schedules and simulated nights.
 - That cleanup drops the oldest version, and that a plant that wants it gets the next one.
-- That the audit is shown the right things, and judges them rightly. It's given each kind of broken
-  rule by hand, and compared with a plain definition of torn and stale editions.
+- That the audit is told of each revision and order, and judges rightly. It's given each kind of
+  broken rule by hand, and compared with plain definitions of torn and stale editions, and of pages
+  that disagree on an order.
 - That a night fails if it doesn't settle. That's tried on nights that were tampered with.
 - That the simulated faults really happen, and all of the command's options and output.
+- That a night's time grows in step with its pages and its plants.

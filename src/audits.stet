@@ -1,4 +1,4 @@
-// Watches a cluster from outside, and fails as soon as one of the rules in NOTES.md is broken.
+// Watches a cluster from outside, and fails as soon as it sees one of NOTES.md's rules broken.
 //
 // It goes only by the text on the pages and their version numbers, and not by the counts that
 // plants compare. So no two revisions of a story may put the same text on a page.

@@ -94,6 +94,14 @@ test "two publishers that share the front page both get through, and it shows bo
   expect scene.fetch([1, 2, 3, 4]) == "a+b|b||a+b"
 }
 
+// NOTES.md asks the owner about this.
+test "a correction that leaves out one of its story's pages leaves the old text there" {
+  var scene = with_old_story()
+  scene.submit(1, "flood", [1, 2], "new")
+  scene.deliver()
+  expect scene.fetch([1, 2, 3, 4]) == "new|new|old|old"
+}
+
 test "a server that's down doesn't hold up revisions of other pages for long" {
   var scene = Scene { down: [:server(4)] }
   scene.submit(1, "flood", [1, 2, 4], "a")
