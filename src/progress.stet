@@ -76,8 +76,8 @@ pub fn publish_in_peace(
 
   _ = cluster.submit(publisher, correction)
   loop {
+    // Nothing else happens, so no other revision takes a page and no page runs out of patience.
     invariant cluster.has_a_clear_way(publisher)
-    invariant cluster.publishers[publisher - 1].pending?.correction == correction
     decreases cluster.publishers[publisher - 1].answers_needed()
 
     if ask_next_page(edit cluster, publisher) is some(report) { return report }

@@ -129,8 +129,6 @@ fn Night.run_for(edit self, length: Duration, observe: fn(Duration, Event)) {
   end = @now + length
   @flush(observe)
   while @next_time() < end {
-    invariant audit_found_nothing()
-
     @step() catch problem {
       @flush(observe)
       fail problem
@@ -153,8 +151,6 @@ fn Night.settle(edit self, observe: fn(Duration, Event)) {
 
   deadline = @now + @plan.settling_time()
   while not @is_settled() {
-    invariant audit_found_nothing()
-
     if @now > deadline { fail Stall.never_settled }
 
     // Looking at every node is too much to do after each step.

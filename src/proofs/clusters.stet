@@ -17,7 +17,11 @@ proof fn others_still_fit(cluster: Cluster, change: Change) {
   }
 
   spec next = cluster.history.after(change)
-  claim next.is_sound() by { histories.stays_sound(cluster.history, change) }
+  claim next.is_sound() by {
+    // A history only allows changes that keep it sound.
+    histories.stays_sound(cluster.history, change)
+  }
+
   claim every server in cluster.servers {
     if not server.makes(change) { server.fits(next) }
   } by {
