@@ -1,10 +1,10 @@
 // Watches a cluster from outside, and fails as soon as it sees one of NOTES.md's rules broken.
 //
-// It goes only by the text on the pages and their version numbers, and not by the counts that
-// plants compare. So no two revisions of a story may put the same text on a page.
+// It goes only by the takes on the pages and their version numbers, and not by the counts that
+// plants compare. Each take has to be just what the revision that it names wrote.
 import ./messages { Order, OrderId, Report }
 import ./revisions { Page, Revision, RevisionId }
-import ./versions { Version }
+import ./versions { Take, Version }
 
 pub type Violation =
   | torn(OrderId, RevisionId)   // An edition has some of a revision's changes, and not others.
@@ -25,10 +25,10 @@ type Tracked {
   was_published: Bool? = none,
 }
 
-data Edit { id: RevisionId, story: Text, replaced: Text? }
+data Edit { id: RevisionId, story: Text, replaced: Take? }
 
 type PageRecord {
-  stories: Map<Text, Text> = Map(),
+  stories: Map<Text, Take> = Map(),
   edits: List<Edit> = [],
   // The first version that has every published revision.
   published_version: Int = 0,
@@ -40,7 +40,6 @@ data OpenOrder { pages: List<Page>, owed: List<Int> }
 pub type Audit {
   pages: List<PageRecord>,
   revisions: Map<RevisionId, Tracked> = Map(),
-  authors: Map<(Page, Text, Text), RevisionId> = Map(),
   partly_applied: Set<RevisionId> = Set(),
   open_orders: Map<OrderId, OpenOrder> = Map(),
 }
@@ -51,9 +50,6 @@ pub fn Audit.new(page_count: Size) -> Audit {
 
 pub fn Audit.note_revision(edit self, revision: Revision) {
   @revisions[revision.id] = Tracked { revision }
-  for part in revision.correction.parts {
-    @authors[(part.page, revision.correction.story, part.text)] = revision.id
-  }
 }
 
 pub fn Audit.note_order(edit self, order: Order) {
@@ -71,10 +67,14 @@ pub fn Audit.check_page(edit self, version: Version) {
     .filter(story => { record.stories.get(story) != version.stories.get(story) })
 
   [story] = changed else fail Violation.wrong_text(page)
-  text = version.stories[story]
-  id = @authors.get((page, story, text)) else fail Violation.wrong_text(page)
-  record.edits.push(Edit { id, story, replaced: record.stories.put(story, text) })
-  edit tracked = @revisions[id]
+  shown = version.stories[story]
+  id = shown.source
+  edit tracked = @revisions.get(id) else fail Violation.wrong_text(page)
+  if tracked.revision.correction.story != story or tracked.revision.text_on(page) != shown.text {
+    fail Violation.wrong_text(page)
+  }
+
+  record.edits.push(Edit { id, story, replaced: record.stories.put(story, shown) })
   is_repeat = tracked.first_versions.put(page, version.number) is not none
   if is_repeat or version.number != record.edits.size or version.stories != record.stories {
     fail Violation.wrong_text(page)
@@ -171,12 +171,12 @@ fn Audit.check_whole(self, order: OrderId, numbers: Map<Page, Int>, id: Revision
 }
 
 // Returns none if the page has had no such version.
-fn PageRecord.stories_at(self, number: Int) -> Map<Text, Text>? {
+fn PageRecord.stories_at(self, number: Int) -> Map<Text, Take>? {
   if number > @edits.size { return none }
   var stories = copy @stories
   for undone in reverse @edits[number..] {
-    if undone.replaced is some(text) {
-      stories[undone.story] = text
+    if undone.replaced is some(earlier) {
+      stories[undone.story] = earlier
     } else {
       stories.swap_remove(undone.story)
     }

@@ -1,5 +1,5 @@
 // A correct cluster never trips the audit, so these tests break each rule by hand.
-import ./samples { revision }
+import ./samples { correction, revision }
 
 const flood = revision(1, 1, "flood", [1, 2])
 const next_flood = revision(1, 2, "flood", [1, 2])
@@ -98,6 +98,22 @@ test "a page that loses a revision, or applies one twice or that nobody sent, is
   unknown = revision(2, 1, "flood", [1])
   wrong = [blank(1), fresh(1).revised(flood), fresh(1).revised(unknown)]
   expect audit.check_page(wrong[each(0..3)]) fails :wrong_text(1)
+}
+
+test "a page that names a revision, but has another text or story, is caught" {
+  var audit = applied_to([])
+  forged = each(correction("flood", [1, 2], "other"), correction("budget", [1, 2], "r1.1"))
+  version = blank(1).revised(Revision { ..flood, correction: forged })
+  expect audit.check_page(version) fails :wrong_text(1)
+}
+
+test "two revisions with the same text are told apart" {
+  var audit = applied_to([1, 2])
+  again = Revision { ..flood, id: next_flood.id }
+  audit.note_revision(again)
+  audit.check_page(fresh(1).revised(again))
+  expect audit.check_report(:published(flood)) succeeds
+  expect audit.check_report(:accepted(order, [fresh(1).revised(again), fresh(2)])) fails :torn(_, _)
 }
 
 test "a new opening with an old continuation is caught, though both pages have both revisions" {

@@ -4,12 +4,14 @@ import ./samples { correction }
 // A cluster with four pages, two publishers and one plant, whose messages arrive in order.
 type Scene { cluster: Cluster = Cluster(4, 2, 1), down: List<Node> = [], reports: List<Text> = [] }
 
+fn text_of(version: Version) -> Text { version.stories.map((_, shown) => shown.text).join("+") }
+
 fn Scene.note(edit self, effects: Effects) {
   report = effects.report else return
   @reports.push(match report {
     :published(revision) => "published {revision.id}"
     :abandoned(revision) => "abandoned {revision.id}"
-    :accepted(_, edition) => edition.map(version => version.stories.values().join("+")).join("|")
+    :accepted(_, edition) => edition.map(text_of).join("|")
     :failed(_) => "failed"
   })
 }
@@ -241,5 +243,5 @@ test "the run that's proved to publish a revision gets to its end, and a plant t
   late_news = correction("late news", spread.pages, "stop press")
   expect publish_in_peace(edit game.cluster, 1, late_news) is some(:published(_))
   expect fetch_in_peace(edit game.cluster, 1, spread.pages) is some(:accepted(_, edition))
-    and edition.all(version => version.stories.get("late news") == "stop press")
+    and edition.all(version => version.stories.get("late news")?.text == "stop press")
 }

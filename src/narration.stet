@@ -83,7 +83,7 @@ pub fn edition_lines(edition: [Version]) -> List<Text> {
   for version in edition {
     lines.push("  {label(version)}")
     for story in version.stories.keys().sorted() {
-      lines.push("    {story}: {version.stories[story]}")
+      lines.push("    {story}: {version.stories[story].text}")
     }
   }
 

@@ -54,8 +54,8 @@ test "every story in an accepted edition is of one take" (seed: u32) {
     :reported(:accepted(_, edition)) = event else continue
     var takes = Map<Text, Text>()
     for version in edition {
-      for story, text in version.stories {
-        number = text.words().get(1) else panic("a text names its take")
+      for story, shown in version.stories {
+        number = shown.text.words().get(1) else panic("a text names its take")
         expect takes.get_or_insert(story, number) == number
       }
     }

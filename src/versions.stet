@@ -1,14 +1,17 @@
 // A version is a page as it stood after some revision, with what a plant needs to tell whether it
 // belongs with a version of another page.
-import ./revisions { Page, Revision }
+import ./revisions { Page, Revision, RevisionId }
 
 part proofs/versions
+
+// A story's text on one page, and the revision that wrote it.
+pub data Take { source: RevisionId, text: Text }
 
 pub type Version {
   pub readonly page: Page,
   // How many revisions the page has had.
   pub readonly number: Int = 0,
-  pub readonly stories: Map<Text, Text> = Map(),
+  pub readonly stories: Map<Text, Take> = Map(),
   // For each page, how many of those revisions covered that page too. Naming just the latest
   // revision's pages wouldn't do, since a later revision would hide a half-applied earlier one.
   shared: Map<Page, Size> = Map(),
@@ -26,7 +29,7 @@ pub fn Version.revised(self, revision: Revision) -> Version {
 
   text = revision.text_on(@page) else panic("a page only gets the revisions that cover it")
   var stories = copy @stories, shared = copy @shared
-  stories[revision.correction.story] = text
+  stories[revision.correction.story] = Take { source: revision.id, text }
   parts = revision.correction.parts
   for at, part in parts {
     invariant every other: Page {
@@ -100,7 +103,9 @@ pub spec fn Version.is_result_of(self, applied: [Revision]) -> Bool {
 // The page has this revision's text for the story, or no text if there's no revision.
 pub spec fn Version.says(self, story: Text, source: Revision?) -> Bool {
   revision = source else return not @stories.has(story)
-  any part in revision.correction.parts { part.page == @page and @stories.get(story) == part.text }
+  shown = @stories.get(story) else return false
+  shown.source == revision.id
+    and any part in revision.correction.parts { part.page == @page and shown.text == part.text }
 }
 
 // It's the result of the first so many of the log's revisions that cover its page.

@@ -18,7 +18,10 @@ test "a revision replaces its own story, and leaves the others" {
   ])
 
   expect front.number == 3
-  expect front.stories == Map.of_pairs([("flood", "r1.2"), ("budget", "r2.1")])
+  expect front.stories == Map.of_pairs([
+    ("flood", Take { source: RevisionId { publisher: 1, number: 2 }, text: "r1.2" }),
+    ("budget", Take { source: RevisionId { publisher: 2, number: 1 }, text: "r2.1" }),
+  ])
 }
 
 test "a new opening doesn't match an old continuation, nor an old opening a new one" {
