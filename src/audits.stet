@@ -88,7 +88,7 @@ pub fn Audit.check_page(edit self, version: Version) {
 pub fn Audit.check_report(edit self, report: Report) {
   match report {
     :published(revision) => @check_outcome(revision.id, was_published: true)
-    :abandoned(revision) => @check_outcome(revision.id, was_published: false)
+    :abandoned(revision) | :refused(revision) => @check_outcome(revision.id, was_published: false)
     :accepted(order, edition) => @check_edition(order, edition)
     :failed(order) => _ = @close_order(order)
   }

@@ -1,4 +1,5 @@
 import ./audits { Audit }
+import ./revisions { Base }
 import ./samples { correction }
 
 // A cluster with four pages, two publishers and one plant, whose messages arrive in order.
@@ -11,13 +12,21 @@ fn Scene.note(edit self, effects: Effects) {
   @reports.push(match report {
     :published(revision) => "published {revision.id}"
     :abandoned(revision) => "abandoned {revision.id}"
+    :refused(revision) => "refused {revision.id}"
     :accepted(_, edition) => edition.map(text_of).join("|")
     :failed(_) => "failed"
   })
 }
 
-fn Scene.submit(edit self, publisher: Int, story: Str, pages: [Page], text: Str) {
-  @note(@cluster.submit(publisher, correction(story, pages, text)))
+fn Scene.submit(
+  edit self,
+  publisher: Int,
+  story: Str,
+  pages: [Page],
+  text: Str,
+  after: Base = :anything,
+) {
+  @note(@cluster.submit(publisher, Correction { ..correction(story, pages, text), after }))
 }
 
 fn Scene.deliver(edit self, limit: Int = 1000) {
@@ -96,7 +105,18 @@ test "two publishers that share the front page both get through, and it shows bo
   expect scene.fetch([1, 2, 3, 4]) == "a+b|b||a+b"
 }
 
-// NOTES.md asks the owner about this.
+test "of two corrections that work from one take, only the first lands" {
+  var scene = with_old_story()
+  old_take = Base.revision(RevisionId { publisher: 1, number: 1 })
+  scene.submit(1, "flood", [1, 3, 4], "a", after: old_take)
+  scene.deliver(each(0..=12))
+  scene.submit(2, "flood", [1, 3, 4], "b", after: old_take)
+  scene.wait(2)
+  expect scene.reports.sorted() == ["published r1.2", "refused r2.1"]
+  expect scene.fetch([1, 3, 4]) == "a|a|a"
+}
+
+// This is why a newsroom and a script only make corrections that cover all of their story's pages.
 test "a correction that leaves out one of its story's pages leaves the old text there" {
   var scene = with_old_story()
   scene.submit(1, "flood", [1, 2], "new")

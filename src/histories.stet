@@ -188,7 +188,7 @@ pub spec fn History.backs_answer(self, answer: Answer) -> Bool {
   match answer.status {
     :prepared => @reserved.has((answer.id, answer.page))
     :applied => @is_committed(answer.id) and @applied.has((answer.id, answer.page))
-    :abandoned => @is_abandoned(answer.id)
+    :abandoned | :refused => @is_abandoned(answer.id)
   }
 }
 
@@ -199,7 +199,8 @@ pub spec fn History.backs_version(self, order: OrderId, version: Version) -> Boo
 pub spec fn History.backs_report(self, report: Report) -> Bool {
   match report {
     :published(revision) => @is_submitted(revision) and @is_published(revision.id)
-    :abandoned(revision) => @is_submitted(revision) and @is_abandoned(revision.id)
+    :abandoned(revision) | :refused(revision) =>
+      @is_submitted(revision) and @is_abandoned(revision.id)
     :accepted(order, edition) => @is_placed(order)
       and edition.size == order.pages.size
       and every index, version in edition {

@@ -16,7 +16,7 @@ pub type Request =
 
 // How a revision stands on one page.
 pub data Answer { id: RevisionId, page: Page, status: Status }
-pub type Status = prepared | applied | abandoned
+pub type Status = prepared | applied | abandoned | refused
 
 pub type PlantId = Int
 
@@ -37,6 +37,7 @@ pub type Wanted =
 pub type Report =
   | published(Revision)
   | abandoned(Revision)
+  | refused(Revision)  // Its story didn't stand at what its editor worked from.
   | accepted(Order, List<Version>)
   | failed(Order)
 
@@ -48,5 +49,9 @@ pub spec fn answered_order(report: Report?) -> Order? {
 }
 
 pub spec fn reported_revision(report: Report?) -> Revision? {
-  if report is some(:published(revision) | :abandoned(revision)) { revision } else { none }
+  if report is some(:published(revision) | :abandoned(revision) | :refused(revision)) {
+    revision
+  } else {
+    none
+  }
 }

@@ -40,6 +40,7 @@ fn describe_report(report: Report) -> Text {
   match report {
     :published(revision) => "publisher {revision.id.publisher} reports {revision.id} published"
     :abandoned(revision) => "publisher {revision.id.publisher} reports {revision.id} abandoned"
+    :refused(revision) => "publisher {revision.id.publisher} reports {revision.id} refused"
     :accepted(order, edition) => {
       "plant {order.id.plant} accepts {order.id}: {edition.map(label).join(", ")}"
     }
@@ -141,6 +142,7 @@ pub fn Tally.add(edit self, event: Event) {
       if message is :to_server(_, :fetch(_, :after(_))) { @refetches += 1 }
     }
     :crashed(_) => @crashes += 1
+    :reported(:refused(_)) => {}  // No made-up correction names what it follows.
     :submitted(_) | :ordered(_) | :delivered(_) | :restarted(_) | :calmed => {}
   }
 }

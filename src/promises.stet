@@ -8,7 +8,8 @@ pub spec fn Cluster.bears_out(self, report: Report) -> Bool {
     :published(revision) => log.has(revision) and every server in @servers {
       if revision.covers(server.page()) { server.current.shows(log, revision) }
     }
-    :abandoned(revision) => @history.is_submitted(revision) and @history.is_abandoned(revision.id)
+    :abandoned(revision) | :refused(revision) =>
+      @history.is_submitted(revision) and @history.is_abandoned(revision.id)
     :accepted(order, edition) => @history.is_placed(order)
       and edition.size == order.pages.size
       and every index, version in edition {

@@ -76,6 +76,10 @@ pub fn Publisher.receive(edit self, answer: Answer) -> Output {
       @pending = none
       Output { report: :abandoned(revision) }
     }
+    :refused => {
+      @pending = none
+      Output { report: :refused(revision) }
+    }
   }
 }
 

@@ -53,3 +53,9 @@ test "an abandoned revision is reported, and its late answers don't touch the ne
   expect publisher.hear(1, each(Status.all)) == Output {}
   expect publisher.pending?.id == RevisionId { publisher: 1, number: 2 }
 }
+
+test "a refused revision is reported once, and isn't sent again" {
+  var publisher = started()
+  expect publisher.hear(1, :refused) == Output { report: :refused(flood) }
+  expect publisher.hear(1, :refused) == Output {} and publisher.tick() == Output {}
+}

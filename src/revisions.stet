@@ -13,8 +13,23 @@ RevisionId is Shown {
 
 pub data Part { page: Page, text: Text }
 
+// What the editor worked from.
+pub type Base =
+  | anything  // The editor didn't say.
+  | nothing   // The blank story.
+  | revision(RevisionId)
+
+// `standing` is the revision that last wrote the story, or none if it's blank.
+pub fn Base.admits(self, standing: RevisionId?) -> Bool {
+  match self {
+    :anything => true
+    :nothing => standing is none
+    :revision(id) => standing == id
+  }
+}
+
 // Publishers reserve pages in this order, so no two revisions can wait for each other.
-pub data Correction { story: Text, parts: List<Part> }
+pub data Correction { story: Text, parts: List<Part>, after: Base = :anything }
   where parts.size > 0,
     every j in 0..parts.size {
       every i in 0..j { parts[i].page < parts[j].page }

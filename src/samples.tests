@@ -1,5 +1,5 @@
 // Corrections and revisions for the other tests.
-import ./revisions { Correction, Page, Part, Revision, RevisionId }
+import ./revisions { Base, Correction, Page, Part, Revision, RevisionId }
 
 // Gives the story the same text on each of the pages.
 pub fn correction(story: Str, pages: [Page], text: Str) -> Correction {
@@ -10,4 +10,8 @@ pub fn correction(story: Str, pages: [Page], text: Str) -> Correction {
 pub fn revision(publisher: Int, number: Int, story: Str, pages: [Page]) -> Revision {
   id = RevisionId { publisher, number }
   Revision { id, correction: correction(story, pages, "{id}") }
+}
+
+pub fn based_on(after: Base, sent: Revision) -> Revision {
+  Revision { ..sent, correction: Correction { ..sent.correction, after } }
 }

@@ -4,6 +4,10 @@
 // page decides it: the revision is committed at the moment that server applies it, and abandoned if
 // that server gets tired of waiting first. The other servers ask that one, so nothing depends on a
 // publisher coming back.
+//
+// The deciding page also refuses a revision, in place of reserving it, if its story doesn't stand
+// at what it names. Every correction of a story is decided on the same page, so the story can't
+// move while that page is reserved.
 must only panic explicitly
 
 import ./histories { Change, History }
@@ -20,9 +24,9 @@ pub const patience_per_page = 20
 pub const earlier_versions_kept = 8
 
 // The latest revision of one publisher that this page is done with. That's all that has to be
-// remembered, since a publisher doesn't start a revision until its last one is abandoned, or is
-// applied everywhere.
-data Closed { number: Int, was_applied: Bool }
+// remembered, since a publisher doesn't start a revision until its last one is abandoned or
+// refused, or is applied everywhere.
+data Closed { number: Int, status: Status }
 
 // A server is assumed to save all of this before it sends anything, so a crash only costs it time
 // and messages. That includes `ticks_reserved`, or a deciding page that kept crashing would never
@@ -115,6 +119,12 @@ fn Server.reserve(edit self, revision: Revision) {
   }
 
   if @reserved_for is not none or @has_closed(revision.id) { return }
+  if revision.deciding_page() == @page() and not @current.admits(revision.correction) {
+    // This is saved, or a repeat of the request could be taken once the story had caught up.
+    @closed[revision.id.publisher] = Closed { number: revision.id.number, status: :refused }
+    return
+  }
+
   @reserved_for = revision
   @ticks_reserved = 0
 }
@@ -135,7 +145,7 @@ fn Server.apply(edit self) {
   if @earlier.size == earlier_versions_kept { @earlier.remove(0) }
   @earlier.push(@current)
   @current = @current.revised(revision)
-  @closed[revision.id.publisher] = Closed { number: revision.id.number, was_applied: true }
+  @closed[revision.id.publisher] = Closed { number: revision.id.number, status: :applied }
 }
 
 fn Server.release(edit self) {
@@ -151,14 +161,14 @@ fn Server.release(edit self) {
   }
 
   revision = @reserved_for.take() else never
-  @closed[revision.id.publisher] = Closed { number: revision.id.number, was_applied: false }
+  @closed[revision.id.publisher] = Closed { number: revision.id.number, status: :abandoned }
 }
 
 fn Server.status(self, id: RevisionId) -> Status? {
   if @is_reserved_for(id) { return :prepared }
   last = try @closed.get(id.publisher)
   if last.number != id.number { return none }
-  if last.was_applied { :applied } else { :abandoned }
+  last.status
 }
 
 fn Server.answer(self, id: RevisionId) -> Message? {
@@ -319,8 +329,8 @@ pub spec fn Server.closed_fits(self, history: History) -> Bool {
   every publisher: PublisherId {
     if @closed.get(publisher) is some(last) {
       id = RevisionId { publisher, number: last.number }
-      history.decisions.get(id) == last.was_applied
-        and if last.was_applied { history.applied.has((id, @page())) }
+      last.status != :prepared
+        and history.backs_answer(Answer { id, page: @page(), status: last.status })
     }
   }
 }

@@ -1,4 +1,5 @@
-import ./samples { revision }
+import ./revisions { Base }
+import ./samples { based_on, revision }
 
 const flood = revision(1, 1, "flood", [1, 4])
 const next_flood = revision(1, 2, "flood", [1, 4])
@@ -82,4 +83,46 @@ test "old versions are cleaned up, and a plant that wants one gets the next that
   }
 
   expect server.receive(:fetch(order, :after(20))) is none
+}
+
+fn Server.publish(edit self, sent: Revision) {
+  _ = @receive(:prepare(sent))
+  expect @receive(:commit(sent.id)) == says(@page(), sent, :applied)
+}
+
+test "a correction is reserved just if its story stands at what it names" {
+  bases: List<Base> = [:nothing, :revision(flood.id), :revision(next_flood.id), :anything]
+  (applied, named) = (each(0..=2), each(0..=3))
+  var server = Server(1)
+  for earlier in [flood, next_flood][..applied] { server.publish(earlier) }
+  server.publish(budget)  // Another story on the page makes no difference.
+
+  late = based_on(bases[named], revision(3, 1, "flood", [1, 4]))
+  is_in_turn = named == applied or bases[named] == :anything
+  expect server.receive(:prepare(late))
+    == says(1, late, if is_in_turn { :prepared } else { :refused })
+  expect (server.reserved_for == late) == is_in_turn
+}
+
+test "a refusal is for good, though the story comes to stand at what was named" {
+  early = based_on(:revision(flood.id), revision(2, 1, "flood", [1, 4]))
+  var server = Server(1)
+  expect server.receive(:prepare(early)) == says(1, early, :refused)
+  server.publish(flood)
+  expect server.receive(:prepare(early)) == says(1, early, :refused)
+  expect server.receive(:commit(early.id)) == says(1, early, :refused)
+  expect server.reserved_for is none and server.current.number == 1
+}
+
+test "a correction isn't judged while the page is taken, nor again once it's applied" {
+  next = based_on(:revision(flood.id), revision(2, 1, "flood", [1, 4]))
+  var server = reserved(1, flood)
+  expect server.receive(:prepare(next)) is none
+  _ = server.receive(:commit(flood.id))
+  server.publish(next)
+  expect server.receive(:prepare(next)) == says(1, next, :applied)
+}
+
+test "only the deciding page refuses" {
+  expect reserved(4, based_on(:revision(flood.id), next_flood)).reserved_for is not none
 }

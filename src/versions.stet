@@ -1,6 +1,6 @@
 // A version is a page as it stood after some revision, with what a plant needs to tell whether it
 // belongs with a version of another page.
-import ./revisions { Page, Revision, RevisionId }
+import ./revisions { Correction, Page, Revision, RevisionId }
 
 part proofs/versions
 
@@ -41,6 +41,11 @@ pub fn Version.revised(self, revision: Revision) -> Version {
   }
 
   Version { page: @page, number: @number + 1, stories, shared }
+}
+
+// Whether the correction's story stands here at what its editor worked from.
+pub fn Version.admits(self, correction: Correction) -> Bool {
+  correction.after.admits(@stories.get(correction.story)?.source)
 }
 
 fn Version.shared_with(self, other: Page) -> Int { @shared.get(other) else 0 }
