@@ -2,8 +2,8 @@
 //
 // It goes only by the takes on the pages and their version numbers, and not by the counts that
 // plants compare. Each take has to be just what the revision that it names wrote.
-import ./messages { Order, OrderId, Report }
-import ./revisions { Page, Revision, RevisionId }
+import ./messages { Order, OrderId, Report, Status }
+import ./revisions { Base, Page, Revision, RevisionId }
 import ./versions { Take, Version }
 
 pub type Violation =
@@ -17,12 +17,16 @@ pub type Violation =
   | abandoned_but_shown(RevisionId)
   | reported_twice(RevisionId)
   | out_of_order(RevisionId, RevisionId)  // Two pages took these in opposite orders.
+  | wrong_base(RevisionId)                // It landed on something other than what it names.
+  | refused_but_shown(RevisionId)
+  | wrongly_refused(RevisionId)  // Its story stood at what it names all the while.
 
 type Tracked {
   revision: Revision,
   // For each page that has it, the first version that did.
   first_versions: Map<Page, Int> = Map(),
-  was_published: Bool? = none,
+  was_outdated_when_sent: Bool,
+  outcome: Status? = none,  // What its publisher reported.
 }
 
 data Edit { id: RevisionId, story: Text, replaced: Take? }
@@ -49,7 +53,7 @@ pub fn Audit.new(page_count: Size) -> Audit {
 }
 
 pub fn Audit.note_revision(edit self, revision: Revision) {
-  @revisions[revision.id] = Tracked { revision }
+  @revisions[revision.id] = Tracked { revision, was_outdated_when_sent: @is_outdated(revision) }
 }
 
 pub fn Audit.note_order(edit self, order: Order) {
@@ -74,21 +78,27 @@ pub fn Audit.check_page(edit self, version: Version) {
     fail Violation.wrong_text(page)
   }
 
-  record.edits.push(Edit { id, story, replaced: record.stories.put(story, shown) })
+  replaced = record.stories.put(story, shown)
+  record.edits.push(Edit { id, story, replaced })
   is_repeat = tracked.first_versions.put(page, version.number) is not none
   if is_repeat or version.number != record.edits.size or version.stories != record.stories {
     fail Violation.wrong_text(page)
   }
 
-  if tracked.was_published == false { fail Violation.abandoned_but_shown(id) }
+  tracked.check_shown()
+  if differs(tracked.revision.correction.after, replaced) { fail Violation.wrong_base(id) }
   if tracked.is_everywhere() { @partly_applied.swap_remove(id) } else { @partly_applied.add(id) }
   @check_sequence(id, page)
 }
 
 pub fn Audit.check_report(edit self, report: Report) {
   match report {
-    :published(revision) => @check_outcome(revision.id, was_published: true)
-    :abandoned(revision) | :refused(revision) => @check_outcome(revision.id, was_published: false)
+    :published(revision) => @check_outcome(revision.id, :applied)
+    :abandoned(revision) => @check_outcome(revision.id, :abandoned)
+    :refused(revision) => {
+      @check_outcome(revision.id, :refused)
+      @check_refusal(revision.id)
+    }
     :accepted(order, edition) => @check_edition(order, edition)
     :failed(order) => _ = @close_order(order)
   }
@@ -110,6 +120,33 @@ pub fn Audit.is_on_any_page(self, id: RevisionId) -> Bool {
 
 fn Tracked.is_everywhere(self) -> Bool { @first_versions.size == @revision.correction.parts.size }
 
+// Call this if the revision is on a page.
+fn Tracked.check_shown(self) {
+  if @outcome == :abandoned { fail Violation.abandoned_but_shown(@revision.id) }
+  if @outcome == :refused { fail Violation.refused_but_shown(@revision.id) }
+}
+
+// This doesn't call `Base.admits`, since that's the rule that it checks.
+fn differs(after: Base, standing: Take?) -> Bool {
+  after != :anything
+    and after != if standing is some(shown) { :revision(shown.source) } else { :nothing }
+}
+
+// A story stands at what its deciding page has, since its other pages may be behind.
+fn Audit.is_outdated(self, revision: Revision) -> Bool {
+  standing = @pages[revision.deciding_page() - 1].stories.get(revision.correction.story)
+  differs(revision.correction.after, standing)
+}
+
+// A story never goes back to a take. So if it stood at the named one when the revision was sent,
+// and still does, it has all along.
+fn Audit.check_refusal(self, id: RevisionId) {
+  tracked = @revisions[id]
+  if not tracked.was_outdated_when_sent and not @is_outdated(tracked.revision) {
+    fail Violation.wrongly_refused(id)
+  }
+}
+
 // The page has just taken this revision, so it mustn't have one that another page took afterward.
 fn Audit.check_sequence(self, id: RevisionId, page: Page) {
   for other, number in @revisions[id].first_versions {
@@ -119,13 +156,13 @@ fn Audit.check_sequence(self, id: RevisionId, page: Page) {
   }
 }
 
-fn Audit.check_outcome(edit self, id: RevisionId, was_published: Bool) {
+fn Audit.check_outcome(edit self, id: RevisionId, outcome: Status) {
   edit tracked = @revisions[id]
-  if tracked.was_published is not none { fail Violation.reported_twice(id) }
-  tracked.was_published = was_published
-  if was_published and not tracked.is_everywhere() { fail Violation.incomplete(id) }
+  if tracked.outcome is not none { fail Violation.reported_twice(id) }
+  tracked.outcome = outcome
+  if outcome == :applied and not tracked.is_everywhere() { fail Violation.incomplete(id) }
   for page, number in tracked.first_versions {
-    if not was_published { fail Violation.abandoned_but_shown(id) }
+    tracked.check_shown()
     edit record = @pages[page - 1]
     record.published_version = max(record.published_version, number)
   }

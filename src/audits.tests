@@ -1,5 +1,5 @@
 // A correct cluster never trips the audit, so these tests break each rule by hand.
-import ./samples { correction, revision }
+import ./samples { based_on, correction, revision }
 
 const flood = revision(1, 1, "flood", [1, 2])
 const next_flood = revision(1, 2, "flood", [1, 2])
@@ -137,6 +137,60 @@ test "an abandoned revision can't be applied or reported later" {
   audit.check_report(:abandoned(flood))
   expect audit.check_report(:abandoned(flood)) fails :reported_twice(_)
   expect audit.check_page(fresh(1)) fails :abandoned_but_shown(_)
+}
+
+// What an editor may work from, in the order that the story stands at them.
+const bases: List<Base> = [:nothing, :revision(flood.id), :revision(next_flood.id)]
+const takes: List<Revision> = [flood, next_flood]
+
+fn late(base: Base) -> Revision { based_on(base, revision(2, 1, "flood", [1, 2])) }
+
+test "a correction may only land on what it names, on any of its pages" {
+  (page, applied, named) = (each(1, 2), each(0..=2), each(0..=2))
+  var audit = applied_to([])
+  audit.note_revision(late(bases[named]))
+  for count in 1..=applied { audit.check_page(after(page, takes[..count])) }
+  landed = after(page, takes[..applied]).revised(late(bases[named]))
+  if named == applied {
+    expect audit.check_page(landed) succeeds
+  } else {
+    expect audit.check_page(landed) fails :wrong_base(_)
+  }
+}
+
+test "a refusal passes just if the story stood at something else while the correction was out" {
+  (when_sent, named) = (each(0..=2), each(0..=2))
+  when_reported = each(when_sent..=2)
+  var audit = applied_to([])
+  for count in 0..=when_reported {
+    audit.check_page(after(1, takes[..count]))  // Page 2 stays behind, which is no excuse.
+    if count == when_sent { audit.note_revision(late(bases[named])) }
+  }
+
+  if when_sent == named and when_reported == named {
+    expect audit.check_report(:refused(late(bases[named]))) fails :wrongly_refused(_)
+  } else {
+    expect audit.check_report(:refused(late(bases[named]))) succeeds
+  }
+}
+
+test "a correction that names nothing can't be refused" {
+  var audit = applied_to([1, 2])
+  expect audit.check_report(:refused(next_flood)) fails :wrongly_refused(_)
+}
+
+test "a refused correction can't be on a page, before its report or after" {
+  early = late(:revision(flood.id))
+  var before = applied_to([1]), afterward = applied_to([])
+  before.note_revision(early)
+  before.check_page(fresh(1).revised(early))
+  expect before.check_report(:refused(early)) fails :refused_but_shown(_)
+
+  afterward.note_revision(early)
+  afterward.check_report(:refused(early))
+  afterward.check_page(fresh(1))
+  expect afterward.check_page(fresh(1).revised(early)) fails :refused_but_shown(_)
+  expect afterward.check_report(:refused(early)) fails :reported_twice(_)
 }
 
 // The page once it has had its share of these revisions.

@@ -150,8 +150,12 @@ table Spread | pages: List<Page> {
 
 type One = Int where 1 <= it <= 2
 
+// What an editor works from: the blank story, its take on one of its pages, or any revision at all.
+type Seen = blank | first_page | last_page | guess(publisher: One, number: One)
+
 type Move =
   | submit(One, story: One, Spread)
+  | submit_after(One, Spread, Seen)
   | order(One, Spread)
   | deliver_recent(u8)
   | deliver_any(u8)
@@ -191,14 +195,31 @@ fn Game.settle(edit self, nodes: [Node], ticks: Int) {
   }
 }
 
+fn Game.submit(edit self, id: One, story: Str, pages: [Page], after: Base) {
+  if @cluster.publishers[id - 1].pending is not none { return }
+  @takes += 1
+  effects = @cluster.submit(id, Correction { ..correction(story, pages, "take {@takes}"), after })
+  @audit.note_revision(@cluster.publishers[id - 1].pending else panic("it was submitted"))
+  @check(effects)
+}
+
+// Each spread has a story of its own for these, which keeps its pages.
+fn Game.base(self, spread: Spread, seen: Seen) -> Base {
+  page = match seen {
+    :blank => return :nothing
+    :guess(publisher, number) => return :revision(RevisionId { publisher, number })
+    :first_page => spread.pages[0]
+    :last_page => spread.pages[spread.pages.size - 1]
+  }
+
+  shown = @cluster.servers[page - 1].current.stories.get(spread.name) else return :nothing
+  :revision(shown.source)
+}
+
 fn Game.play(edit self, move: Move) {
   match move {
-    :submit(id, story, spread) => if @cluster.publishers[id - 1].pending is none {
-      @takes += 1
-      effects = @cluster.submit(id, correction("story {story}", spread.pages, "take {@takes}"))
-      @audit.note_revision(@cluster.publishers[id - 1].pending else panic("it was submitted"))
-      @check(effects)
-    }
+    :submit(id, story, spread) => @submit(id, "story {story}", spread.pages, :anything)
+    :submit_after(id, spread, seen) => @submit(id, spread.name, spread.pages, @base(spread, seen))
     :order(id, spread) => if @cluster.plants[id - 1].pending is none {
       effects = @cluster.order(id, spread.pages)
       @audit.note_order(@cluster.plants[id - 1].pending else panic("it was ordered"))

@@ -103,6 +103,9 @@ pub fn describe_violation(violation: Violation) -> Text {
     :abandoned_but_shown(id) => "{id} was reported as abandoned, but is on a page"
     :reported_twice(id) => "{id} was reported twice"
     :out_of_order(a, b) => "two pages took {a} and {b} in opposite orders"
+    :wrong_base(id) => "{id} landed on something other than what it names"
+    :refused_but_shown(id) => "{id} was reported as refused, but is on a page"
+    :wrongly_refused(id) => "{id} was refused, though its story stood at what it names"
   }
 }
 

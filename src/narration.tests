@@ -17,6 +17,9 @@ test describe_violation {
   :abandoned_but_shown(id) => "r1.3 was reported as abandoned, but is on a page"
   :reported_twice(id)      => "r1.3 was reported twice"
   :out_of_order(id, other) => "two pages took r1.3 and r2.1 in opposite orders"
+  :wrong_base(id)          => "r1.3 landed on something other than what it names"
+  :refused_but_shown(id)   => "r1.3 was reported as refused, but is on a page"
+  :wrongly_refused(id)     => "r1.3 was refused, though its story stood at what it names"
 }
 
 test "an edition is printed with each page's own text, and its stories in order" {
