@@ -1,0 +1,186 @@
+// Reads the desk's script for a night, and checks all of it. README.md describes its lines.
+import time
+import unicode
+import ./clusters { Node }
+import ./messages { Order, OrderId, PlantId }
+import ./revisions { Base, Correction, Page, Part, PublisherId, Revision, RevisionId }
+
+// Work has the number that its node will give it, since each node takes its work in script order.
+pub type Step =
+  | correct(Revision)
+  | order(Order)
+  | crash(Node)
+  | restart(Node)
+  | cut(Node, Node)
+  | mend(Node, Node)
+  | wait(Duration)
+  | wait_for(RevisionId, Page)
+
+// How many nodes there are of each kind.
+pub data Sizes { pages: Int, publishers: Int, plants: Int }
+
+pub table Problem   | message: LogLine {
+  unknown_form      | "this isn't in any form that a script's lines can take"
+  bad_name          | "a story's name can only have letters, digits and hyphens"
+  bad_time          | "expected a length of time, such as 2s, or a revision and a page"
+  no_such_node      | "there's no such node"
+  no_such_page      | "there's no such page"
+  no_pages          | "expected at least one page"
+  repeated_page     | "a page is named twice"
+  repeated_story    | "this story has already been declared"
+  undeclared_story  | "this story hasn't been declared yet"
+  wrong_text_count  | "expected one text for each of the story's pages"
+  empty_text        | "a text is empty"
+  link_to_itself    | "a node has no link to itself"
+  not_of_this_story | "that isn't an earlier correction of this story"
+  not_of_this_page  | "that isn't an earlier correction of this page"
+}
+
+pub data Mistake { line_number: Int, problem: Problem }
+
+// What the lines so far have said.
+type Reader {
+  sizes: Sizes,
+  steps: List<Step> = [],
+  stories: Map<Text, List<Page>> = Map(),    // Their pages are in reading order.
+  corrected: Map<RevisionId, Text> = Map(),  // The story of each correction.
+  last_revisions: Map<PublisherId, Int> = Map(),
+  last_orders: Map<PlantId, Int> = Map(),
+}
+
+// Fails with the Mistake on the first line that has one.
+pub fn parse(script: Str, sizes: Sizes) -> List<Step> {
+  var reader = Reader { sizes }
+  for index, line in script.trim_prefix("\u{feff}").lines() {
+    reader.read_line(unicode.trim(line)) catch problem {
+      fail Mistake { line_number: index + 1, problem }
+    }
+  }
+
+  reader.steps
+}
+
+fn Reader.read_line(edit self, line: Str) {
+  if line.is_empty() or line.starts_with("#") { return }
+
+  (head, tail) = line.cut(':')
+  words = head.words().list()
+  if tail is some(texts) {
+    ["correct", publisher, story, ..] = words else fail Problem.unknown_form
+    step = Step.correct(@correct(publisher, story, words[3..], texts))
+    @steps.push(step)
+    return
+  }
+
+  step: Step = match words {
+    ["story", name, ..] => return @declare(name, words[2..])
+    ["order", plant, ..] => :order(@order(plant, words[2..]))
+    ["crash", kind, number] => :crash(@node(kind, number))
+    ["restart", kind, number] => :restart(@node(kind, number))
+    ["cut" | "mend", kind, number, other_kind, other_number] => {
+      (a, b) = (@node(kind, number), @node(other_kind, other_number))
+      if a == b { fail Problem.link_to_itself }
+      if words[0] == "cut" { :cut(a, b) } else { :mend(a, b) }
+    }
+    ["wait", id, page] if id.starts_with("r") => @wait_for(id, page)
+    ["wait", ..] => :wait(length_of_time(words[1..].join(" ")))
+    else => fail Problem.unknown_form
+  }
+
+  @steps.push(step)
+}
+
+fn Reader.declare(edit self, name: Str, pages: [Str]) {
+  for c in name.chars {
+    if not (unicode.is_letter(c) or c is '0'..='9' | '-') { fail Problem.bad_name }
+  }
+
+  if @stories.has(name) { fail Problem.repeated_story }
+  @stories[name] = @pages(pages)
+}
+
+fn Reader.correct(edit self, sender: Str, story: Str, clause: [Str], texts: Str) -> Revision {
+  publisher = number_up_to(@sizes.publishers, sender) else fail Problem.no_such_node
+  pages = @stories.get(story) else fail Problem.undeclared_story
+  correction = Correction { story, parts: parts(pages, texts), after: @base(story, clause) }
+  @last_revisions.increment(publisher)
+  id = RevisionId { publisher, number: @last_revisions[publisher] }
+  @corrected[id] = story
+  Revision { id, correction }
+}
+
+// Pairs the texts with the pages in reading order, and returns them in page order.
+fn parts(pages: [Page], joined: Str) -> List<Part> {
+  texts = joined.split('|').map(text => unicode.trim(text))
+  if texts.size != pages.size { fail Problem.wrong_text_count }
+  if texts.any(text => text.is_empty()) { fail Problem.empty_text }
+  List
+    .filled_by(pages.size, index => Part { page: pages[index], text: texts[index] })
+    .sorted_by(part => part.page)
+}
+
+fn Reader.base(self, story: Str, clause: [Str]) -> Base {
+  match clause {
+    [] => :anything
+    ["after", "nothing"] => :nothing
+    ["after", word] => {
+      id = revision_id(word) else fail Problem.not_of_this_story
+      if @corrected.get(id) != story { fail Problem.not_of_this_story }
+      :revision(id)
+    }
+    else => fail Problem.unknown_form
+  }
+}
+
+fn Reader.order(edit self, orderer: Str, words: [Str]) -> Order {
+  plant = number_up_to(@sizes.plants, orderer) else fail Problem.no_such_node
+  pages = @pages(words)
+  @last_orders.increment(plant)
+  Order { id: OrderId { plant, number: @last_orders[plant] }, pages }
+}
+
+fn Reader.wait_for(self, revision: Str, word: Str) -> Step {
+  page = @page(word)
+  id = revision_id(revision) else fail Problem.not_of_this_page
+  story = @corrected.get(id) else fail Problem.not_of_this_page
+  if not @stories[story].has(page) { fail Problem.not_of_this_page }
+  :wait_for(id, page)
+}
+
+fn Reader.node(self, kind: Str, word: Str) -> Node {
+  node = match kind {
+    "server" => number_up_to(@sizes.pages, word).map(page => Node.server(page))
+    "publisher" => number_up_to(@sizes.publishers, word).map(id => Node.publisher(id))
+    "plant" => number_up_to(@sizes.plants, word).map(id => Node.plant(id))
+    else => none
+  }
+
+  node else fail Problem.no_such_node
+}
+
+fn Reader.pages(self, words: [Str]) -> List<Page> {
+  if words.is_empty() { fail Problem.no_pages }
+  pages = words.map(word => @page(word))
+  if Set.of(pages).size < pages.size { fail Problem.repeated_page }
+  pages
+}
+
+fn Reader.page(self, word: Str) -> Page {
+  number_up_to(@sizes.pages, word) else fail Problem.no_such_page
+}
+
+fn number_up_to(last: Int, word: Str) -> Int? {
+  number = try word.parse_digits(10)
+  if 1 <= number <= last { number } else { none }
+}
+
+fn revision_id(word: Str) -> RevisionId? {
+  (publisher, some(number)) = (try word.strip_prefix("r")).cut('.') else return none
+  RevisionId { publisher: try publisher.parse_digits(10), number: try number.parse_digits(10) }
+}
+
+fn length_of_time(text: Str) -> Duration {
+  length = time.parse_duration(text) else fail Problem.bad_time
+  if length < 0s { fail Problem.bad_time }
+  length
+}

@@ -1,0 +1,108 @@
+const sizes = Sizes { pages: 6, publishers: 3, plants: 2 }
+const first = RevisionId { publisher: 1, number: 1 }
+
+// Every test's own lines come after these four.
+const opening = "story flood 1 5\nstory derby 6 5 2\n\ncorrect 1 flood: Opening | Continuation\n"
+
+fn steps_of(lines: Str) -> List<Step> { copy parse("{opening}{lines}", sizes)[1..] }
+
+test steps_of {
+  "order 2 5 2"                     => [:order(Order { id: OrderId { plant: 2, number: 1 }, pages: [5, 2] })]
+  "crash server 6"                  => [:crash(:server(6))]
+  "restart publisher 3"             => [:restart(:publisher(3))]
+  "cut plant 1 server 1"            => [:cut(:plant(1), :server(1))]
+  "mend server 2 server 1"          => [:mend(:server(2), :server(1))]
+  "wait 1.5s\r\n\twait  0s \r\n"    => [:wait(1500ms), :wait(0s)]
+  "wait 1m 30s"                     => [:wait(90s)]
+  "wait r1.1 5"                     => [:wait_for(first, 5)]
+  "# crash: all\n  # indented\n \t" => []
+  "story Zürich-2 3"                => []
+}
+
+test "texts are trimmed, and go to the story's pages in reading order" {
+  parts: List<Part> = [
+    Part { page: 2, text: "Ends" },
+    Part { page: 5, text: "Goal #3: a  header" },
+    Part { page: 6, text: "Opens" },
+  ]
+
+  expect steps_of("correct 2 derby:Opens|  Goal #3: a  header\t| Ends") is [:correct(revision)]
+    and revision.correction == Correction { story: "derby", parts }
+}
+
+test "a correction may name what its editor worked from" {
+  (clause, base) = each<(Str, Base)>(
+    ("", :anything),
+    ("after nothing", :nothing),
+    ("after r1.1", :revision(first)),
+  )
+  expect steps_of("correct 2 flood {clause}: a | b") is [:correct(revision)]
+    and revision.correction.after == base
+}
+
+test "each node's work is numbered in script order" {
+  lines = "correct 2 flood: a|b\norder 1 1\ncorrect 1 derby: a|b|c\norder 2 1\norder 1 1"
+  numbers = steps_of(lines).map(step => match step {
+    :correct(revision) => "{revision.id}"
+    :order(order) => "{order.id}"
+    else => ""
+  })
+
+  expect numbers == ["r2.1", "o1.1", "r1.2", "o2.1", "o1.2"]
+}
+
+expect parse("", sizes) == []
+expect parse("\u{feff}wait 1s", sizes) == [:wait(1s)]
+
+// A later mistake follows the line, and mustn't be the one that's reported.
+fn problem_with(line: Str) -> Problem? {
+  _ = steps_of("{line}\nnonsense") catch mistake {
+    return if mistake.line_number == 5 { mistake.problem } else { none }
+  }
+
+  none
+}
+
+test problem_with {
+  "publish 1 flood: a | b"                => :unknown_form
+  "story"                                 => :unknown_form
+  "story trial: 1"                        => :unknown_form
+  "correct 1 flood"                       => :unknown_form
+  "correct 1: a | b"                      => :unknown_form
+  "correct 1 flood after: a | b"          => :unknown_form
+  "correct 1 flood before r1.1: a | b"    => :unknown_form
+  "crash server"                          => :unknown_form
+  "crash server 1 # why"                  => :unknown_form
+  "cut server 1"                          => :unknown_form
+  "story by_election 1"                   => :bad_name
+  "wait"                                  => :bad_time
+  "wait 2"                                => :bad_time
+  "wait -1s"                              => :bad_time
+  "wait r1.1"                             => :bad_time
+  "correct 4 flood: a | b"                => :no_such_node
+  "order 3 1"                             => :no_such_node
+  "crash server 7"                        => :no_such_node
+  "crash editor 1"                        => :no_such_node
+  "restart plant 0"                       => :no_such_node
+  "mend plant 1 publisher 4"              => :no_such_node
+  "story trial 1 7"                       => :no_such_page
+  "order 1 0"                             => :no_such_page
+  "order 1 99999999999999999999"          => :no_such_page
+  "wait r1.1 7"                           => :no_such_page
+  "story trial"                           => :no_pages
+  "order 1"                               => :no_pages
+  "story trial 2 3 2"                     => :repeated_page
+  "order 1 5 05"                          => :repeated_page
+  "story flood 1 5"                       => :repeated_story
+  "correct 1 Flood: a | b"                => :undeclared_story
+  "correct 1 flood: a"                    => :wrong_text_count
+  "correct 1 flood: a | b |"              => :wrong_text_count
+  "correct 1 flood: a | "                 => :empty_text
+  "cut server 1 server 1"                 => :link_to_itself
+  "mend plant 2 plant 2"                  => :link_to_itself
+  "correct 1 flood after r1.2: a | b"     => :not_of_this_story
+  "correct 1 flood after o1.1: a | b"     => :not_of_this_story
+  "correct 2 derby after r1.1: a | b | c" => :not_of_this_story
+  "wait r1.1 2"                           => :not_of_this_page
+  "wait r2.1 1"                           => :not_of_this_page
+}
