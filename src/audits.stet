@@ -118,6 +118,11 @@ pub fn Audit.is_on_any_page(self, id: RevisionId) -> Bool {
   not @revisions[id].first_versions.is_empty()
 }
 
+// The revision needn't have been sent out yet.
+pub fn Audit.has_had(self, page: Page, id: RevisionId) -> Bool {
+  @revisions.get(id) is some(tracked) and tracked.first_versions.has(page)
+}
+
 fn Tracked.is_everywhere(self) -> Bool { @first_versions.size == @revision.correction.parts.size }
 
 // Call this if the revision is on a page.

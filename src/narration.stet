@@ -29,6 +29,8 @@ fn describe(event: Event) -> Text {
     :delivered(message) => "  delivered: {describe_message(message)}"
     :crashed(node) => "{name(node)} crashes"
     :restarted(node) => "{name(node)} restarts"
+    :cut(a, b) => "the link between {name(a)} and {name(b)} is cut"
+    :mended(a, b) => "the link between {name(a)} and {name(b)} is mended"
     :calmed => "the rush is over, and the faults stop"
     :orphaned(revision, was_finished) => {
       "{revision.id} lost its publisher, and was {if was_finished { "finished" } else { "abandoned" }}"
@@ -146,7 +148,13 @@ pub fn Tally.add(edit self, event: Event) {
     }
     :crashed(_) => @crashes += 1
     :reported(:refused(_)) => {}  // No made-up correction names what it follows.
-    :submitted(_) | :ordered(_) | :delivered(_) | :restarted(_) | :calmed => {}
+    :submitted(_)
+      | :ordered(_)
+      | :delivered(_)
+      | :restarted(_)
+      | :cut(_, _)
+      | :mended(_, _)
+      | :calmed => {}
   }
 }
 

@@ -3,6 +3,8 @@
 // During the rush, editors and plants keep the cluster busy while messages go astray and nodes
 // crash. Then the faults stop, and the cluster has to settle. Last, each plant has to get the whole
 // paper. The audit watches every step.
+//
+// A script takes the place of the rush's made-up work and crashes. playback.stet plays it.
 import random { Rng }
 import ./audits { Audit }
 import ./clusters { Cluster, Effects, Node, Ticket }
@@ -10,8 +12,11 @@ import ./messages { Message, Order, Report }
 import ./networks { Network, Percent }
 import ./newsrooms { Newsroom }
 import ./plants
-import ./revisions { Page, Revision }
+import ./revisions { Correction, Page, Revision, RevisionId }
+import ./scripts { Step }
 import ./servers
+
+part playback
 
 const tick_interval = 100ms
 const longest_downtime = 3s
@@ -30,6 +35,7 @@ pub data Plan {
   network: Network,
   crashes: Percent,  // How often each node crashes on average, in 100 s of being up.
   loses_publishers: Bool,
+  script: List<Step>? = none,  // With one, `rush`, `crashes` and `loses_publishers` have no effect.
 }
 
 pub type Event =
@@ -40,15 +46,17 @@ pub type Event =
   | delivered(Message)
   | crashed(Node)
   | restarted(Node)
+  | cut(Node, Node)
+  | mended(Node, Node)
   | calmed
   | orphaned(Revision, was_finished: Bool)  // Its publisher never came back.
 
 // Progress that should have been made once the faults had stopped, and wasn't.
 pub type Stall = never_settled | last_order_failed
 
-type Action = tick(Node) | restart(Node) | arrive(Ticket, is_last_copy: Bool)
+type Action = tick(Node) | restart(Node) | arrive(Ticket, from: Node, is_last_copy: Bool)
 data Scheduled { time: Duration, sequence: Int, action: Action }
-type Stage = rush | settling | last_orders
+type Stage = rush | script | settling | last_orders
 
 type Night {
   plan: Plan,
@@ -61,6 +69,8 @@ type Night {
   agenda: Heap<Scheduled> = Heap(),
   scheduled_count: Int = 0,
   down: Set<Node> = Set(),
+  cut_links: Set<(Node, Node)> = Set(),     // Each is here in both directions.
+  waiting: Map<Node, Deque<Work>> = Map(),  // Only nodes that have work waiting are here.
   events: List<Event> = [],
 }
 
@@ -93,10 +103,15 @@ fn Night.play(edit self, observe: fn(Duration, Event)) {
     Audit.check_settled returned _ and Audit.check_answered returned _
   }
 
-  @run_for(@plan.rush, observe)
+  if @plan.script is some(script) {
+    @play_script(script, observe)
+  } else {
+    @run_for(@plan.rush, observe)
+  }
 
   @stage = :settling
   @events.push(:calmed)
+  if @plan.script is not none { @undo_scripted_faults() }
   @settle(observe)
 
   @stage = :last_orders
@@ -128,16 +143,19 @@ fn Night.run_for(edit self, length: Duration, observe: fn(Duration, Event)) {
 
   end = @now + length
   @flush(observe)
-  while @next_time() < end {
-    @step() catch problem {
-      @flush(observe)
-      fail problem
-    }
+  while @next_time() < end { @step_and_flush(observe) }
+  @now = end
+}
 
+fn Night.step_and_flush(edit self, observe: fn(Duration, Event)) {
+  claim if succeeds { audit_found_nothing() }
+
+  @step() catch problem {
     @flush(observe)
+    fail problem
   }
 
-  @now = end
+  @flush(observe)
 }
 
 fn Night.flush(edit self, observe: fn(Duration, Event)) {
@@ -159,17 +177,20 @@ fn Night.settle(edit self, observe: fn(Duration, Event)) {
 }
 
 // At worst, the last late message arrives, and then each publisher's revision times out in turn.
+// So may all of a script's work.
 fn Plan.settling_time(self) -> Duration {
   ticks_per_revision = servers.patience_per_page * newsrooms.most_pages_per_story
+  scripted_ticks = if @script is some(script) { script.sum(ticks_to_time_out) } else { 0 }
   @network.delay
     + networks.longest_lateness
     + longest_downtime
-    + tick_interval * (plants.patience + (@publishers + 1) * ticks_per_revision)
+    + tick_interval * (plants.patience + (@publishers + 1) * ticks_per_revision + scripted_ticks)
 }
 
 fn Night.is_settled(self) -> Bool {
   @cluster.in_flight.is_empty()
     and @down.all(node => @is_lost(node))
+    and @waiting.all((node, _) => @down.has(node))
     and @cluster.servers.all(server => server.reserved_for is none)
     and @cluster.plants.all(plant => plant.pending is none)
     and @cluster.publishers.all(publisher => {
@@ -178,7 +199,7 @@ fn Night.is_settled(self) -> Bool {
 }
 
 fn Night.is_lost(self, crashed: Node) -> Bool {
-  @plan.loses_publishers and crashed is :publisher(_)
+  (@plan.loses_publishers or @plan.script is not none) and crashed is :publisher(_)
 }
 
 fn comes_first(a: Scheduled, b: Scheduled) -> Bool { (a.time, a.sequence) < (b.time, b.sequence) }
@@ -200,24 +221,37 @@ fn Night.step(edit self) {
   match next.action {
     :tick(node) => @tick(node)
     :restart(node) => {
-      @down.swap_remove(node)
-      @cluster.restart(node)
-      @events.push(:restarted(node))
+      @restart(node)
       @tick(node)
     }
-    :arrive(ticket, is_last_copy) => {
-      if not @down.has(clusters.recipient(@cluster.in_flight[ticket])) { @deliver(ticket) }
+    :arrive(ticket, from, is_last_copy) => {
+      to = clusters.recipient(@cluster.in_flight[ticket])
+      if not @down.has(to) and not @cut_links.has((from, to)) {
+        @deliver(ticket)
+        @start_waiting_work(to)
+      }
+
       if is_last_copy { @cluster.discard(ticket) }
     }
   }
+}
+
+fn Night.crash(edit self, node: Node) {
+  if @down.add(node) { @events.push(:crashed(node)) }
+}
+
+fn Night.restart(edit self, node: Node) {
+  if not @down.has(node) { return }
+  @down.swap_remove(node)
+  @cluster.restart(node)
+  @events.push(:restarted(node))
 }
 
 fn Night.tick(edit self, node: Node) {
   claim if succeeds { audit_found_nothing() and all_was_followed_up() }
 
   if @stage == :rush and @rng.below(100 * 1s.ms()) < @plan.crashes * tick_interval.ms() {
-    @down.add(node)
-    @events.push(:crashed(node))
+    @crash(node)
     if not @is_lost(node) {
       @schedule(networks.up_to(longest_downtime, edit @rng), :restart(node))
     }
@@ -225,7 +259,12 @@ fn Night.tick(edit self, node: Node) {
     return
   }
 
-  @give_tick(node)
+  // A script's crash leaves the node's clock running, so that a restart needn't start another.
+  if not @down.has(node) {
+    @give_tick(node)
+    @start_waiting_work(node)
+  }
+
   if @stage == :rush and networks.happens(work_chance, edit @rng) { @offer_work(node) }
   @schedule(tick_interval, :tick(node))
 }
@@ -267,18 +306,25 @@ spec fn was_report_audited(made: Report?) -> Bool {
 }
 
 fn Night.offer_work(edit self, node: Node) {
+  if @is_busy(node) { return }
   match node {
     :server(_) => {}
-    :publisher(id) => if @cluster.publishers[id - 1].pending is none { @submit(id) }
-    :plant(id) => if @cluster.plants[id - 1].pending is none {
-      @order(id, @newsroom.pages_to_order(edit @rng))
-    }
+    :publisher(id) => @submit(id, @newsroom.correct(edit @rng))
+    :plant(id) => @order(id, @newsroom.pages_to_order(edit @rng))
   }
 }
 
-fn Night.submit(edit self, publisher: Int) {
+fn Night.is_busy(self, node: Node) -> Bool {
+  match node {
+    :server(_) => false
+    :publisher(id) => @cluster.publishers[id - 1].pending is not none
+    :plant(id) => @cluster.plants[id - 1].pending is not none
+  }
+}
+
+fn Night.submit(edit self, publisher: Int, correction: Correction) {
   // allow(slow-guard): checking the pages costs less than sending to them.
-  effects = @cluster.submit(publisher, @newsroom.correct(edit @rng))
+  effects = @cluster.submit(publisher, correction)
   revision = @cluster.publishers[publisher - 1].pending else panic("it has just been submitted")
   @audit.note_revision(revision)
   @events.push(:submitted(revision))
@@ -301,7 +347,7 @@ fn Night.follow_up(edit self, node: Node, effects: Effects) {
   claim if succeeds and node is :server(page) { was_page_audited(@cluster, page) }
   claim if succeeds { was_report_audited(effects.report) }
 
-  for ticket in effects.sent { @transmit(ticket) }
+  for ticket in effects.sent { @transmit(node, ticket) }
   if node is :server(page) { @audit.check_page(@cluster.servers[page - 1].current) }
   report = effects.report else return
   @events.push(:reported(report))
@@ -309,10 +355,12 @@ fn Night.follow_up(edit self, node: Node, effects: Effects) {
   if @stage == :last_orders and report is :failed(_) { fail Stall.last_order_failed }
 }
 
-fn Night.transmit(edit self, ticket: Ticket) {
-  network = if @stage == :rush { @plan.network } else { networks.healthy }
+fn Night.transmit(edit self, from: Node, ticket: Ticket) {
+  network = if @stage is :rush | :script { @plan.network } else { networks.healthy }
   delays = network.delays(edit @rng)
   @events.push(:sent(@cluster.in_flight[ticket], delays.size))
   if delays.is_empty() { @cluster.discard(ticket) }
-  for index, delay in delays { @schedule(delay, :arrive(ticket, index == delays.size - 1)) }
+  for index, delay in delays {
+    @schedule(delay, :arrive(ticket, from, index == delays.size - 1))
+  }
 }
