@@ -2,8 +2,9 @@
 import cli
 import io
 import ./audits { Violation }
-import ./narration { Tally }
+import ./narration { Outcomes, Tally }
 import ./networks { Network, Percent }
+import ./scripts { Mistake, Sizes, Step }
 import ./simulations { Count, Plan, Stall }
 import ./versions { Version }
 
@@ -22,6 +23,7 @@ data Options {
   delay: Duration = 40ms,  // the longest that any other message takes, during the rush
   crashes: Percent = 3,    // each node's average crashes for every 100s that it's up
   lose_publishers: Bool,   // a publisher that crashes never restarts
+  script: cli.File?,       // play this file's work and faults, in place of the made-up rush
   trace: Bool,             // print each revision, order, report and crash
   messages: Bool,          // print those, and each message too
   show: Bool,              // print each night's last edition
@@ -29,7 +31,13 @@ data Options {
 
 Options is cli.Cli
 
-fn Options.plan(self) -> Plan {
+fn Options.read_script(self) -> List<Step>? {
+  file = try @script
+  sizes = Sizes { pages: @pages, publishers: @publishers, plants: @plants }
+  scripts.parse(io.read_text(file.path()), sizes)
+}
+
+fn Options.plan(self, take script: List<Step>? = none) -> Plan {
   Plan {
     pages: @pages,
     publishers: @publishers,
@@ -38,23 +46,29 @@ fn Options.plan(self) -> Plan {
     network: Network { loss: @loss, repeats: @repeats, late: @late, delay: @delay },
     crashes: @crashes,
     loses_publishers: @lose_publishers,
+    script,
   }
 }
 
-fn run_night(options: Options, seed: Int, edit tally: Tally) {
-  var last_edition = List<Version>()
-  if options.nights > 1 and (options.trace or options.messages or options.show) {
+fn run_night(options: Options, plan: Plan, seed: Int, edit tally: Tally) {
+  var last_edition = List<Version>(), outcomes = Outcomes()
+  is_scripted = plan.script is not none
+  if options.nights > 1 and (is_scripted or options.trace or options.messages or options.show) {
     Console.print("seed {seed}")
   }
 
-  simulations.run(options.plan(), seed, (time, event) => {
-    tally.add(event)
+  simulations.run(plan, seed, (time, event) => {
+    if is_scripted { outcomes.add(event) } else { tally.add(event) }
     if options.messages or (options.trace and event is not :sent(_, _) | :delivered(_)) {
       Console.print(narration.trace_line(time, event))
     }
 
     if options.show and event is :reported(:accepted(_, edition)) { last_edition = edition }
   })
+
+  if plan.script is some(script) {
+    for line in outcomes.lines(script) { Console.print(line) }
+  }
 
   if options.show {
     Console.print("last edition")
@@ -68,8 +82,11 @@ fn report_broken_rule(seed: Int, reason: Str) -> u8 {
   1
 }
 
-fn print_verdict(tally: Tally) {
-  for line in tally.lines() { Console.print(line) }
+fn print_verdict(plan: Plan, tally: Tally) {
+  if plan.script is none {
+    for line in tally.lines() { Console.print(line) }
+  }
+
   Console.print("every rule held")
 }
 
@@ -77,18 +94,27 @@ fn main() -> u8 {
   // A correct cluster never fails a night, so no test of the command could show these.
   claim simulations.run never failed or result == 1
   claim result != 0 or print_verdict called or cli.read<Options> failed _
-  claim before print_verdict(_) {
+  claim before print_verdict(_, _) {
     simulations.run never failed
       and any cli.read<Options> returned options { simulations.run.calls.size == options.nights }
   }
 
   options = cli.read<Options>("pressrun") catch e { return cli.report(e) }
+  script = options.read_script() catch e {
+    return match e {
+      io.Error(reason) => io.report(2, "pressrun: {reason}")
+      Mistake(mistake) =>
+        io.report(2, "pressrun: line {mistake.line_number}: {mistake.problem.message}")
+    }
+  }
+
+  plan = options.plan(script)
   var tally = Tally()
   for night in 0..options.nights {
     invariant simulations.run.calls.size == night and simulations.run never failed
 
     seed = options.seed +% night  // It wraps, so that --seed accepts every night's.
-    run_night(options, seed, edit tally) catch problem {
+    run_night(options, plan, seed, edit tally) catch problem {
       reason = match problem {
         Violation(violation) => narration.describe_violation(violation)
         Stall(stall) => narration.describe_stall(stall)
@@ -98,6 +124,6 @@ fn main() -> u8 {
     }
   }
 
-  print_verdict(tally)
+  print_verdict(plan, tally)
   0
 }

@@ -1,5 +1,5 @@
 // These tests run the real main on a simulated machine.
-import server/scenarios { CommandResult, run_command }
+import server/scenarios { CommandResult, run_command, write_file }
 
 fn with_tool(scene: fn()) { scenarios.run(main, autostart: false, scene) }
 
@@ -98,6 +98,7 @@ test "each option goes to its own part of the plan" {
     delay: 8ms,
     crashes: 9,
     lose_publishers: true,
+    script: none,
     trace: false,
     messages: false,
     show: false,
@@ -149,5 +150,269 @@ test "--show prints the last edition that was accepted" with scenarios {
       lines.last_where(line => line.contains(" accepts ")) else panic("each plant gets one")
     shown = lines.filter(line => line.starts_with("  page ")).map(line => line.trim())
     expect shown.size == 6 and accepted.ends_with(": {shown.join(", ")}")
+  })
+}
+
+fn play(script: Str, options: Str = "") -> CommandResult {
+  write_file("night.txt", script)
+  run_command("--script night.txt {options}")
+}
+
+test "a script's corrections and orders are printed in its order, before the last edition"
+    with scenarios {
+  with_tool(() => {
+    script = """
+      # The flood leads, and the derby jumps in from the back page.
+      story flood 1 5
+      story derby 6 5
+
+      correct 1 flood: River at 4 m | Roads are shut
+      correct 2 derby:City win 2-1|  Goal #3 stands
+      correct 1 flood after r1.1: River at 5 m | Update: bridges too
+      wait 5s
+      order 2 6 5 2
+      """
+    stdout = """
+      r1.1 published
+      r2.1 published
+      r1.2 published
+      o2.1 accepted
+        page 6 v1
+          derby: City win 2-1
+        page 5 v3
+          derby: Goal #3 stands
+          flood: Update: bridges too
+        page 2 v0
+      last edition
+        page 1 v2
+          flood: River at 5 m
+        page 2 v0
+        page 3 v0
+        page 4 v0
+        page 5 v3
+          derby: Goal #3 stands
+          flood: Update: bridges too
+        page 6 v1
+          derby: City win 2-1
+      every rule held
+
+      """
+    expect play(script, "--loss 0 --late 0 --show") == CommandResult { stdout }
+  })
+}
+
+test "a publisher dies between pages 1 and 5, and no plant gets half of its correction"
+    with scenarios {
+  with_tool(() => {
+    script = """
+      # The publisher dies between pages 1 and 5, and page 5 can't ask what was decided.
+      story flood 1 5
+      correct 1 flood: Old opening | Old continuation
+      wait 2s
+      correct 1 flood: New opening | New continuation
+      wait r1.2 1
+      crash publisher 1
+      cut server 1 server 5
+      order 1 1 5
+      order 2 5
+      wait 10s
+      mend server 5 server 1
+      wait 2s
+      order 1 1 5
+      """
+    stdout = """
+      r1.1 published
+      r1.2 orphan finished
+      o1.1 failed
+      o2.1 accepted
+        page 5 v1
+          flood: Old continuation
+      o1.2 accepted
+        page 1 v2
+          flood: New opening
+        page 5 v2
+          flood: New continuation
+      every rule held
+
+      """
+    expect play(script, "--loss 0 --late 0") == CommandResult { stdout }
+  })
+}
+
+test "a late correction is refused, and doesn't overwrite a newer one" with scenarios {
+  with_tool(() => {
+    script = """
+      # Two editors work from one take, and the first one's is held up.
+      story flood 1 5
+      story trial 1
+      correct 1 flood after nothing: 2 missing | Search goes on
+      wait 2s
+      cut publisher 2 server 1
+      correct 2 flood after r1.1: 3 missing | Search widens
+      correct 3 trial after nothing: Jury is out
+      correct 3 flood after r1.1: All found | Search ends
+      wait 3s
+      mend publisher 2 server 1
+      wait 2s
+      correct 1 flood after r2.1: 4 missing | Search widens again
+      correct 2 flood after nothing: Flood feared | Rain is due
+      wait 2s
+      order 1 1 5
+      """
+    stdout = """
+      r1.1 published
+      r2.1 refused
+      r3.1 published
+      r3.2 published
+      r1.2 refused
+      r2.2 refused
+      o1.1 accepted
+        page 1 v3
+          flood: All found
+          trial: Jury is out
+        page 5 v2
+          flood: Search ends
+      every rule held
+
+      """
+    expect play(script, "--loss 0 --late 0") == CommandResult { stdout }
+  })
+}
+
+test "a publisher that comes back reports its correction published, though it has been replaced"
+    with scenarios {
+  with_tool(() => {
+    script = """
+      # A publisher comes back to find its own correction finished, and then replaced.
+      story flood 1 5
+      correct 1 flood after nothing: First | First, continued
+      wait r1.1 1
+      crash publisher 1
+      wait 2s
+      correct 2 flood after r1.1: Second | Second, continued
+      wait 2s
+      crash server 1
+      wait 1s
+      restart server 1
+      restart server 1
+      restart publisher 1
+      wait 2s
+      order 1 1 5
+      """
+    stdout = """
+      r1.1 published
+      r2.1 published
+      o1.1 accepted
+        page 1 v2
+          flood: Second
+        page 5 v2
+          flood: Second, continued
+      every rule held
+
+      """
+    expect play(script, "--loss 0 --late 0") == CommandResult { stdout }
+  })
+}
+
+test "work waits for a busy or crashed node, and a crashed publisher's is never sent"
+    with scenarios {
+  with_tool(() => {
+    script = """
+      story flood 1 5
+      story trial 2 3
+      crash server 5
+      correct 1 flood: River rises | Roads are shut
+      correct 2 trial: Verdict due | Jury is out
+      crash publisher 2
+      correct 2 trial: Guilty | Sentence to come
+      order 1 1 5
+      order 1 1 2
+      wait r1.1 5
+      crash plant 2
+      order 2 5
+      """
+    stdout = """
+      r1.1 abandoned
+      r2.1 orphan abandoned
+      r2.2 unsent
+      o1.1 failed
+      o1.2 accepted
+        page 1 v0
+        page 2 v0
+      o2.1 accepted
+        page 5 v0
+      every rule held
+
+      """
+    expect play(script, "--loss 0 --late 0") == CommandResult { stdout }
+  })
+}
+
+test "a correction that names a take too early stays refused, on each of several nights"
+    with scenarios {
+  with_tool(() => {
+    script = """
+      # r2.1 names a take that hasn't landed yet. It stays refused once that take does land.
+      story by-election 12 3
+      crash publisher 1
+      correct 1 by-election: Count begins | Turnout is low
+      correct 2 by-election after r1.1: Recount | Margin is 12
+      wait 5s
+      restart publisher 1
+      wait 20s
+      order 1 3 12
+      """
+    stdout = """
+      seed 7
+      r1.1 published
+      r2.1 refused
+      o1.1 accepted
+        page 3 v1
+          by-election: Turnout is low
+        page 12 v1
+          by-election: Count begins
+      seed 8
+      r1.1 published
+      r2.1 refused
+      o1.1 accepted
+        page 3 v1
+          by-election: Turnout is low
+        page 12 v1
+          by-election: Count begins
+      every rule held
+
+      """
+    expect play(
+      script,
+      "--seed 7 --nights 2 --pages 12 --loss 10 --repeats 100 --late 0 --crashes 100 --rush 1ms",
+    ) == CommandResult { stdout }
+  })
+}
+
+test "only a script's first mistake is printed, and nothing is played" with scenarios {
+  with_tool(() => {
+    script = """
+      story flood 1 5
+      correct 1 flood: Opening | Continuation
+
+      # This would put a new opening with the old continuation.
+      correct 1 flood: Just the opening
+      order 1 7
+      """
+    stderr = "pressrun: line 5: expected one text for each of the story's pages\n"
+    expect play(script, "--trace") == CommandResult { exit_code: 2, stderr }
+  })
+}
+
+test "a correction can't work from another story's" with scenarios {
+  with_tool(() => {
+    script = """
+      story flood 1 5
+      story trial 1 3
+      correct 1 flood: Opening | Continuation
+      correct 2 trial after r1.1: Guilty | Sentence to come
+      """
+    stderr = "pressrun: line 4: that isn't an earlier correction of this story\n"
+    expect play(script) == CommandResult { exit_code: 2, stderr }
   })
 }

@@ -1,7 +1,9 @@
 // Turns a night's events into lines for people to read.
 import ./audits { Violation }
 import ./clusters { Node }
-import ./messages { Message, Report, Request }
+import ./messages { Message, OrderId, Report, Request }
+import ./revisions { RevisionId }
+import ./scripts { Step }
 import ./simulations { Event, Stall }
 import ./versions { Version }
 
@@ -114,6 +116,47 @@ pub fn describe_violation(violation: Violation) -> Text {
 pub table describe_stall(stall: Stall) -> Str {
   :never_settled     => "the cluster didn't settle once the faults had stopped"
   :last_order_failed => "a plant couldn't get the paper once the cluster had settled"
+}
+
+// What became of each piece of a night's work.
+pub type Outcomes {
+  revisions: Map<RevisionId, Text> = Map(),
+  editions: Map<OrderId, List<Version>?> = Map(),  // It's none for an order that failed.
+}
+
+pub fn Outcomes.new() -> Outcomes { Outcomes {} }
+
+pub fn Outcomes.add(edit self, event: Event) {
+  match event {
+    :reported(:published(revision)) => @revisions[revision.id] = "published"
+    :reported(:abandoned(revision)) => @revisions[revision.id] = "abandoned"
+    :reported(:refused(revision)) => @revisions[revision.id] = "refused"
+    :orphaned(revision, true) => @revisions[revision.id] = "orphan finished"
+    :orphaned(revision, false) => @revisions[revision.id] = "orphan abandoned"
+    :reported(:accepted(order, edition)) => @editions[order.id] = some(edition)
+    :reported(:failed(order)) => @editions[order.id] = none
+    else => {}
+  }
+}
+
+// Call this once the night has closed. By then every order has been answered, and every revision
+// that went out has been reported or orphaned.
+pub fn Outcomes.lines(self, script: [Step]) -> List<Text> {
+  var lines = List<Text>()
+  for step in script {
+    match step {
+      :correct(revision) => lines.push("{revision.id} {@revisions.get(revision.id) else "unsent"}")
+      :order(order) => if @editions[order.id] is some(edition) {
+        lines.push("{order.id} accepted")
+        lines.append(edition_lines(edition))
+      } else {
+        lines.push("{order.id} failed")
+      }
+      else => {}
+    }
+  }
+
+  lines
 }
 
 pub type Tally {
