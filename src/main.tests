@@ -416,3 +416,53 @@ test "a correction can't work from another story's" with scenarios {
     expect play(script) == CommandResult { exit_code: 2, stderr }
   })
 }
+
+test "a script that can't be read exits with 2" with scenarios {
+  with_tool(() => {
+    write_file("latin.txt", [0x23, 0xe9])
+    result = run_command("--script {each("missing.txt", "latin.txt", ".")}")
+    expect result.exit_code == 2 and result.stdout == "" and result.stderr.starts_with("pressrun: ")
+  })
+}
+
+test "the made-up rush's options have no effect on a script" with scenarios {
+  with_tool(() => {
+    script = "story flood 1 5\ncorrect 1 flood: a|b\norder 1 5 1\nwait 3s"
+    options = each("--rush 0s", "--rush 1h", "--crashes 100", "--crashes 100 --lose-publishers")
+    expect play(script, "--messages {options}") == play(script, "--messages")
+    expect play(script, "--messages --seed 2") != play(script, "--messages")
+  })
+}
+
+test "a script's lines are printed after its trace" with scenarios {
+  with_tool(() => {
+    script = """
+      story flood 1
+      cut plant 1 server 1
+      correct 1 flood after nothing: Same
+      correct 1 flood: Same
+      correct 1 flood after r1.1: Same again
+      wait 1s
+      """
+    result = play(script, "--trace --pages 1 --plants 1 --loss 0 --repeats 0 --late 0 --delay 1ms")
+    (trace, lines) = result.stdout.cut_text("page 1 v2\n")
+    expect lines == "r1.1 published\nr1.2 published\nr1.3 refused\nevery rule held\n"
+    expect trace.starts_with("   0.000  the link between plant 1 and server 1 is cut\n")
+    expect trace.contains("   0.010  publisher 1 reports r1.3 refused\n")
+    expect trace.contains("   1.000  the link between plant 1 and server 1 is mended\n")
+  })
+}
+
+test "a refused correction whose publisher never hears so is an abandoned orphan" with scenarios {
+  with_tool(() => {
+    script = """
+      story flood 1 5
+      correct 1 flood: Opening | Continuation
+      wait 2s
+      correct 1 flood after nothing: Late | Later
+      crash publisher 1
+      """
+    stdout = "r1.1 published\nr1.2 orphan abandoned\nevery rule held\n"
+    expect play(script, "--loss 0 --late 0") == CommandResult { stdout }
+  })
+}

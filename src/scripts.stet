@@ -102,6 +102,8 @@ fn Reader.declare(edit self, name: Str, pages: [Str]) {
 fn Reader.correct(edit self, sender: Str, story: Str, clause: [Str], texts: Str) -> Revision {
   publisher = number_up_to(@sizes.publishers, sender) else fail Problem.no_such_node
   pages = @stories.get(story) else fail Problem.undeclared_story
+
+  // allow(slow-guard): checking the parts' order costs less than reserving their pages.
   correction = Correction { story, parts: parts(pages, texts), after: @base(story, clause) }
   @last_revisions.increment(publisher)
   id = RevisionId { publisher, number: @last_revisions[publisher] }

@@ -1,5 +1,6 @@
 import ./audits { Violation }
 import ./messages { OrderId, Request }
+import ./revisions { Base }
 import ./samples { correction, revision }
 
 const stormy = Plan {
@@ -331,6 +332,128 @@ test "the network's faults last as long as the script, and then the remaining wo
 
   expect events.count(((_, event)) => event is :reported(:published(_))) == 4000
   expect events.count(((_, event)) => event is :reported(:accepted(_, _))) == 4001
+}
+
+test "a night waits for the orphan of a long story to time out" {
+  pages = List.filled_by(40, index => index + 1)
+  script: List<Step> = [:correct(revision(1, 1, "flood", pages)), :crash(:publisher(1))]
+  events = events_of(Plan { ..quiet, pages: 40, script }, 1)
+  expect events.last() is some(:orphaned(_, false))
+}
+
+table Beat | pages: List<Page> {
+  flood    | [3, 1]
+  trial    | [1, 2, 3]
+  derby    | [2, 3]
+}
+
+type Three = Int where 1 <= it <= 3
+type Kind = server | publisher | plant
+
+// `back` counts back through the story's earlier corrections, and then comes the blank story.
+type Line =
+  | correct(Three, Beat)
+  | correct_after(Three, Beat, back: Three)
+  | order(Three, Beat)
+  | crash(Kind, Three)
+  | restart(Kind, Three)
+  | cut(Kind, Three, server: Three)
+  | mend(Kind, Three, server: Three)
+  | wait(u8)
+  | wait_for_latest(Beat, Three)
+
+// Each text is its correction's number.
+fn write_script(lines: [Line]) -> Text {
+  var written =
+    Beat.all.map(beat => "story {beat.name} {beat.pages.map(page => "{page}").join(" ")}")
+  var numbers = Map<Int, Int>(), takes = Map<Beat, List<Text>>()
+  for line in lines {
+    match line {
+      :correct(publisher, beat) | :correct_after(publisher, beat, _) => {
+        numbers.increment(publisher)
+        id = "r{publisher}.{numbers[publisher]}"
+        edit earlier = takes.get_or_insert(beat, [])
+        clause = if line is :correct_after(_, _, back) {
+          "after {earlier.get(earlier.size - back) else "nothing"}"
+        } else {
+          ""
+        }
+
+        written.push(
+          "correct {publisher} {beat.name} {clause}: {beat.pages.map(_ => id).join("|")}"
+        )
+        earlier.push(id)
+      }
+      :order(plant, beat) =>
+        written.push("order {plant} {beat.pages.map(page => "{page}").join(" ")}")
+      :crash(kind, number) | :restart(kind, number) =>
+        written.push("{line.name} {kind.name} {number}")
+      :cut(kind, number, page) | :mend(kind, number, page) => if kind != :server or number != page {
+        written.push("{line.name} {kind.name} {number} server {page}")
+      }
+      :wait(length) => written.push("wait {Int(length) * 4}ms")
+      :wait_for_latest(beat, choice) => if takes.get(beat)?.last() is some(id) {
+        written.push("wait {id} {beat.pages[choice % beat.pages.size]}")
+      }
+    }
+  }
+
+  written.join("\n")
+}
+
+// This goes only by the events, so it doesn't rely on the audit, which watches too.
+test "no script breaks a rule, and all of its work is answered unless a publisher stays down" (
+  seed: u32,
+  lines: [Line; 30],
+  chances: [Percent; 3],
+) {
+  [loss, repeats, late] = chances
+  script = scripts.parse(write_script(lines), scripts.Sizes { pages: 3, publishers: 3, plants: 3 })
+  network = Network { loss: loss / 2, repeats, late: late / 4, delay: 40ms }
+  events = events_of(Plan { ..quiet, pages: 3, publishers: 3, plants: 3, network, script }, seed)
+
+  var down = Set<Node>(), answered = Set<Text>(), built_on = Set<(Text, Base)>()
+  var shown = Set<Text>(), dropped = Set<Text>()
+  for event in events {
+    match event {
+      :crashed(node) => down.add(node)
+      :restarted(node) => down.swap_remove(node)
+      :reported(:published(sent)) | :orphaned(sent, true) => {
+        expect answered.add("{sent.id}")
+        Correction { story, after, .. } = sent.correction
+        expect after == :anything or built_on.add((story, after))
+      }
+      :reported(:abandoned(sent) | :refused(sent)) | :orphaned(sent, false) => {
+        expect answered.add("{sent.id}")
+        expect event is not :reported(:refused(_)) or sent.correction.after != :anything
+        dropped.add("{sent.id}")
+      }
+      :reported(:failed(order)) => expect answered.add("{order.id}")
+      :reported(:accepted(order, edition)) => {
+        expect answered.add("{order.id}")
+        for beat in Beat.all {
+          texts = edition
+            .filter(version => beat.pages.has(version.page))
+            .map(version => version.stories.get(beat.name)?.text else "")
+          expect Set.of(texts).size == 1
+          shown.add(texts[0])
+        }
+      }
+      else => {}
+    }
+  }
+
+  expect not dropped.any(id => shown.has(id))
+  for step in script {
+    if step is :correct(sent) {
+      expect answered.has("{sent.id}") or down.has(:publisher(sent.id.publisher))
+      if sent.correction.after is :revision(named) and dropped.has("{named}") {
+        expect not shown.has("{sent.id}")
+      }
+    }
+
+    if step is :order(order) { expect answered.has("{order.id}") }
+  }
 }
 
 // A correct cluster never fails a night, so the rest of this file tampers with one before it
