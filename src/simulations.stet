@@ -155,7 +155,7 @@ fn Night.step_and_flush(edit self, observe: fn(Duration, Event)) {
     fail problem
   }
 
-  @flush(observe)
+  if not @events.is_empty() { @flush(observe) }
 }
 
 fn Night.flush(edit self, observe: fn(Duration, Event)) {
@@ -226,9 +226,9 @@ fn Night.step(edit self) {
     }
     :arrive(ticket, from, is_last_copy) => {
       to = clusters.recipient(@cluster.in_flight[ticket])
-      if not @down.has(to) and not @cut_links.has((from, to)) {
+      if not @down.has(to) and (@cut_links.is_empty() or not @cut_links.has((from, to))) {
         @deliver(ticket)
-        @start_waiting_work(to)
+        if not @waiting.is_empty() { @start_waiting_work(to) }
       }
 
       if is_last_copy { @cluster.discard(ticket) }
@@ -259,8 +259,10 @@ fn Night.tick(edit self, node: Node) {
     return
   }
 
-  // A script's crash leaves the node's clock running, so that a restart needn't start another.
-  if not @down.has(node) {
+  if @plan.script is none {
+    @give_tick(node)
+  } else if not @down.has(node) {
+    // A script's crash leaves the node's clock running, so that a restart needn't start another.
     @give_tick(node)
     @start_waiting_work(node)
   }
