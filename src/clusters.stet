@@ -36,6 +36,7 @@ pub type Cluster {
   claim every ticket, _ in @in_flight { ticket < @next_ticket }
   claim every method except [discard] { @keeps_messages(old self) }
   claim every method { @comes_after(old self) }
+  claim every method { @refuses_rightly(old self) }
   claim every method {
     every index, server in @servers { server.gains_no_time((old @servers)[index]) }
   }
@@ -173,7 +174,7 @@ fn Cluster.step_server(edit self, page: Page, request: Request?) -> Output {
   spec before = self
   edit server = @servers[page - 1]
   message = if request is some(given) { server.receive(given) } else { server.tick() }
-  spec change = servers.change_between(before.servers[page - 1], @servers[page - 1])
+  spec change = servers.change_between(before.servers[page - 1], request, @servers[page - 1])
   proof others_still_fit(before, change)
   @history = proof_only(@history.after(change))
   if message is some(only) { Output { messages: [only] } } else { Output {} }

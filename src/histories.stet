@@ -15,6 +15,8 @@ pub spec data History {
   applied: SpecSet<(RevisionId, Page)>,
   // Whether each decided revision was committed.
   decisions: SpecMap<RevisionId, Bool>,
+  // Those that weren't committed because they were refused. They count as abandoned too.
+  refused: SpecSet<RevisionId>,
   // The committed revisions, in the order that they were decided.
   log: List<Revision>,
   // Each order, with the pages that were asked for.
@@ -30,6 +32,7 @@ pub type Change =
   | commit(Revision)       // The deciding page applies it.
   | apply(Revision, Page)  // Another page does.
   | abandon(Revision)
+  | refuse(Revision)
   | order(Order, floors: List<Int>)
 
 pub spec fn History.empty() -> History {
@@ -38,6 +41,7 @@ pub spec fn History.empty() -> History {
     reserved: SpecSet<(RevisionId, Page)>(),
     applied: SpecSet<(RevisionId, Page)>(),
     decisions: SpecMap<RevisionId, Bool>(),
+    refused: SpecSet<RevisionId>(),
     log: [],
     orders: SpecMap<OrderId, Order>(),
     floors: SpecMap<OrderId, List<Int>>(),
@@ -52,9 +56,12 @@ pub spec fn History.allows(self, change: Change) -> Bool {
         id.number < revision.id.number and @is_over(id)
       }
     }
-    :commit(revision) => @is_undecided(revision) and @has_reserved(revision)
+    :commit(revision) => @is_undecided(revision)
+      and @has_reserved(revision)
+      and versions.stands_as_named(@log, revision)
     :apply(revision, _) => @is_submitted(revision) and @is_committed(revision.id)
     :abandon(revision) => @is_undecided(revision)
+    :refuse(revision) => @is_undecided(revision) and not versions.stands_as_named(@log, revision)
     :order(order, _) => not @floors.has(order.id)
   }
 }
@@ -75,6 +82,11 @@ pub spec fn History.after(self, change: Change) -> History {
     }
     :apply(revision, page) => History { ..self, applied: @applied.with_key((revision.id, page)) }
     :abandon(revision) => History { ..self, decisions: @decisions.with_entry(revision.id, false) }
+    :refuse(revision) => History {
+      ..self,
+      decisions: @decisions.with_entry(revision.id, false),
+      refused: @refused.with_key(revision.id),
+    }
     :order(order, floors) => History {
       ..self,
       orders: @orders.with_entry(order.id, order),
@@ -96,6 +108,7 @@ pub spec fn History.is_sound(self) -> Bool {
     }
     and @has_no_repeats()
     and @takes_turns()
+    and versions.each_lands_as_named(@log)
 }
 
 pub spec fn History.has_no_repeats(self) -> Bool {
@@ -128,6 +141,10 @@ pub spec fn History.is_undecided(self, revision: Revision) -> Bool {
 
 pub spec fn History.is_committed(self, id: RevisionId) -> Bool { @decisions.get(id) == true }
 pub spec fn History.is_abandoned(self, id: RevisionId) -> Bool { @decisions.get(id) == false }
+
+pub spec fn History.is_refused(self, id: RevisionId) -> Bool {
+  @is_abandoned(id) and @refused.has(id)
+}
 
 pub spec fn History.has_reserved(self, revision: Revision) -> Bool {
   every part in revision.correction.parts { @reserved.has((revision.id, part.page)) }
@@ -188,7 +205,8 @@ pub spec fn History.backs_answer(self, answer: Answer) -> Bool {
   match answer.status {
     :prepared => @reserved.has((answer.id, answer.page))
     :applied => @is_committed(answer.id) and @applied.has((answer.id, answer.page))
-    :abandoned | :refused => @is_abandoned(answer.id)
+    :abandoned => @is_abandoned(answer.id)
+    :refused => @is_refused(answer.id)
   }
 }
 
@@ -199,8 +217,8 @@ pub spec fn History.backs_version(self, order: OrderId, version: Version) -> Boo
 pub spec fn History.backs_report(self, report: Report) -> Bool {
   match report {
     :published(revision) => @is_submitted(revision) and @is_published(revision.id)
-    :abandoned(revision) | :refused(revision) =>
-      @is_submitted(revision) and @is_abandoned(revision.id)
+    :abandoned(revision) => @is_submitted(revision) and @is_abandoned(revision.id)
+    :refused(revision) => @is_submitted(revision) and @is_refused(revision.id)
     :accepted(order, edition) => @is_placed(order)
       and edition.size == order.pages.size
       and every index, version in edition {

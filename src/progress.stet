@@ -63,7 +63,8 @@ fn ask_decider(edit cluster: Cluster, page: Page) {
   _ = cluster.deliver(decision)
 }
 
-// Rule 7. No page is reserved, and the first message of each of the publisher's ticks gets through.
+// Rule 7. No page is reserved, the story stands at whatever the correction names, and the first
+// message of each of the publisher's ticks gets through.
 pub fn publish_in_peace(
   edit cluster: Cluster,
   publisher: PublisherId,
@@ -71,6 +72,7 @@ pub fn publish_in_peace(
 ) -> Report? {
   require every part in correction.parts { 1 <= part.page <= cluster.servers.size }
   proved require every server in cluster.servers { server.reserved_for is none }
+  proved require cluster.servers[correction.parts[0].page - 1].current.has_base_of(correction)
   claim terminates
   claim result is some(:published(revision)) and revision.correction == correction
 
@@ -181,7 +183,7 @@ spec fn Cluster.has_a_clear_way(self, id: PublisherId) -> Bool {
     if publisher.has_yet_to_commit(page) {
       @servers.get(page - 1) is some(server)
         and if publisher.has_yet_to_reserve(page) {
-          server.is_open_to(revision.id)
+          server.is_open_to(revision.id) and not server.must_refuse(revision)
         } else {
           server.reserved_for == revision
         }

@@ -8,8 +8,8 @@ pub spec fn Cluster.bears_out(self, report: Report) -> Bool {
     :published(revision) => log.has(revision) and every server in @servers {
       if revision.covers(server.page()) { server.current.shows(log, revision) }
     }
-    :abandoned(revision) | :refused(revision) =>
-      @history.is_submitted(revision) and @history.is_abandoned(revision.id)
+    :abandoned(revision) => @history.is_submitted(revision) and @history.is_abandoned(revision.id)
+    :refused(revision) => @history.is_submitted(revision) and @history.is_refused(revision.id)
     :accepted(order, edition) => @history.is_placed(order)
       and edition.size == order.pages.size
       and every index, version in edition {
@@ -210,5 +210,60 @@ pub spec fn Cluster.keeps_revisions(self, before: Cluster, besides: PublisherId?
 pub proof fn no_order_waits_forever(cluster: Cluster) {
   claim every plant in cluster.plants {
     if plant.pending is not none { 1 <= plant.ticks_left() <= 50 }
+  }
+}
+
+// Rule 8. On any of its pages, the version that a revision replaces shows what the revision names.
+pub proof fn lands_on_what_it_names(cluster: Cluster, replaced: Version, revision: Revision) {
+  spec log = cluster.history.log
+
+  require replaced.follows(log)
+  require versions.covering(log, replaced.page).get(replaced.number) == revision
+  require is_revised_together(
+    revision.correction.story,
+    replaced.page,
+    revision.deciding_page(),
+    log,
+  )
+
+  claim replaced.has_base_of(revision.correction)
+
+  versions.replaces_its_base(log, replaced, revision)
+}
+
+// The harm that rule 8 is there to stop. Of two editors who worked from one take, the second never
+// overwrites the first.
+pub proof fn no_take_is_built_on_twice(cluster: Cluster, first: Int, second: Int) {
+  spec log = cluster.history.log
+
+  require 0 <= first < second < log.size
+  require log[first].correction.story == log[second].correction.story
+  require log[first].deciding_page() == log[second].deciding_page()
+
+  claim log[first].correction.after == :anything
+    or log[first].correction.after != log[second].correction.after
+
+  versions.has_moved_on(log[..second], first)
+  versions.latest_is_in(
+    versions.covering(log[..first], log[first].deciding_page()),
+    log[first].correction.story,
+  )
+}
+
+// Rule 9. A revision that was reported as refused is never in any version of a page.
+pub proof fn stays_refused(reported: Cluster, later: Cluster, revision: Revision) {
+  require reported.bears_out(:refused(revision)), later.comes_after(reported)
+  claim every version: Version { not version.shows(later.history.log, revision) }
+}
+
+// Rule 9. A step only refuses a revision that's out and undecided, and whose story stands at
+// something else at that moment. Every method claims this.
+pub spec fn Cluster.refuses_rightly(self, before: Cluster) -> Bool {
+  every id: RevisionId {
+    if @history.refused.has(id) and not before.history.refused.has(id) {
+      before.history.submitted.get(id) is some(revision)
+        and before.history.is_undecided(revision)
+        and not versions.stands_as_named(before.history.log, revision)
+    }
   }
 }

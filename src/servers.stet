@@ -56,7 +56,7 @@ pub fn Server.receive(edit self, request: Request) -> Message? {
   claim @does_its_part(old self, request, result)
   claim every history: History {
     if history.is_sound() and (old self).fits(history) and history.backs_request(@page(), request) {
-      is_safe_step(history, old self, self, result)
+      is_safe_step(history, old self, request, self, result)
     }
   }
 
@@ -83,7 +83,7 @@ pub fn Server.tick(edit self) -> Message? {
   claim @presses_on(old self, result)
   claim every history: History {
     if history.is_sound() and (old self).fits(history) {
-      is_safe_step(history, old self, self, result)
+      is_safe_step(history, old self, none, self, result)
     }
   }
 
@@ -114,7 +114,7 @@ fn Server.reserve(edit self, revision: Revision) {
     if history.is_sound()
         and (old self).fits(history)
         and history.backs_request(@page(), :prepare(revision)) {
-      is_safe_step(history, old self, self, none)
+      is_safe_step(history, old self, :prepare(revision), self, none)
     }
   }
 
@@ -137,7 +137,7 @@ fn Server.apply(edit self) {
         and (old self).fits(history)
         and old @reserved_for is some(revision)
         and history.backs_request(@page(), :commit(revision.id)) {
-      is_safe_step(history, old self, self, none)
+      is_safe_step(history, old self, none, self, none)
     }
   }
 
@@ -156,7 +156,7 @@ fn Server.release(edit self) {
         and (old self).fits(history)
         and old @reserved_for is some(revision)
         and (revision.deciding_page() == @page() or history.is_over(revision.id)) {
-      is_safe_step(history, old self, self, none)
+      is_safe_step(history, old self, none, self, none)
     }
   }
 
@@ -221,12 +221,21 @@ pub spec fn Server.is_open_to(self, id: RevisionId) -> Bool {
   @reserved_for is none and not @has_closed(id)
 }
 
-// It takes a new revision if it's free, acts on a decision, and answers whenever it can.
+pub spec fn Server.must_refuse(self, revision: Revision) -> Bool {
+  revision.deciding_page() == @page() and not @current.has_base_of(revision.correction)
+}
+
+// It takes or refuses a new revision if it's free, acts on a decision, and answers whenever it can.
 pub spec fn Server.does_its_part(self, before: Server, request: Request, sent: Message?) -> Bool {
   match request {
     :prepare(revision) => if before.is_open_to(revision.id) {
-      @reserved_for == revision
-        and sent == :to_publisher(Answer { id: revision.id, page: @page(), status: :prepared })
+      if before.must_refuse(revision) {
+        @reserved_for is none
+          and sent == :to_publisher(Answer { id: revision.id, page: @page(), status: :refused })
+      } else {
+        @reserved_for == revision
+          and sent == :to_publisher(Answer { id: revision.id, page: @page(), status: :prepared })
+      }
     }
     :commit(id) => if before.is_reserved_for(id) {
       @reserved_for is none
@@ -246,10 +255,12 @@ pub spec fn Server.does_its_part(self, before: Server, request: Request, sent: M
   }
 }
 
-pub spec fn change_between(before: Server, after: Server) -> Change {
+pub spec fn change_between(before: Server, request: Request?, after: Server) -> Change {
   page = before.page()
   revision = before.reserved_for else {
-    return if after.reserved_for is some(next) { :reserve(next, page) } else { :nothing }
+    some(:prepare(next)) = request else return :nothing
+    if after.reserved_for is not none { return :reserve(next, page) }
+    return if before.has_closed(next.id) { :nothing } else { :refuse(next) }
   }
 
   if after.reserved_for is not none { return :nothing }
@@ -261,8 +272,14 @@ pub spec fn change_between(before: Server, after: Server) -> Change {
   }
 }
 
-pub spec fn is_safe_step(history: History, before: Server, after: Server, sent: Message?) -> Bool {
-  change = change_between(before, after)
+pub spec fn is_safe_step(
+  history: History,
+  before: Server,
+  request: Request?,
+  after: Server,
+  sent: Message?,
+) -> Bool {
+  change = change_between(before, request, after)
   history.allows(change)
     and after.fits(history.after(change))
     and after.current.number >= before.current.number
@@ -289,6 +306,7 @@ pub spec fn Server.reservation_fits(self, history: History) -> Bool {
   revision = @reserved_for else return true
   history.is_submitted(revision)
     and revision.covers(@page())
+    and not @must_refuse(revision)
     and not @has_closed(revision.id)
     and history.reserved.has((revision.id, @page()))
     and history.has_reached_decider(revision)

@@ -45,6 +45,8 @@ pub fn Version.revised(self, revision: Revision) -> Version {
 
 // Whether the correction's story stands here at what its editor worked from.
 pub fn Version.admits(self, correction: Correction) -> Bool {
+  claim result == @has_base_of(correction)
+
   correction.after.admits(@stories.get(correction.story)?.source)
 }
 
@@ -96,6 +98,29 @@ pub spec fn covering(log: [Revision], page: Page) -> [Revision] {
 pub spec fn latest(log: [Revision], story: Text) -> Revision? {
   last = log.last() else return none
   if last.correction.story == story { last } else { latest(log[..log.size - 1], story) }
+}
+
+// After this log, the revision's story stands at what the revision names, on its deciding page.
+pub spec fn stands_as_named(log: [Revision], revision: Revision) -> Bool {
+  standing = latest(covering(log, revision.deciding_page()), revision.correction.story)
+  match revision.correction.after {
+    :anything => true
+    :nothing => standing is none
+    :revision(id) => standing?.id == id
+  }
+}
+
+pub spec fn each_lands_as_named(log: [Revision]) -> Bool {
+  every index, revision in log { stands_as_named(log[..index], revision) }
+}
+
+// The page shows the take that the correction names, if it names any.
+pub spec fn Version.has_base_of(self, correction: Correction) -> Bool {
+  match correction.after {
+    :anything => true
+    :nothing => not @stories.has(correction.story)
+    :revision(id) => @stories.get(correction.story) is some(shown) and shown.source == id
+  }
 }
 
 // The page says just what these revisions wrote, and has counted them correctly.

@@ -84,3 +84,48 @@ pub proof fn none_lags(versions: Map<Page, Version>, log: [Revision], page: Page
     covering_commutes(log, page, other_page)
   }
 }
+
+proof fn latest_on_either(log: [Revision], a: Page, b: Page, story: Text) {
+  require every revision in log {
+    if revision.correction.story == story { revision.covers(a) == revision.covers(b) }
+  }
+
+  claim latest(covering(log, a), story) == latest(covering(log, b), story)
+
+  if log.last() is some(last) {
+    rest = log[..log.size - 1]
+    latest_on_either(rest, a, b, story)
+  }
+}
+
+// Only the deciding page checks a revision's base, but the story's other pages had the same take.
+pub proof fn replaces_its_base(log: [Revision], replaced: Version, revision: Revision) {
+  require each_lands_as_named(log), replaced.follows(log)
+  require covering(log, replaced.page).get(replaced.number) == revision
+  require every other in log {
+    if other.correction.story == revision.correction.story {
+      other.covers(replaced.page) == other.covers(revision.deciding_page())
+    }
+  }
+
+  claim replaced.has_base_of(revision.correction)
+
+  if log.last() is some(last) {
+    rest = log[..log.size - 1]
+    if replaced.number < covering(rest, replaced.page).size {
+      replaces_its_base(rest, replaced, revision)
+    } else {
+      latest_on_either(rest, replaced.page, revision.deciding_page(), revision.correction.story)
+    }
+  }
+}
+
+// A story stands at one of its revisions or a later one, and never goes back.
+pub proof fn has_moved_on(log: [Revision], index: Int) {
+  require 0 <= index < log.size
+  claim latest(covering(log, log[index].deciding_page()), log[index].correction.story)
+      is some(standing)
+    and any later in index..log.size { log[later] == standing }
+
+  if index < log.size - 1 { has_moved_on(log[..log.size - 1], index) }
+}
