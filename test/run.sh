@@ -25,3 +25,16 @@ code=0
 "$PROGRAM" --loss 101 2> err || code=$?
 [ "$code" = 2 ]
 grep -q 'from 0 to 100' err
+
+# A long script, in which each correction names the one before while all three nodes' work waits.
+awk 'BEGIN {
+  print "story flood 5 1\nstory trial 1 2\ncrash server 1"
+  for (i = 0; i < 20000; i++) {
+    print "correct 1 flood after " (i ? "r1." i : "nothing") ": Opening | Continuation"
+    print "correct 2 trial after nothing: Guilty | Sentence to come\norder 1 1 5"
+  }
+}' > long.txt
+holds --script long.txt --loss 0 --late 0
+[ "$(grep -c '^r1\..* published$' out)" = 20000 ]
+[ "$(grep -c '^r2\..* refused$' out)" = 19999 ]
+[ "$(grep -c '^o1\..* accepted$' out)" = 20000 ]
