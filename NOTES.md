@@ -47,8 +47,8 @@
   publisher. Plants may get the revision before it's reported as published.
 - A plant reports failure after 5 s on one order, not counting time that it spends down.
 - Without a script, a crashed node is down for up to 3 s.
-- A message that reaches a crashed node is dropped, and isn't counted as lost. One that the node sent
-  before it crashed still arrives.
+- A message that reaches a crashed node is dropped, and isn't counted as lost. One that the node
+  sent before it crashed still arrives.
 - A message takes at least 1 ms, whatever `--delay` says, and at most 10 ms if it's sent after the
   rush or the script. Those that are already on their way still take their time.
 - With `--nights`, the seed after the largest is the smallest.

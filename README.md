@@ -11,21 +11,62 @@ and repeated, and any node may crash and restart.
     tmp/pressrun --rush 2s --trace              # who did what; --messages adds each message
     tmp/pressrun --lose-publishers --crashes 10 --nights 100
     tmp/pressrun --nights 1000 --loss 30 --repeats 40 --late 15 --crashes 10
+    tmp/pressrun --script night.txt             # the desk's own night
     tmp/pressrun --help
 
 A night begins with a rush of made-up corrections and orders, on a faulty network. Then the faults
 stop, the cluster has to settle, and each plant has to get the whole paper. An audit watches every
 step, and the same options always give the same night. The command exits with 0 if every rule held,
-with 1 and the night's seed if one was broken, and with 2 for a bad option. A night isn't failed for
-abandoning revisions, however many.
+with 1 and the night's seed if one was broken, and with 2 for a bad option or script. A night isn't
+failed for abandoning revisions, however many.
+
+## Scripts
+
+`--script` replaces the rush's made-up stories, work and crashes, so `--rush`, `--crashes` and
+`--lose-publishers` have no effect. The network's options still do.
+
+    # The publisher dies between pages 1 and 5.
+    story flood 1 5
+    correct 1 flood after nothing: River rises | Roads are shut
+    wait r1.1 1
+    crash publisher 1
+    wait 2s
+    order 1 1 5
+
+Lines run in order, and only `wait` takes time. Blank lines, and those that begin with `#`, are
+skipped. A node is `server N`, `publisher N` or `plant N`.
+
+| Line | What it does |
+|-|-|
+| `story flood 1 5` | Gives a story its pages, in reading order. A name is letters, digits and hyphens. |
+| `correct 2 flood: A \| B` | Gives publisher 2 a correction, with one text for each of the story's pages. |
+| `correct 2 flood after r1.1: A \| B` | The same, but it's refused unless the story stands at r1.1. `after nothing` means the blank story. |
+| `order 1 5 2` | Has plant 1 order pages 5 and 2. |
+| `crash NODE`, `restart NODE` | Takes a node down, or brings it back. |
+| `cut NODE NODE`, `mend NODE NODE` | Starts or stops dropping every message that would arrive between the two. |
+| `wait 2s` | Lets time pass. |
+| `wait r1.1 5` | Waits until page 5 has had that correction, or 60 s at most. |
+
+Work for a busy or crashed node waits its turn, and is numbered in script order: r2.1, r2.2, o1.1.
+At the script's end the faults stop, links are mended, and all but the crashed publishers restart.
+The remaining work is done, and the night closes as usual.
+
+In place of the counts, a night prints a line for each `correct` and `order`. That says `published`,
+`abandoned`, `refused`, `accepted` with the edition's pages, or `failed`. If the publisher never
+came back, it says `orphan finished`, `orphan abandoned` or `unsent`. The whole script is checked
+first, and a mistake prints only an error with its line's number.
 
 ## How it works
 
 - **Publishing.** Each page has its own server. A publisher reserves a revision's pages in page
   order, so overlapping revisions take turns and can't deadlock. It then commits on the first page,
   and then on the rest. It reports the revision as published once all of them have applied it.
+  The first page is the lowest-numbered, whatever the story's reading order.
 - **Crashes.** The first page's server decides the revision, and abandons it if the commit doesn't
   come in time. The other servers ask that one, so a publisher needn't ever come back.
+- **Refusing.** A page knows which revision wrote each of its stories. The first page's server
+  refuses a correction, in place of reserving it, if the story doesn't stand at what it names.
+  Otherwise the reservation keeps the story still until the correction is decided.
 - **Fetching.** Each version of a page counts the revisions that it has shared with each other page.
   A plant accepts a set when those counts agree for every pair. Until then it asks for the next
   version of each page that's behind, and in the end it reports failure.
@@ -33,7 +74,8 @@ abandoning revisions, however many.
   publisher.
 
 The nodes' rules are in `publishers.stet`, `servers.stet` and `plants.stet`, under `src/`.
-`clusters.stet` joins them, and `simulations.stet` drives that.
+`clusters.stet` joins them, and `simulations.stet` drives that. `scripts.stet` reads a script, and
+`playback.stet` plays it.
 
 ## What's proved
 
@@ -44,7 +86,12 @@ restarts. `src/promises.stet` states them.
   story is always revised on both, their texts of it come from one revision.
 - A revision that's reported as published is applied on all of its pages, stays so, and is in every
   edition that's ordered afterward. Later revisions may of course replace its text.
-- A revision that's reported as abandoned is never applied on any page.
+- A revision that's reported as abandoned or refused is never applied on any page.
+- A correction with `after` lands directly on top of what it names, on its first page and on each
+  page where its story is always revised along with that one. Of two that name the same take of one
+  story and have the same first page, at most one lands.
+- A correction is only refused at a moment when it's undecided, and its story stands at something
+  else on its first page.
 - Each page, on a server or in an edition, says just what its revisions wrote. Those were all
   submitted, each is applied once, and all pages take them in the same order.
 - Once a revision is on one page, each of its other pages has it or is reserved for it.
@@ -61,7 +108,8 @@ but each for just one order of events, in which nothing else happens meanwhile.
 
 - If the servers get their ticks and hear each other, every page is freed, and every revision that
   reached a page is abandoned or is on all of its pages. That needs no publisher.
-- If no page is reserved and a revision's messages get through, it's reported as published.
+- If no page is reserved, the story stands at whatever a revision names, and the revision's messages
+  get through, it's reported as published.
 - If no page is reserved and an order's messages get through, the plant accepts an edition.
 
 The command's verdict is proved to depend on the audit. The audit is shown a server's page after
@@ -75,9 +123,9 @@ asked for, each with the audit's closing checks.
   said not to save. A publisher loses how far its revision had got, and a plant loses the pages that
   it had fetched.
 - **A page server's restart changes nothing at all.** It's taken to have saved all of its state
-  before it sent anything, so a crash only costs it time and messages. That a published revision
-  survives a server's crash is therefore assumed, and is neither proved nor tested. A lost or torn
-  write could break any rule.
+  before it sent anything, so a crash only costs it time and messages. That a published revision, or
+  a refusal, survives a server's crash is therefore assumed, and is neither proved nor tested. A
+  lost or torn write could break any rule.
 - A node's step is atomic, and no message is forged or corrupted.
 - Nothing panics. That's proved of the code in the three nodes' files, unless a 64-bit counter runs
   out. The rest is checked at run time, including the counts in a version, that a message's
@@ -86,10 +134,16 @@ asked for, each with the audit's closing checks.
 
 ## What's only tested
 
+- That a story keeps its pages, and every correction covers them all. The newsroom and the script's
+  reader see to that, and the nodes don't check it. Given that, it's proved that a new opening never
+  meets an old continuation, and that `after` holds on every page.
+- Reading a script, playing it, and the lines that are printed for it. Generated scripts are played
+  on faulty networks, with the audit watching.
 - That revisions get published despite faults and each other, and that a publisher that's up then
   gets to make its report.
 - That the cluster settles in other orders of events, and that a plant gets a matching set while
-  pages are being revised. That's tried on scripted crashes, generated schedules and simulated nights.
+  pages are being revised. That's tried on scripted crashes, generated schedules and simulated
+  nights.
 - That cleanup drops the oldest version, and that a plant that wants it gets the next one.
 - That the audit is told of each revision and order, and judges rightly. It's given each kind of
   broken rule by hand, and compared with plain definitions of torn and stale editions, and of pages
