@@ -2,10 +2,10 @@
 
 ## Open questions
 
-- **Should a correction wait for the one that it names, if that's still on its way?** Here it
-  doesn't. Its turn comes when its request finds the story's lowest-numbered page free, so it's
-  refused if it overtakes another publisher's correction that it names. A script can put
-  `wait r1.1 1` between the two. The alternative is to hold it until the other has been decided.
+- **What should become of a correction from before an `extend`, if a longer one lands first?** It
+  has no text for the new page, so publishing it would leave its opening with the other's
+  continuation, against rule 1. Here it's refused, even without `after`. The alternative is to
+  publish it and take the story off the new page, which a correction can't do today.
 
 ## Rules that must always hold
 
@@ -23,16 +23,24 @@
 7. When nothing is going wrong and no other revision is in its way, a revision gets published,
    unless it's refused.
 8. A correction with `after` only ever lands directly on top of what it names, whatever crashes or
-   is repeated. The audit checks this.
-9. A refused correction is never on any page, and its story really stood at something else.
+   is repeated. On a page that the named one didn't reach, the story is blank. The audit checks this.
+9. A refused correction is never on any page, and its story really stood at something else: a take
+   other than the one that it names, or one that runs on to a page that it has no text for.
+10. A published correction's texts went to the story's pages in the reading order that the story had
+    at that correction's line.
 
 ## Other rules that a user would notice
 
 - Every page starts blank, at version 0.
-- A story keeps its pages, and every correction covers them all. It replaces that story's text, and
-  leaves the pages' other stories alone.
+- A story never loses a page, and a correction covers all that it had at that correction's line. It
+  replaces that story's text, and leaves the pages' other stories alone.
 - Corrections that want the same page don't queue for it. They retry, in no set order, and without
-  `after` the last to commit wins.
+  `after` the last to commit wins. But one with fewer pages than the story has reached is refused.
+- A correction doesn't wait for the one that it names. Its turn comes when its request finds the
+  story's home page free. That's the lowest-numbered page on its `story` line, whatever is added.
+- A refused correction's publisher tells the pages below the home page, once, to give it up. If they
+  don't hear, they hold it until it times out. If it times out before the publisher has heard of the
+  refusal, it may be reported as either abandoned or refused.
 - An abandoned or refused correction isn't sent again. A refusal is final, even if the story later
   comes to stand at what the correction named.
 - `after` names a correction and not its words. Two corrections with the same text are different.
