@@ -86,8 +86,8 @@ pub fn Audit.check_page(edit self, version: Version) {
   }
 
   tracked.check_shown()
-  if differs(tracked.revision.correction.after, replaced) { fail Violation.wrong_base(id) }
   if tracked.is_everywhere() { @partly_applied.swap_remove(id) } else { @partly_applied.add(id) }
+  @check_base(id, page, replaced)
   @check_sequence(id, page)
 }
 
@@ -137,9 +137,23 @@ fn differs(after: Base, standing: Take?) -> Bool {
     and after != if standing is some(shown) { :revision(shown.source) } else { :nothing }
 }
 
-// A story stands at what its deciding page has, since its other pages may be behind.
+// The page has just taken this revision, in place of `replaced`.
+fn Audit.check_base(self, id: RevisionId, page: Page, replaced: Take?) {
+  revision = @revisions[id].revision
+  if replaced is none and @runs_on_to(page, revision) { return }
+  if differs(revision.correction.after, replaced) { fail Violation.wrong_base(id) }
+}
+
+// Whether the revision names one that landed, but had no text for this page.
+fn Audit.runs_on_to(self, page: Page, revision: Revision) -> Bool {
+  :revision(id) = revision.correction.after else return false
+  named = @revisions.get(id) else return false
+  page != revision.home_page() and @is_on_any_page(id) and not named.revision.covers(page)
+}
+
+// A story stands at what its home page has, since it may not have reached its other pages.
 fn Audit.is_outdated(self, revision: Revision) -> Bool {
-  standing = @pages[revision.deciding_page() - 1].stories.get(revision.correction.story)
+  standing = @pages[revision.home_page() - 1].stories.get(revision.correction.story)
   differs(revision.correction.after, standing)
 }
 

@@ -1,5 +1,5 @@
 // A correct cluster never trips the audit, so these tests break each rule by hand.
-import ./samples { based_on, correction, revision }
+import ./samples { based_on, correction, revision, with_home }
 
 const flood = revision(1, 1, "flood", [1, 2])
 const next_flood = revision(1, 2, "flood", [1, 2])
@@ -191,6 +191,38 @@ test "a refused correction can't be on a page, before its report or after" {
   afterward.check_page(fresh(1))
   expect afterward.check_page(fresh(1).revised(early)) fails :refused_but_shown(_)
   expect afterward.check_report(:refused(early)) fails :reported_twice(_)
+}
+
+// This story begins on page 2, and then runs on to page 1.
+const flash = revision(3, 1, "flood", [2])
+
+fn run_on(base: Base) -> Revision { with_home(2, late(base)) }
+
+test "a correction may land on a new page just if what it names has landed, and the page is blank" {
+  (has_landed, is_blank) = (each(true, false), each(true, false))
+  longer = run_on(:revision(flash.id))
+  var audit = if is_blank { applied_to([]) } else { applied_to([1]) }
+  for sent in [flash, longer] { audit.note_revision(sent) }
+  if has_landed { audit.check_page(after(2, [flash])) }
+  landed = (if is_blank { blank(1) } else { fresh(1) }).revised(longer)
+  if has_landed and is_blank {
+    expect audit.check_page(landed) succeeds
+  } else {
+    expect audit.check_page(landed) fails :wrong_base(_)
+  }
+}
+
+test "a refusal is judged by the story's home page, and not by a new page that's still blank" {
+  longer = run_on(each<Base>(:nothing, :revision(flash.id)))
+  var audit = applied_to([])
+  audit.note_revision(flash)
+  audit.check_page(after(2, [flash]))
+  audit.note_revision(longer)
+  if longer.correction.after == :nothing {
+    expect audit.check_report(:refused(longer)) succeeds
+  } else {
+    expect audit.check_report(:refused(longer)) fails :wrongly_refused(_)
+  }
 }
 
 // The page once it has had its share of these revisions.

@@ -78,7 +78,7 @@ pub fn Publisher.receive(edit self, answer: Answer) -> Output {
     }
     :refused => {
       @pending = none
-      Output { report: :refused(revision) }
+      Output { messages: releases(revision), report: :refused(revision) }
     }
   }
 }
@@ -138,6 +138,13 @@ fn requests(revision: Revision, phase: Phase) -> List<Message> {
     :deciding => [:to_server(revision.deciding_page(), :commit(revision.id))]
     :spreading(pages) => pages.map(page => Message.to_server(page, :commit(revision.id)))
   }
+}
+
+// The pages below the home page were reserved before it refused. If one of these messages is lost,
+// its page is freed as an orphan's would be.
+fn releases(refused: Revision) -> List<Message> {
+  held = refused.correction.parts[..refused.correction.home_part]
+  held.map(part => Message.to_server(part.page, :abandon(refused.id)))
 }
 
 // The rest of this file says what a publisher owes, and how its state relates to the cluster's

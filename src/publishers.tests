@@ -1,5 +1,5 @@
 import ./messages { Status }
-import ./samples { revision }
+import ./samples { revision, with_home }
 
 const flood = revision(1, 1, "flood", [1, 4, 6])
 
@@ -58,4 +58,14 @@ test "a refused revision is reported once, and isn't sent again" {
   var publisher = started()
   expect publisher.hear(1, :refused) == Output { report: :refused(flood) }
   expect publisher.hear(1, :refused) == Output {} and publisher.tick() == Output {}
+}
+
+test "a refusal frees the pages that were reserved before it" {
+  var publisher = Publisher(1)
+  _ = publisher.submit(with_home(6, flood).correction)
+  for page in [1, 4] { _ = publisher.hear(page, :prepared) }
+  expect publisher.hear(6, :refused) == Output {
+    messages: [:to_server(1, :abandon(flood.id)), :to_server(4, :abandon(flood.id))],
+    report: :refused(with_home(6, flood)),
+  }
 }

@@ -29,8 +29,13 @@ pub fn Base.admits(self, standing: RevisionId?) -> Bool {
 }
 
 // Publishers reserve pages in this order, so no two revisions can wait for each other.
-pub data Correction { story: Text, parts: List<Part>, after: Base = :anything }
-  where parts.size > 0,
+pub data Correction {
+  story: Text,
+  parts: List<Part>,
+  after: Base = :anything,
+  home_part: Size = 0,  // Which of the parts is on the story's home page.
+}
+  where home_part < parts.size,
     every j in 0..parts.size {
       every i in 0..j { parts[i].page < parts[j].page }
     }
@@ -49,3 +54,7 @@ pub fn Revision.text_on(self, page: Page) -> Str? {
 
 // The server of a revision's first page has the last word on whether it's published.
 pub fn Revision.deciding_page(self) -> Page { @correction.parts[0].page }
+
+// The first page that the story was declared with. It may gain lower ones, but every one of its
+// corrections covers this one, so this page's server always knows what the story stands at.
+pub fn Revision.home_page(self) -> Page { @correction.parts[@correction.home_part].page }

@@ -15,3 +15,8 @@ pub fn revision(publisher: Int, number: Int, story: Str, pages: [Page]) -> Revis
 pub fn based_on(after: Base, sent: Revision) -> Revision {
   Revision { ..sent, correction: Correction { ..sent.correction, after } }
 }
+
+pub fn with_home(page: Page, sent: Revision) -> Revision {
+  home_part = sent.pages().find(page) else panic("a revision covers its story's home page")
+  Revision { ..sent, correction: Correction { ..sent.correction, home_part } }
+}

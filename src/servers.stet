@@ -5,9 +5,9 @@
 // that server gets tired of waiting first. The other servers ask that one, so nothing depends on a
 // publisher coming back.
 //
-// The deciding page also refuses a revision, in place of reserving it, if its story doesn't stand
-// at what it names. Every correction of a story is decided on the same page, so the story can't
-// move while that page is reserved.
+// A story's home page refuses a revision, in place of reserving it, if the story doesn't stand at
+// what it names. Every correction of the story needs that page, so the story can't move while it's
+// reserved, and a revision that it has refused can never be committed.
 must only panic explicitly
 
 import ./histories { Change, History }
@@ -119,7 +119,7 @@ fn Server.reserve(edit self, revision: Revision) {
   }
 
   if @reserved_for is not none or @has_closed(revision.id) { return }
-  if revision.deciding_page() == @page() and not @current.admits(revision.correction) {
+  if revision.home_page() == @page() and not @current.admits(revision.correction) {
     // This is saved, or a repeat of the request could be taken once the story had caught up.
     @closed[revision.id.publisher] = Closed { number: revision.id.number, status: :refused }
     return

@@ -1,5 +1,5 @@
 import ./revisions { Base }
-import ./samples { based_on, revision }
+import ./samples { based_on, revision, with_home }
 
 const flood = revision(1, 1, "flood", [1, 4])
 const next_flood = revision(1, 2, "flood", [1, 4])
@@ -123,6 +123,10 @@ test "a correction isn't judged while the page is taken, nor again once it's app
   expect server.receive(:prepare(next)) == says(1, next, :applied)
 }
 
-test "only the deciding page refuses" {
-  expect reserved(4, based_on(:revision(flood.id), next_flood)).reserved_for is not none
+test "only the story's home page refuses, whether or not it's the deciding page" {
+  (home, other) = each((1, 4), (4, 1))
+  early = with_home(home, based_on(:revision(flood.id), next_flood))
+  expect reserved(other, early).reserved_for is not none
+  var server = Server(home)
+  expect server.receive(:prepare(early)) == says(home, early, :refused)
 }
