@@ -18,8 +18,10 @@ pub type Violation =
   | reported_twice(RevisionId)
   | out_of_order(RevisionId, RevisionId)  // Two pages took these in opposite orders.
   | wrong_base(RevisionId)                // It landed on something other than what it names.
+  // It replaced a take, but has no text for one of that one's pages.
+  | left_behind(RevisionId, Page)
   | refused_but_shown(RevisionId)
-  | wrongly_refused(RevisionId)  // Its story stood at what it names all the while.
+  | wrongly_refused(RevisionId)  // Its story stood at what it names all along, with no more pages.
 
 type Tracked {
   revision: Revision,
@@ -142,6 +144,15 @@ fn Audit.check_base(self, id: RevisionId, page: Page, replaced: Take?) {
   revision = @revisions[id].revision
   if replaced is none and @runs_on_to(page, revision) { return }
   if differs(revision.correction.after, replaced) { fail Violation.wrong_base(id) }
+  if page == revision.home_page() and @page_left_out(revision, replaced) is some(other) {
+    fail Violation.left_behind(id, other)
+  }
+}
+
+// A page that the standing take is on, and that the revision has no text for.
+fn Audit.page_left_out(self, revision: Revision, standing: Take?) -> Page? {
+  parts = @revisions[try standing?.source].revision.correction.parts
+  parts.first_where(part => not revision.covers(part.page))?.page
 }
 
 // Whether the revision names one that landed, but had no text for this page.
@@ -154,7 +165,7 @@ fn Audit.runs_on_to(self, page: Page, revision: Revision) -> Bool {
 // A story stands at what its home page has, since it may not have reached its other pages.
 fn Audit.is_outdated(self, revision: Revision) -> Bool {
   standing = @pages[revision.home_page() - 1].stories.get(revision.correction.story)
-  differs(revision.correction.after, standing)
+  differs(revision.correction.after, standing) or @page_left_out(revision, standing) is not none
 }
 
 // A story never goes back to a take. So if it stood at the named one when the revision was sent,

@@ -225,6 +225,24 @@ test "a refusal is judged by the story's home page, and not by a new page that's
   }
 }
 
+test "a correction that its story has outgrown may be refused, and is caught if it lands" {
+  longer = run_on(:anything)
+  var audit = applied_to([])
+  for sent in [flash, longer] { audit.note_revision(sent) }
+  audit.check_page(after(2, [longer]))
+  if each(true, false) {
+    expect audit.check_report(:refused(flash)) succeeds
+  } else {
+    expect audit.check_page(after(2, [longer, flash])) fails Violation.left_behind(flash.id, 1)
+  }
+}
+
+test "a short correction can't be refused for a longer one that hasn't landed" {
+  var audit = applied_to([])
+  for sent in [run_on(:anything), flash] { audit.note_revision(sent) }
+  expect audit.check_report(:refused(flash)) fails :wrongly_refused(_)
+}
+
 // The page once it has had its share of these revisions.
 fn after(page: Page, log: [Revision]) -> Version {
   var version = blank(page)
@@ -237,7 +255,11 @@ fn after(page: Page, log: [Revision]) -> Version {
 
 test "an edition passes just when it's whole and has what was published, in every small paper" {
   spreads: List<List<Page>> = [[1], [2], [1, 2]]
-  log = List.filled_by(3, index => revision(index + 1, 1, "flood", spreads[each(0..3)]))
+  log = List.filled_by(3, index => {
+    pages = spreads[each(0..3)]
+    revision(index + 1, 1, "story on {pages}", pages)
+  })
+
   for published in 0..=3 {
     var audit = Audit(2)
     for index, entry in log {

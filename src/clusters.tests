@@ -116,12 +116,19 @@ test "of two corrections that work from one take, only the first lands" {
   expect scene.fetch([1, 3, 4]) == "a|a|a"
 }
 
-// This is why a newsroom and a script only make corrections that cover all of their story's pages.
-test "a correction that leaves out one of its story's pages leaves the old text there" {
+test "a correction with fewer pages than its story has reached is refused" {
   var scene = with_old_story()
-  scene.submit(1, "flood", [1, 2], "new")
+  scene.submit(1, "flood", [1, 3], "new")
   scene.deliver()
-  expect scene.fetch([1, 2, 3, 4]) == "new|new|old|old"
+  expect scene.reports == ["refused r1.2"] and scene.fetch([1, 3, 4]) == "old|old|old"
+}
+
+// This is why neither a newsroom nor a script can take a page from a story.
+test "a correction that swaps one of its story's pages for another leaves the old text there" {
+  var scene = with_old_story()
+  scene.submit(1, "flood", [1, 2, 3], "new")
+  scene.deliver()
+  expect scene.fetch([1, 2, 3, 4]) == "new|new|new|old"
 }
 
 test "a server that's down doesn't hold up revisions of other pages for long" {
@@ -148,6 +155,13 @@ table Spread | pages: List<Page> {
   everywhere | [1, 2, 3]
 }
 
+// One story begins on page 2, and runs on to page 3 and then to page 1.
+table Growth | pages: List<Page> | home_part: Size {
+  flash      | [2]               | 0
+  longer     | [2, 3]            | 0
+  longest    | [1, 2, 3]         | 1
+}
+
 type One = Int where 1 <= it <= 2
 
 // What an editor works from: the blank story, its take on one of its pages, or any revision at all.
@@ -156,6 +170,7 @@ type Seen = blank | first_page | last_page | guess(publisher: One, number: One)
 type Move =
   | submit(One, story: One, Spread)
   | submit_after(One, Spread, Seen)
+  | submit_growing(One, Growth, Seen?)
   | order(One, Spread)
   | deliver_recent(u8)
   | deliver_any(u8)
@@ -195,31 +210,36 @@ fn Game.settle(edit self, nodes: [Node], ticks: Int) {
   }
 }
 
-fn Game.submit(edit self, id: One, story: Str, pages: [Page], after: Base) {
+fn Game.submit(edit self, id: One, story: Str, pages: [Page], after: Base, home_part: Size = 0) {
   if @cluster.publishers[id - 1].pending is not none { return }
   @takes += 1
-  effects = @cluster.submit(id, Correction { ..correction(story, pages, "take {@takes}"), after })
+  sent = Correction { ..correction(story, pages, "take {@takes}"), after, home_part }
+  effects = @cluster.submit(id, sent)
   @audit.note_revision(@cluster.publishers[id - 1].pending else panic("it was submitted"))
   @check(effects)
 }
 
-// Each spread has a story of its own for these, which keeps its pages.
-fn Game.base(self, spread: Spread, seen: Seen) -> Base {
+fn Game.base(self, story: Str, pages: [Page], seen: Seen) -> Base {
   page = match seen {
     :blank => return :nothing
     :guess(publisher, number) => return :revision(RevisionId { publisher, number })
-    :first_page => spread.pages[0]
-    :last_page => spread.pages[spread.pages.size - 1]
+    :first_page => pages[0]
+    :last_page => pages[pages.size - 1]
   }
 
-  shown = @cluster.servers[page - 1].current.stories.get(spread.name) else return :nothing
+  shown = @cluster.servers[page - 1].current.stories.get(story) else return :nothing
   :revision(shown.source)
 }
 
 fn Game.play(edit self, move: Move) {
   match move {
-    :submit(id, story, spread) => @submit(id, "story {story}", spread.pages, :anything)
-    :submit_after(id, spread, seen) => @submit(id, spread.name, spread.pages, @base(spread, seen))
+    :submit(id, story, spread) => @submit(id, "{spread.name} {story}", spread.pages, :anything)
+    :submit_after(id, spread, seen) =>
+      @submit(id, spread.name, spread.pages, @base(spread.name, spread.pages, seen))
+    :submit_growing(id, growth, seen) => {
+      after = seen.map(named => @base("growing", growth.pages, named)) else :anything
+      @submit(id, "growing", growth.pages, after, growth.home_part)
+    }
     :order(id, spread) => if @cluster.plants[id - 1].pending is none {
       effects = @cluster.order(id, spread.pages)
       @audit.note_order(@cluster.plants[id - 1].pending else panic("it was ordered"))

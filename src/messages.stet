@@ -37,7 +37,7 @@ pub type Wanted =
 pub type Report =
   | published(Revision)
   | abandoned(Revision)
-  | refused(Revision)  // Its story didn't stand at what its editor worked from.
+  | refused(Revision)  // Its story didn't stand at what its editor worked from, or had outgrown it.
   | accepted(Order, List<Version>)
   | failed(Order)
 

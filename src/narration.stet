@@ -108,6 +108,7 @@ pub fn describe_violation(violation: Violation) -> Text {
     :reported_twice(id) => "{id} was reported twice"
     :out_of_order(a, b) => "two pages took {a} and {b} in opposite orders"
     :wrong_base(id) => "{id} landed on something other than what it names"
+    :left_behind(id, page) => "{id} left its story's old text on page {page}"
     :refused_but_shown(id) => "{id} was reported as refused, but is on a page"
     :wrongly_refused(id) => "{id} was refused, though its story stood at what it names"
   }

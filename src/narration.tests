@@ -18,6 +18,7 @@ test describe_violation {
   :reported_twice(id)      => "r1.3 was reported twice"
   :out_of_order(id, other) => "two pages took r1.3 and r2.1 in opposite orders"
   :wrong_base(id)          => "r1.3 landed on something other than what it names"
+  :left_behind(id, 6)      => "r1.3 left its story's old text on page 6"
   :refused_but_shown(id)   => "r1.3 was reported as refused, but is on a page"
   :wrongly_refused(id)     => "r1.3 was refused, though its story stood at what it names"
 }

@@ -6,8 +6,8 @@
 // publisher coming back.
 //
 // A story's home page refuses a revision, in place of reserving it, if the story doesn't stand at
-// what it names. Every correction of the story needs that page, so the story can't move while it's
-// reserved, and a revision that it has refused can never be committed.
+// what it names, or has outgrown it. Every correction of the story needs that page, so the story
+// can't move while it's reserved, and a revision that it has refused can never be committed.
 must only panic explicitly
 
 import ./histories { Change, History }

@@ -130,3 +130,18 @@ test "only the story's home page refuses, whether or not it's the deciding page"
   var server = Server(home)
   expect server.receive(:prepare(early)) == says(home, early, :refused)
 }
+
+test "a correction is refused once its story has outgrown it, whatever it names" {
+  longer = revision(2, 1, "flood", [1, 4, 6])
+  short = based_on(each<Base>(:anything, :revision(longer.id)), flood)
+  var server = Server(1)
+  server.publish(longer)
+  expect server.receive(:prepare(short)) == says(1, short, :refused)
+}
+
+test "a longer correction that was abandoned, or is of another story, outgrows nothing" {
+  var server = reserved(1, revision(2, 1, "flood", [1, 4, 6]))
+  for _ in 0..60 { _ = server.tick() }
+  server.publish(revision(2, 2, "budget", [1, 4, 6]))
+  server.publish(flood)
+}

@@ -4,8 +4,8 @@ import ./revisions { Correction, Page, Revision, RevisionId }
 
 part proofs/versions
 
-// A story's text on one page, and the revision that wrote it.
-pub data Take { source: RevisionId, text: Text }
+// A story's text on one page, the revision that wrote it, and how many pages that covered.
+pub data Take { source: RevisionId, text: Text, page_count: Size }
 
 pub type Version {
   pub readonly page: Page,
@@ -29,8 +29,8 @@ pub fn Version.revised(self, revision: Revision) -> Version {
 
   text = revision.text_on(@page) else panic("a page only gets the revisions that cover it")
   var stories = copy @stories, shared = copy @shared
-  stories[revision.correction.story] = Take { source: revision.id, text }
   parts = revision.correction.parts
+  stories[revision.correction.story] = Take { source: revision.id, text, page_count: parts.size }
   for at, part in parts {
     invariant every other: Page {
       (shared.get(other) else 0)
@@ -43,11 +43,13 @@ pub fn Version.revised(self, revision: Revision) -> Version {
   Version { page: @page, number: @number + 1, stories, shared }
 }
 
-// Whether the correction's story stands here at what its editor worked from.
+// Whether the correction's story stands here at what its editor worked from, and hasn't run on to a
+// page that it has no text for. A story only gains pages, so it's enough to count them.
 pub fn Version.admits(self, correction: Correction) -> Bool {
   claim result == @has_base_of(correction)
 
-  correction.after.admits(@stories.get(correction.story)?.source)
+  shown = @stories.get(correction.story) else return correction.after.admits(none)
+  correction.after.admits(shown.source) and shown.page_count <= correction.parts.size
 }
 
 fn Version.shared_with(self, other: Page) -> Int { @shared.get(other) else 0 }
