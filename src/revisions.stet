@@ -55,6 +55,6 @@ pub fn Revision.text_on(self, page: Page) -> Str? {
 // The server of a revision's first page has the last word on whether it's published.
 pub fn Revision.deciding_page(self) -> Page { @correction.parts[0].page }
 
-// The first page that the story was declared with. It may gain lower ones, but every one of its
+// The lowest page that the story was declared with. It may gain lower ones, but every one of its
 // corrections covers this one, so this page's server always knows what the story stands at.
 pub fn Revision.home_page(self) -> Page { @correction.parts[@correction.home_part].page }

@@ -27,6 +27,8 @@ pub table Problem   | message: LogLine {
   no_such_page      | "there's no such page"
   no_pages          | "expected at least one page"
   repeated_page     | "a page is named twice"
+  not_one_page      | "a story is extended by one page a line"
+  already_on_page   | "the story already has that page"
   repeated_story    | "this story has already been declared"
   undeclared_story  | "this story hasn't been declared yet"
   wrong_text_count  | "expected one text for each of the story's pages"
@@ -38,12 +40,18 @@ pub table Problem   | message: LogLine {
 
 pub data Mistake { line_number: Int, problem: Problem }
 
+// Its pages are in reading order. `home` is the lowest of those that it was declared with.
+data Story { pages: List<Page>, home: Page }
+
+// A correction has texts for this many of its story's pages, from the first in reading order.
+data Extent { story: Text, page_count: Size }
+
 // What the lines so far have said.
 type Reader {
   sizes: Sizes,
   steps: List<Step> = [],
-  stories: Map<Text, List<Page>> = Map(),    // Their pages are in reading order.
-  corrected: Map<RevisionId, Text> = Map(),  // The story of each correction.
+  stories: Map<Text, Story> = Map(),
+  corrected: Map<RevisionId, Extent> = Map(),
   last_revisions: Map<PublisherId, Int> = Map(),
   last_orders: Map<PlantId, Int> = Map(),
 }
@@ -74,6 +82,7 @@ fn Reader.read_line(edit self, line: Str) {
 
   step: Step = match words {
     ["story", name, ..] => return @declare(name, words[2..])
+    ["extend", name, ..] => return @extend(name, words[2..])
     ["order", plant, ..] => :order(@order(plant, words[2..]))
     ["crash", kind, number] => :crash(@node(kind, number))
     ["restart", kind, number] => :restart(@node(kind, number))
@@ -90,24 +99,42 @@ fn Reader.read_line(edit self, line: Str) {
   @steps.push(step)
 }
 
-fn Reader.declare(edit self, name: Str, pages: [Str]) {
+fn Reader.declare(edit self, name: Str, words: [Str]) {
   for c in name.chars {
     if not (unicode.is_letter(c) or c is '0'..='9' | '-') { fail Problem.bad_name }
   }
 
   if @stories.has(name) { fail Problem.repeated_story }
-  @stories[name] = @pages(pages)
+  pages = @pages(words)
+  home = pages.min() else panic("a story has a page")
+  @stories[name] = Story { pages, home }
+}
+
+fn Reader.extend(edit self, name: Str, words: [Str]) {
+  if not @stories.has(name) { fail Problem.undeclared_story }
+  [word] = words else fail Problem.not_one_page
+  page = @page(word)
+  edit story = @stories[name]
+  if story.pages.has(page) { fail Problem.already_on_page }
+  story.pages.push(page)
 }
 
 fn Reader.correct(edit self, sender: Str, story: Str, clause: [Str], texts: Str) -> Revision {
   publisher = number_up_to(@sizes.publishers, sender) else fail Problem.no_such_node
-  pages = @stories.get(story) else fail Problem.undeclared_story
+  some(Story { pages, home }) = @stories.get(story) else fail Problem.undeclared_story
+  home_part = pages.count(page => page < home)
 
   // allow(slow-guard): checking the parts' order costs less than reserving their pages.
-  correction = Correction { story, parts: parts(pages, texts), after: @base(story, clause) }
+  correction = Correction {
+    story,
+    parts: parts(pages, texts),
+    after: @base(story, clause),
+    home_part,
+  }
+
   @last_revisions.increment(publisher)
   id = RevisionId { publisher, number: @last_revisions[publisher] }
-  @corrected[id] = story
+  @corrected[id] = Extent { story, page_count: pages.size }
   Revision { id, correction }
 }
 
@@ -127,7 +154,7 @@ fn Reader.base(self, story: Str, clause: [Str]) -> Base {
     ["after", "nothing"] => :nothing
     ["after", word] => {
       id = revision_id(word) else fail Problem.not_of_this_story
-      if @corrected.get(id) != story { fail Problem.not_of_this_story }
+      if @corrected.get(id)?.story != story { fail Problem.not_of_this_story }
       :revision(id)
     }
     else => fail Problem.unknown_form
@@ -144,8 +171,11 @@ fn Reader.order(edit self, orderer: Str, words: [Str]) -> Order {
 fn Reader.wait_for(self, revision: Str, word: Str) -> Step {
   page = @page(word)
   id = revision_id(revision) else fail Problem.not_of_this_page
-  story = @corrected.get(id) else fail Problem.not_of_this_page
-  if not @stories[story].has(page) { fail Problem.not_of_this_page }
+  extent = @corrected.get(id) else fail Problem.not_of_this_page
+  if not @stories[extent.story].pages[..extent.page_count].has(page) {
+    fail Problem.not_of_this_page
+  }
+
   :wait_for(id, page)
 }
 

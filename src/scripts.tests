@@ -17,6 +17,8 @@ test steps_of {
   "wait r1.1 5"                     => [:wait_for(first, 5)]
   "# crash: all\n  # indented\n \t" => []
   "story Zürich-2 3"                => []
+  "extend flood 2\nextend derby 1"  => []
+  "extend flood 2\nwait r1.1 5"     => [:wait_for(first, 5)]
 }
 
 test "texts are trimmed, and go to the story's pages in reading order" {
@@ -28,6 +30,23 @@ test "texts are trimmed, and go to the story's pages in reading order" {
 
   expect steps_of("correct 2 derby:Opens|  Goal #3: a  header\t| Ends") is [:correct(revision)]
     and revision.correction == Correction { story: "derby", parts }
+}
+
+test "a new page comes last in reading order, and the story keeps its home page" {
+  lines = """
+    correct 2 derby: a|b|c
+    extend derby 1
+    correct 2 derby: a|b|c|d
+    extend derby 4
+    correct 2 derby after r2.1: a|b|c|d|e
+    """
+  sent = steps_of(lines).map(step => {
+    :correct(revision) = step else panic("an extend isn't a step")
+    expect revision.home_page() == 2
+    revision.correction.parts.map(part => "{part.page}{part.text}").join(" ")
+  })
+
+  expect sent == ["2c 5b 6a", "1d 2c 5b 6a", "1d 2c 4e 5b 6a"]
 }
 
 test "a correction may name what its editor worked from" {
@@ -93,6 +112,14 @@ test problem_with {
   "order 1"                               => :no_pages
   "story trial 2 3 2"                     => :repeated_page
   "order 1 5 05"                          => :repeated_page
+  "extend"                                => :unknown_form
+  "extend flood 6: Shelters open"         => :unknown_form
+  "extend trial 2"                        => :undeclared_story
+  "extend flood"                          => :not_one_page
+  "extend flood 2 3"                      => :not_one_page
+  "extend flood 0"                        => :no_such_page
+  "extend flood 7"                        => :no_such_page
+  "extend flood 05"                       => :already_on_page
   "story flood 1 5"                       => :repeated_story
   "correct 1 Flood: a | b"                => :undeclared_story
   "correct 1 flood: a"                    => :wrong_text_count
