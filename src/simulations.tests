@@ -345,6 +345,7 @@ table Beat | pages: List<Page> {
   flood    | [3, 1]
   trial    | [1, 2, 3]
   derby    | [2, 3]
+  brief    | [3]
 }
 
 type Three = Int where 1 <= it <= 3
@@ -354,6 +355,7 @@ type Kind = server | publisher | plant
 type Line =
   | correct(Three, Beat)
   | correct_after(Three, Beat, back: Three)
+  | extend(Beat, page: Three)
   | order(Three, Beat)
   | crash(Kind, Three)
   | restart(Kind, Three)
@@ -362,11 +364,12 @@ type Line =
   | wait(u8)
   | wait_for_latest(Beat, Three)
 
-// Each text is its correction's number.
+// Each text is its correction's number, and the page that it's meant for.
 fn write_script(lines: [Line]) -> Text {
   var written =
     Beat.all.map(beat => "story {beat.name} {beat.pages.map(page => "{page}").join(" ")}")
   var numbers = Map<Int, Int>(), takes = Map<Beat, List<Text>>()
+  var layout = Map.of(Beat.all, beat => (beat, copy beat.pages)), latest = Map<Beat, List<Page>>()
   for line in lines {
     match line {
       :correct(publisher, beat) | :correct_after(publisher, beat, _) => {
@@ -379,10 +382,14 @@ fn write_script(lines: [Line]) -> Text {
           ""
         }
 
-        written.push(
-          "correct {publisher} {beat.name} {clause}: {beat.pages.map(_ => id).join("|")}"
-        )
+        texts = layout[beat].map(page => "{id} for {page}")
+        written.push("correct {publisher} {beat.name} {clause}: {texts.join("|")}")
         earlier.push(id)
+        latest[beat] = layout[beat]
+      }
+      :extend(beat, page) => if not layout[beat].has(page) {
+        layout[beat].push(page)
+        written.push("extend {beat.name} {page}")
       }
       :order(plant, beat) =>
         written.push("order {plant} {beat.pages.map(page => "{page}").join(" ")}")
@@ -393,7 +400,7 @@ fn write_script(lines: [Line]) -> Text {
       }
       :wait(length) => written.push("wait {Int(length) * 4}ms")
       :wait_for_latest(beat, choice) => if takes.get(beat)?.last() is some(id) {
-        written.push("wait {id} {beat.pages[choice % beat.pages.size]}")
+        written.push("wait {id} {latest[beat][choice % latest[beat].size]}")
       }
     }
   }
@@ -401,10 +408,17 @@ fn write_script(lines: [Line]) -> Text {
   written.join("\n")
 }
 
+// Whether the event is the landing of a longer correction of the same story.
+fn outgrows(event: Event, short: Correction) -> Bool {
+  event is :reported(:published(sent)) | :orphaned(sent, true)
+    and sent.correction.story == short.story
+    and sent.correction.parts.size > short.parts.size
+}
+
 // This goes only by the events, so it doesn't rely on the audit, which watches too.
 test "no script breaks a rule, and all of its work is answered unless a publisher stays down" (
   seed: u32,
-  lines: [Line; 30],
+  lines: [Line; 45],
   chances: [Percent; 3],
 ) {
   [loss, repeats, late] = chances
@@ -413,9 +427,10 @@ test "no script breaks a rule, and all of its work is answered unless a publishe
   events = events_of(Plan { ..quiet, pages: 3, publishers: 3, plants: 3, network, script }, seed)
 
   var down = Set<Node>(), answered = Set<Text>(), built_on = Set<(Text, Base)>()
-  var shown = Set<Text>(), dropped = Set<Text>()
+  var shown = Set<Text>(), dropped = Set<Text>(), submitted = Map<RevisionId, Revision>()
   for event in events {
     match event {
+      :submitted(sent) => submitted[sent.id] = sent
       :crashed(node) => down.add(node)
       :restarted(node) => down.swap_remove(node)
       :reported(:published(sent)) | :orphaned(sent, true) => {
@@ -425,18 +440,23 @@ test "no script breaks a rule, and all of its work is answered unless a publishe
       }
       :reported(:abandoned(sent) | :refused(sent)) | :orphaned(sent, false) => {
         expect answered.add("{sent.id}")
-        expect event is not :reported(:refused(_)) or sent.correction.after != :anything
+        if event is :reported(:refused(_)) and sent.correction.after == :anything {
+          expect events.any(other => outgrows(other, sent.correction))
+        }
+
         dropped.add("{sent.id}")
       }
       :reported(:failed(order)) => expect answered.add("{order.id}")
       :reported(:accepted(order, edition)) => {
         expect answered.add("{order.id}")
         for beat in Beat.all {
-          texts = edition
-            .filter(version => beat.pages.has(version.page))
-            .map(version => version.stories.get(beat.name)?.text else "")
-          expect Set.of(texts).size == 1
-          shown.add(texts[0])
+          sources = edition.filter_map(version => version.stories.get(beat.name)?.source)
+          id = sources.first() else continue
+          shown.add("{id}")
+          for version in edition {
+            meant = if submitted[id].covers(version.page) { "{id} for {version.page}" } else { "" }
+            expect (version.stories.get(beat.name)?.text else "") == meant
+          }
         }
       }
       else => {}

@@ -38,3 +38,33 @@ holds --script long.txt --loss 0 --late 0
 [ "$(grep -c '^r1\..* published$' out)" = 20000 ]
 [ "$(grep -c '^r2\..* refused$' out)" = 19999 ]
 [ "$(grep -c '^o1\..* accepted$' out)" = 20000 ]
+
+# A story runs on from the back page to the front, with a correction for each page that it gains.
+awk 'BEGIN {
+  print "story flood 200\ncorrect 1 flood: 200"
+  for (texts = page = 200; --page;) {
+    texts = texts "|" page
+    print "extend flood " page "\ncorrect 1 flood after r1." 200 - page ": " texts
+  }
+}' > growing.txt
+holds --script growing.txt --pages 200 --show
+[ "$(grep -c ' published$' out)" = 200 ]
+[ "$(sed -n 's/^    flood: //p' out)" = "$(seq 200)" ]
+
+# Three publishers race with takes of different lengths.
+cat > race.txt <<END
+story flood 4
+correct 1 flood: a
+extend flood 6
+correct 2 flood: b | b
+correct 1 flood after r1.1: c | c
+extend flood 2
+extend flood 1
+correct 3 flood after r1.1: d | d | d | d
+correct 2 flood after r2.1: e | e | e | e
+wait 200ms
+order 1 1 2 4 6
+wait 20s
+END
+holds --script race.txt --nights 1000 --loss 30 --repeats 40 --late 15
+for outcome in published refused; do grep -q "^r1.1 $outcome" out; done
