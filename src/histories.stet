@@ -50,18 +50,25 @@ pub spec fn History.empty() -> History {
 
 pub spec fn History.allows(self, change: Change) -> Bool {
   match change {
-    :nothing | :reserve(_, _) => true
+    :nothing => true
+    :reserve(revision, page) => @is_submitted(revision)
+      and every id: RevisionId { not @holds(id, page) }
+      and if page == revision.home_page() {
+        versions.may_land(@log, revision) and not @refused.has(revision.id)
+      }
     :submit(revision) => every id: RevisionId {
       if @submitted.has(id) and id.publisher == revision.id.publisher {
         id.number < revision.id.number and @is_over(id)
       }
     }
-    :commit(revision) => @is_undecided(revision)
-      and @has_reserved(revision)
-      and versions.stands_as_named(@log, revision)
+    :commit(revision) =>
+      @is_undecided(revision) and @has_reserved(revision) and versions.may_land(@log, revision)
     :apply(revision, _) => @is_submitted(revision) and @is_committed(revision.id)
-    :abandon(revision) => @is_undecided(revision)
-    :refuse(revision) => @is_undecided(revision) and not versions.stands_as_named(@log, revision)
+    :abandon(revision) => @is_submitted(revision) and not @is_committed(revision.id)
+    :refuse(revision) => @is_open_to_refusal(revision)
+      and not @reserved.has((revision.id, revision.home_page()))
+      and (revision.home_page() == revision.deciding_page() or @has_reached_decider(revision))
+      and not versions.may_land(@log, revision)
     :order(order, _) => not @floors.has(order.id)
   }
 }
@@ -108,7 +115,35 @@ pub spec fn History.is_sound(self) -> Bool {
     }
     and @has_no_repeats()
     and @takes_turns()
-    and versions.each_lands_as_named(@log)
+    and versions.each_may_land(@log)
+    and every id: RevisionId {
+      if @refused.has(id) { @is_abandoned(id) }
+    }
+    and @reservations_are_exclusive()
+    and @home_pages_keep_still()
+}
+
+pub spec fn History.holds(self, id: RevisionId, page: Page) -> Bool {
+  @reserved.has((id, page)) and not @decisions.has(id)
+}
+
+pub spec fn History.reservations_are_exclusive(self) -> Bool {
+  every id: RevisionId {
+    every page: Page {
+      if @holds(id, page) {
+        @submitted.has(id) and every other: RevisionId { other == id or not @holds(other, page) }
+      }
+    }
+  }
+}
+
+// What a home page found stays true until the revision is decided, so another page can commit it.
+pub spec fn History.home_pages_keep_still(self) -> Bool {
+  every id: RevisionId {
+    if @submitted.get(id) is some(revision) and @reserved.has((id, revision.home_page())) {
+      not @refused.has(id) and (@decisions.has(id) or versions.may_land(@log, revision))
+    }
+  }
 }
 
 pub spec fn History.has_no_repeats(self) -> Bool {
@@ -144,6 +179,14 @@ pub spec fn History.is_abandoned(self, id: RevisionId) -> Bool { @decisions.get(
 
 pub spec fn History.is_refused(self, id: RevisionId) -> Bool {
   @is_abandoned(id) and @refused.has(id)
+}
+
+// A home page that isn't the deciding page can't know if that one has just timed out.
+pub spec fn History.is_open_to_refusal(self, revision: Revision) -> Bool {
+  @is_undecided(revision)
+    or (@is_submitted(revision)
+      and @is_abandoned(revision.id)
+      and revision.home_page() != revision.deciding_page())
 }
 
 pub spec fn History.has_reserved(self, revision: Revision) -> Bool {

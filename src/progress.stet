@@ -63,8 +63,8 @@ fn ask_decider(edit cluster: Cluster, page: Page) {
   _ = cluster.deliver(decision)
 }
 
-// Rule 7. No page is reserved, the story stands at whatever the correction names, and the first
-// message of each of the publisher's ticks gets through.
+// Rule 7. No page is reserved, the story stands at whatever the correction names and hasn't
+// outgrown it, and the first message of each of the publisher's ticks gets through.
 pub fn publish_in_peace(
   edit cluster: Cluster,
   publisher: PublisherId,
@@ -72,7 +72,9 @@ pub fn publish_in_peace(
 ) -> Report? {
   require every part in correction.parts { 1 <= part.page <= cluster.servers.size }
   proved require every server in cluster.servers { server.reserved_for is none }
-  proved require cluster.servers[correction.parts[0].page - 1].current.has_base_of(correction)
+  proved require cluster.servers[
+    correction.parts[correction.home_part].page - 1
+  ].current.is_ready_for(correction)
   claim terminates
   claim result is some(:published(revision)) and revision.correction == correction
 

@@ -219,12 +219,7 @@ pub proof fn lands_on_what_it_names(cluster: Cluster, replaced: Version, revisio
 
   require replaced.follows(log)
   require versions.covering(log, replaced.page).get(replaced.number) == revision
-  require is_revised_together(
-    revision.correction.story,
-    replaced.page,
-    revision.deciding_page(),
-    log,
-  )
+  require is_revised_together(revision.correction.story, replaced.page, revision.home_page(), log)
 
   claim replaced.has_base_of(revision.correction)
 
@@ -238,14 +233,14 @@ pub proof fn no_take_is_built_on_twice(cluster: Cluster, first: Int, second: Int
 
   require 0 <= first < second < log.size
   require log[first].correction.story == log[second].correction.story
-  require log[first].deciding_page() == log[second].deciding_page()
+  require log[first].home_page() == log[second].home_page()
 
   claim log[first].correction.after == :anything
     or log[first].correction.after != log[second].correction.after
 
   versions.has_moved_on(log[..second], first)
   versions.latest_is_in(
-    versions.covering(log[..first], log[first].deciding_page()),
+    versions.covering(log[..first], log[first].home_page()),
     log[first].correction.story,
   )
 }
@@ -256,14 +251,14 @@ pub proof fn stays_refused(reported: Cluster, later: Cluster, revision: Revision
   claim every version: Version { not version.shows(later.history.log, revision) }
 }
 
-// Rule 9. A step only refuses a revision that's out and undecided, and whose story stands at
-// something else at that moment. Every method claims this.
+// Rule 9. A step only refuses a revision that's out and not committed, and whose story stands at
+// something else or has outgrown it at that moment. Every method claims this.
 pub spec fn Cluster.refuses_rightly(self, before: Cluster) -> Bool {
   every id: RevisionId {
     if @history.refused.has(id) and not before.history.refused.has(id) {
       before.history.submitted.get(id) is some(revision)
-        and before.history.is_undecided(revision)
-        and not versions.stands_as_named(before.history.log, revision)
+        and before.history.is_open_to_refusal(revision)
+        and not versions.may_land(before.history.log, revision)
     }
   }
 }

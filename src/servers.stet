@@ -222,7 +222,7 @@ pub spec fn Server.is_open_to(self, id: RevisionId) -> Bool {
 }
 
 pub spec fn Server.must_refuse(self, revision: Revision) -> Bool {
-  revision.deciding_page() == @page() and not @current.has_base_of(revision.correction)
+  revision.home_page() == @page() and not @current.is_ready_for(revision.correction)
 }
 
 // It takes or refuses a new revision if it's free, acts on a decision, and answers whenever it can.
@@ -310,7 +310,9 @@ pub spec fn Server.reservation_fits(self, history: History) -> Bool {
     and not @has_closed(revision.id)
     and history.reserved.has((revision.id, @page()))
     and history.has_reached_decider(revision)
-    and if revision.deciding_page() == @page() { history.is_undecided(revision) }
+    and if revision.deciding_page() == @page() {
+      history.is_undecided(revision) or history.is_refused(revision.id)
+    }
 }
 
 // The only committed revision that the page can lack is the one that it's reserved for.
@@ -334,8 +336,16 @@ pub spec fn Server.keeps_its_word(self, history: History) -> Bool {
       if history.applied.has((id, @page())) { @has_closed(id) }
     }
     and every id: RevisionId {
+      if history.reserved.has((id, @page())) { @is_reserved_for(id) or @has_closed(id) }
+    }
+    and every id: RevisionId {
+      if history.submitted.get(id) is some(revision) and history.refused.has(id) {
+        revision.home_page() != @page() or @has_closed(id)
+      }
+    }
+    and every id: RevisionId {
       if history.submitted.get(id) is some(revision) and history.decisions.has(id) {
-        (revision.deciding_page() != @page() or @has_closed(id))
+        (revision.deciding_page() != @page() or @is_reserved_for(id) or @has_closed(id))
           and if history.is_committed(id) and revision.covers(@page()) {
             @is_reserved_for(id) or @has_closed(id)
           }

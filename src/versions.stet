@@ -46,7 +46,7 @@ pub fn Version.revised(self, revision: Revision) -> Version {
 // Whether the correction's story stands here at what its editor worked from, and hasn't run on to a
 // page that it has no text for. A story only gains pages, so it's enough to count them.
 pub fn Version.admits(self, correction: Correction) -> Bool {
-  claim result == @has_base_of(correction)
+  claim result == @is_ready_for(correction)
 
   shown = @stories.get(correction.story) else return correction.after.admits(none)
   correction.after.admits(shown.source) and shown.page_count <= correction.parts.size
@@ -102,9 +102,9 @@ pub spec fn latest(log: [Revision], story: Text) -> Revision? {
   if last.correction.story == story { last } else { latest(log[..log.size - 1], story) }
 }
 
-// After this log, the revision's story stands at what the revision names, on its deciding page.
+// After this log, the revision's story stands at what the revision names, on its home page.
 pub spec fn stands_as_named(log: [Revision], revision: Revision) -> Bool {
-  standing = latest(covering(log, revision.deciding_page()), revision.correction.story)
+  standing = latest(covering(log, revision.home_page()), revision.correction.story)
   match revision.correction.after {
     :anything => true
     :nothing => standing is none
@@ -112,8 +112,25 @@ pub spec fn stands_as_named(log: [Revision], revision: Revision) -> Bool {
   }
 }
 
-pub spec fn each_lands_as_named(log: [Revision]) -> Bool {
-  every index, revision in log { stands_as_named(log[..index], revision) }
+// After this log, the story stands at a revision with more pages than this one.
+pub spec fn is_outgrown(log: [Revision], revision: Revision) -> Bool {
+  latest(covering(log, revision.home_page()), revision.correction.story) is some(standing)
+    and standing.correction.parts.size > revision.correction.parts.size
+}
+
+pub spec fn may_land(log: [Revision], revision: Revision) -> Bool {
+  stands_as_named(log, revision) and not is_outgrown(log, revision)
+}
+
+pub spec fn each_may_land(log: [Revision]) -> Bool {
+  every index, revision in log { may_land(log[..index], revision) }
+}
+
+pub spec fn Version.is_ready_for(self, correction: Correction) -> Bool {
+  @has_base_of(correction)
+    and if @stories.get(correction.story) is some(shown) {
+      shown.page_count <= correction.parts.size
+    }
 }
 
 // The page shows the take that the correction names, if it names any.
@@ -137,6 +154,7 @@ pub spec fn Version.says(self, story: Text, source: Revision?) -> Bool {
   revision = source else return not @stories.has(story)
   shown = @stories.get(story) else return false
   shown.source == revision.id
+    and shown.page_count == revision.correction.parts.size
     and any part in revision.correction.parts { part.page == @page and shown.text == part.text }
 }
 

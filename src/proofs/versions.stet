@@ -98,13 +98,13 @@ proof fn latest_on_either(log: [Revision], a: Page, b: Page, story: Text) {
   }
 }
 
-// Only the deciding page checks a revision's base, but the story's other pages had the same take.
+// Only the home page checks a revision's base, but the story's other pages had the same take.
 pub proof fn replaces_its_base(log: [Revision], replaced: Version, revision: Revision) {
-  require each_lands_as_named(log), replaced.follows(log)
+  require each_may_land(log), replaced.follows(log)
   require covering(log, replaced.page).get(replaced.number) == revision
   require every other in log {
     if other.correction.story == revision.correction.story {
-      other.covers(replaced.page) == other.covers(revision.deciding_page())
+      other.covers(replaced.page) == other.covers(revision.home_page())
     }
   }
 
@@ -115,7 +115,7 @@ pub proof fn replaces_its_base(log: [Revision], replaced: Version, revision: Rev
     if replaced.number < covering(rest, replaced.page).size {
       replaces_its_base(rest, replaced, revision)
     } else {
-      latest_on_either(rest, replaced.page, revision.deciding_page(), revision.correction.story)
+      latest_on_either(rest, replaced.page, revision.home_page(), revision.correction.story)
     }
   }
 }
@@ -123,8 +123,7 @@ pub proof fn replaces_its_base(log: [Revision], replaced: Version, revision: Rev
 // A story stands at one of its revisions or a later one, and never goes back.
 pub proof fn has_moved_on(log: [Revision], index: Int) {
   require 0 <= index < log.size
-  claim latest(covering(log, log[index].deciding_page()), log[index].correction.story)
-      is some(standing)
+  claim latest(covering(log, log[index].home_page()), log[index].correction.story) is some(standing)
     and any later in index..log.size { log[later] == standing }
 
   if index < log.size - 1 { has_moved_on(log[..log.size - 1], index) }
