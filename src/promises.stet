@@ -35,6 +35,9 @@ pub spec fn are_whole(a: Version, b: Version, log: [Revision]) -> Bool {
     and every story: Text {
       if is_revised_together(story, a.page, b.page, log) { have_one_source(story, a, b, log) }
     }
+    and every story: Text {
+      if versions.is_only_extended(log, story) { a.continues_on(b, story, log) }
+    }
 }
 
 pub spec fn is_revised_together(story: Text, a: Page, b: Page, log: [Revision]) -> Bool {
@@ -224,6 +227,26 @@ pub proof fn lands_on_what_it_names(cluster: Cluster, replaced: Version, revisio
   claim replaced.has_base_of(revision.correction)
 
   versions.replaces_its_base(log, replaced, revision)
+}
+
+// Rule 8, for a story that may run on. A revision names the story's latest take on any page, and
+// rewrites every page that the story has reached.
+pub proof fn replaces_the_whole_story(cluster: Cluster, index: Int) {
+  spec log = cluster.history.log
+
+  require 0 <= index < log.size
+
+  spec correction = log[index].correction
+
+  require versions.is_only_extended(log, correction.story)
+
+  spec standing = versions.latest(log[..index], correction.story)
+  claim if correction.after is :nothing { standing is none }
+  claim if correction.after is :revision(id) { standing?.id == id }
+  claim versions.never_shrinks(log, correction.story)
+
+  versions.latest_of_covering(log[..index], log[index].home_page(), correction.story)
+  versions.only_grows(log, correction.story)
 }
 
 // The harm that rule 8 is there to stop. Of two editors who worked from one take, the second never

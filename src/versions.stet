@@ -126,6 +126,33 @@ pub spec fn each_may_land(log: [Revision]) -> Bool {
   every index, revision in log { may_land(log[..index], revision) }
 }
 
+// The story's revisions are such as a script gives it, in any order. They have one home page, and
+// each has all the pages of any that's no longer.
+pub spec fn is_only_extended(log: [Revision], story: Text) -> Bool {
+  every a in log {
+    every b in log {
+      if a.correction.story == story and b.correction.story == story {
+        a.home_page() == b.home_page()
+          and (a.correction.parts.size < b.correction.parts.size or has_pages_of(a, b))
+      }
+    }
+  }
+}
+
+pub spec fn has_pages_of(revision: Revision, other: Revision) -> Bool {
+  every part in other.correction.parts { revision.covers(part.page) }
+}
+
+pub spec fn never_shrinks(log: [Revision], story: Text) -> Bool {
+  every j in 0..log.size {
+    every i in 0..j {
+      if log[i].correction.story == story and log[j].correction.story == story {
+        has_pages_of(log[j], log[i])
+      }
+    }
+  }
+}
+
 pub spec fn Version.is_ready_for(self, correction: Correction) -> Bool {
   @has_base_of(correction)
     and if @stories.get(correction.story) is some(shown) {
@@ -156,6 +183,20 @@ pub spec fn Version.says(self, story: Text, source: Revision?) -> Bool {
   shown.source == revision.id
     and shown.page_count == revision.correction.parts.size
     and any part in revision.correction.parts { part.page == @page and shown.text == part.text }
+}
+
+// If this page has the story, the other has the same revision's text for it, or has nothing of the
+// story if that revision didn't reach it.
+pub spec fn Version.continues_on(self, other: Version, story: Text, log: [Revision]) -> Bool {
+  @says(story, none) or any revision in log {
+    revision.correction.story == story
+      and @says(story, revision)
+      and if revision.covers(other.page) {
+        other.says(story, revision)
+      } else {
+        other.says(story, none)
+      }
+  }
 }
 
 // It's the result of the first so many of the log's revisions that cover its page.

@@ -65,7 +65,7 @@ proof fn reports_are_true(cluster: Cluster, report: Report) {
 }
 
 proof fn matching_is_whole(a: Version, b: Version, log: [Revision]) {
-  require a.follows(log), b.follows(log), a.matches(b)
+  require a.follows(log), b.follows(log), a.matches(b), versions.each_may_land(log)
   claim are_whole(a, b, log)
 
   prove every revision: Revision {
@@ -81,6 +81,13 @@ proof fn matching_is_whole(a: Version, b: Version, log: [Revision]) {
   } by {
     versions.same_source(a, b, log, story)
     versions.latest_is_in(versions.covering(log, a.page)[..a.number], story)
+  }
+
+  prove every story: Text {
+    if versions.is_only_extended(log, story) { a.continues_on(b, story, log) }
+  } by {
+    versions.only_grows(log, story)
+    versions.one_take(a, b, log, story)
   }
 }
 

@@ -26,7 +26,7 @@ pub proof fn all_or_none(a: Version, b: Version, log: [Revision], revision: Revi
   share_the_same(a, b, log)
 }
 
-proof fn latest_of_covering(log: [Revision], page: Page, story: Text) {
+pub proof fn latest_of_covering(log: [Revision], page: Page, story: Text) {
   require every revision in log {
     if revision.correction.story == story { revision.covers(page) }
   }
@@ -127,4 +127,51 @@ pub proof fn has_moved_on(log: [Revision], index: Int) {
     and any later in index..log.size { log[later] == standing }
 
   if index < log.size - 1 { has_moved_on(log[..log.size - 1], index) }
+}
+
+// A home page only counts pages, but that's enough for a story that's only extended.
+pub proof fn only_grows(log: [Revision], story: Text) {
+  require each_may_land(log), is_only_extended(log, story)
+  claim never_shrinks(log, story)
+  claim every revision in log {
+    if revision.correction.story == story {
+      latest(log, story) is some(standing)
+        and revision.correction.parts.size <= standing.correction.parts.size
+    }
+  }
+
+  if log.last() is some(last) {
+    rest = log[..log.size - 1]
+    only_grows(rest, story)
+    if last.correction.story == story { latest_of_covering(rest, last.home_page(), story) }
+  }
+}
+
+// Once page a has had a take that reaches page b, so does each of its later takes.
+proof fn latest_reaches(log: [Revision], a: Page, number: Int, b: Page, story: Text) {
+  require never_shrinks(log, story), 0 <= number <= covering(log, a).size
+
+  spec applied = covering(log, a)[..number]
+  claim if latest(applied, story) is some(standing) and standing.covers(b) {
+    latest(covering(applied, b), story) == standing
+  } else {
+    latest(covering(applied, b), story) is none
+  }
+
+  if log.last() is some(last) {
+    rest = log[..log.size - 1]
+    latest_reaches(rest, a, min(number, covering(rest, a).size), b, story)
+    latest_is_in(covering(covering(rest, a), b), story)
+  }
+}
+
+pub proof fn one_take(a: Version, b: Version, log: [Revision], story: Text) {
+  require a.follows(log), b.follows(log), a.matches(b), never_shrinks(log, story)
+  claim a.continues_on(b, story, log)
+
+  share_the_same(a, b, log)
+  latest_reaches(log, a.page, a.number, b.page, story)
+  latest_reaches(log, b.page, b.number, a.page, story)
+  latest_is_in(covering(log, a.page)[..a.number], story)
+  latest_is_in(covering(log, b.page)[..b.number], story)
 }
