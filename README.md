@@ -39,6 +39,7 @@ skipped. A node is `server N`, `publisher N` or `plant N`.
 | Line | What it does |
 |-|-|
 | `story flood 1 5` | Gives a story its pages, in reading order. A name is letters, digits and hyphens. |
+| `extend flood 6` | Adds a page to the end of the story's reading order, for the corrections on later lines. |
 | `correct 2 flood: A \| B` | Gives publisher 2 a correction, with one text for each of the story's pages. |
 | `correct 2 flood after r1.1: A \| B` | The same, but it's refused unless the story stands at r1.1. `after nothing` means the blank story. |
 | `order 1 5 2` | Has plant 1 order pages 5 and 2. |
@@ -46,6 +47,10 @@ skipped. A node is `server N`, `publisher N` or `plant N`.
 | `cut NODE NODE`, `mend NODE NODE` | Starts or stops dropping every message that would arrive between the two. |
 | `wait 2s` | Lets time pass. |
 | `wait r1.1 5` | Waits until page 5 has had that correction, or 60 s at most. |
+
+`extend` changes no page itself, and corrections on earlier lines have no text for the new page. If
+a longer correction lands ahead of one of those, the shorter is refused, even without `after`, since
+its opening would meet the longer one's ending.
 
 Work for a busy or crashed node waits its turn, and is numbered in script order: r2.1, r2.2, o1.1.
 At the script's end the faults stop, links are mended, and all but the crashed publishers restart.
@@ -64,9 +69,11 @@ first, and a mistake prints only an error with its line's number.
   The first page is the lowest-numbered, whatever the story's reading order.
 - **Crashes.** The first page's server decides the revision, and abandons it if the commit doesn't
   come in time. The other servers ask that one, so a publisher needn't ever come back.
-- **Refusing.** A page knows which revision wrote each of its stories. The first page's server
-  refuses a correction, in place of reserving it, if the story doesn't stand at what it names.
-  Otherwise the reservation keeps the story still until the correction is decided.
+- **Refusing.** A page knows which revision wrote each of its stories, and on how many pages. A
+  story's home page is the lowest on its `story` line, so all of its corrections cover it. That
+  server refuses a correction, in place of reserving it, if the story doesn't stand at what it
+  names, or has outgrown it by standing at a take with more pages. The publisher then frees any
+  lower pages. Otherwise the reservation keeps the story still until the correction is decided.
 - **Fetching.** Each version of a page counts the revisions that it has shared with each other page.
   A plant accepts a set when those counts agree for every pair. Until then it asks for the next
   version of each page that's behind, and in the end it reports failure.
@@ -84,14 +91,19 @@ restarts. `src/promises.stet` states them.
 
 - Any two pages of an accepted edition both have a revision that covers them, or both lack it. If a
   story is always revised on both, their texts of it come from one revision.
+- If a story only gains pages, a take of it that's on one page of an accepted edition is on each of
+  the edition's pages that it has a text for, and the other pages have nothing of that story.
 - A revision that's reported as published is applied on all of its pages, stays so, and is in every
   edition that's ordered afterward. Later revisions may of course replace its text.
 - A revision that's reported as abandoned or refused is never applied on any page.
-- A correction with `after` lands directly on top of what it names, on its first page and on each
+- A correction with `after` lands directly on top of what it names, on its home page and on each
   page where its story is always revised along with that one. Of two that name the same take of one
-  story and have the same first page, at most one lands.
-- A correction is only refused at a moment when it's undecided, and its story stands at something
-  else on its first page.
+  story and have the same home page, at most one lands.
+- If a story only gains pages, what a correction names is the story's latest take when it's
+  committed, and each correction that lands covers every page that the story has reached.
+- A correction is only refused at a moment when, on its home page, its story stands at something
+  else or has outgrown it. It's then undecided, or if it has a page below its home page, it may
+  already have been abandoned.
 - Each page, on a server or in an edition, says just what its revisions wrote. Those were all
   submitted, each is applied once, and all pages take them in the same order.
 - Once a revision is on one page, each of its other pages has it or is reserved for it.
@@ -108,8 +120,8 @@ but each for just one order of events, in which nothing else happens meanwhile.
 
 - If the servers get their ticks and hear each other, every page is freed, and every revision that
   reached a page is abandoned or is on all of its pages. That needs no publisher.
-- If no page is reserved, the story stands at whatever a revision names, and the revision's messages
-  get through, it's reported as published.
+- If no page is reserved, the story stands at whatever a revision names and hasn't outgrown it, and
+  the revision's messages get through, it's reported as published.
 - If no page is reserved and an order's messages get through, the plant accepts an edition.
 
 The command's verdict is proved to depend on the audit. The audit is shown a server's page after
@@ -134,9 +146,11 @@ asked for, each with the audit's closing checks.
 
 ## What's only tested
 
-- That a story keeps its pages, and every correction covers them all. The newsroom and the script's
-  reader see to that, and the nodes don't check it. Given that, it's proved that a new opening never
-  meets an old continuation, and that `after` holds on every page.
+- That a story only gains pages: its corrections have one home page, and each has all the pages of
+  any that's no longer. The newsroom and the script's reader see to that, and the nodes only count
+  pages. Given that, it's proved that a new opening never meets an old continuation.
+- That a correction's texts are paired with its story's pages in the reading order at its line.
+- That a refusal frees the pages below the home page without waiting for a timeout.
 - Reading a script, playing it, and the lines that are printed for it. Generated scripts are played
   on faulty networks, with the audit watching.
 - That revisions get published despite faults and each other, and that a publisher that's up then
