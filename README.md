@@ -87,47 +87,58 @@ The nodes' rules are in `publishers.stet`, `servers.stet` and `plants.stet`, und
 ## What's proved
 
 These hold for any number of nodes, and any order of deliveries, losses, repeats, timeouts and
-restarts. `src/promises.stet` states them.
+restarts, given the assumptions in the next section. The largest is that a page server loses nothing
+in a crash. `src/promises.stet` states the rules. A revision is a correction that has been sent out,
+and a take is the story as one revision wrote it.
 
-- Any two pages of an accepted edition both have a revision that covers them, or both lack it. If a
-  story is always revised on both, their texts of it come from one revision.
-- If a story only gains pages, a take of it that's on one page of an accepted edition is on each of
-  the edition's pages that it has a text for, and the other pages have nothing of that story.
+The rules marked † also need a story to only ever gain pages. That it does is only tested.
+
+**Editions**
+
+- An accepted edition shows all of a revision's changes to its pages, or none.
+- A new opening never meets an old continuation. An edition has one take of a story, on each of its
+  pages that the take has a text for, and nothing of that story on the others. †
+- An edition has just the pages that were ordered, in that order.
+
+**Revisions**
+
 - A revision that's reported as published is applied on all of its pages, stays so, and is in every
   edition that's ordered afterward. Later revisions may of course replace its text.
 - A revision that's reported as abandoned or refused is never applied on any page.
-- A correction with `after` lands directly on top of what it names, on its home page and on each
-  page where its story is always revised along with that one. Of two that name the same take of one
-  story and have the same home page, at most one lands.
-- If a story only gains pages, what a correction names is the story's latest take when it's
-  committed, and each correction that lands covers every page that the story has reached.
-- A correction is only refused at a moment when, on its home page, its story stands at something
-  else or has outgrown it. It's then undecided, or if it has a page below its home page, it may
-  already have been abandoned.
+- Once a revision is on one page, each of its other pages has it or is reserved for it.
 - Each page, on a server or in an edition, says just what its revisions wrote. Those were all
   submitted, each is applied once, and all pages take them in the same order.
-- Once a revision is on one page, each of its other pages has it or is reserved for it.
-- An edition has just the pages that were ordered, in that order.
-- A report is about the very order or revision that its node was given. None is reported twice, or
-  dropped without a report.
-- A plant answers each order by its 50th tick. The server of a revision's first page holds it for at
-  most 20 ticks for each page that it covers. No message or crash gives either more time.
-- A plant only reports failure on the last of those ticks.
+- A correction with `after` only lands if what it names is the story's latest take. So of two that
+  name the same take, at most one lands. †
+- A correction that lands rewrites every page that its story has reached. †
+- A correction is only refused if its story's home page shows a take other than the one that it
+  names, or a take with more pages than it has.
+
+**Reports and limits**
+
+- A report is about the very order or revision that its node was given. The node keeps that work
+  until it reports it, and never reports it twice.
+- A plant answers each order within 50 of its ticks, and only reports failure when its time is up.
+  That it gets the full 50 is only tested.
+- The server of a revision's first page holds it for at most 20 of its ticks for each page that it
+  covers. The other pages wait for that server's decision, however long it's down.
+- No message or crash gives a plant or that server more ticks.
 - A server never keeps more than eight old versions.
 
-A cluster also can't get stuck. `src/progress.stet` proves these from any state that it could be in,
-but each for just one order of events, in which nothing else happens meanwhile.
+**Progress.** `src/progress.stet` proves these whatever has happened before, but each for just one
+order of events, in which nothing else happens meanwhile.
 
 - If the servers get their ticks and hear each other, every page is freed, and every revision that
   reached a page is abandoned or is on all of its pages. That needs no publisher.
-- If no page is reserved, the story stands at whatever a revision names and hasn't outgrown it, and
-  the revision's messages get through, it's reported as published.
-- If no page is reserved and an order's messages get through, the plant accepts an edition.
+- If no page is reserved and its messages get through, a new revision is reported as published,
+  unless it has to be refused.
+- If no page is reserved and its messages get through, a new order gets its edition.
 
-The command's verdict is proved to depend on the audit. The audit is shown a server's page after
-each of its steps, and each report just as it was made. Whatever it finds fails the night, and a
-failed night exits with 1. The verdict, "every rule held", comes only after as many nights as were
-asked for, each with the audit's closing checks.
+That a publisher or plant gets on with the work that it had when it crashed is only tested.
+
+**The verdict.** The audit is shown a server's page after each of its steps, and each report just as
+it was made. Whatever it finds fails the night, and a failed night exits with 1. "Every rule held"
+is printed only after as many nights as were asked for, each with the audit's closing checks.
 
 ## What the proofs assume
 
@@ -148,7 +159,7 @@ asked for, each with the audit's closing checks.
 
 - That a story only gains pages: its corrections have one home page, and each has all the pages of
   any that's no longer. The newsroom and the script's reader see to that, and the nodes only count
-  pages. Given that, it's proved that a new opening never meets an old continuation.
+  pages. The rules marked † rest on this.
 - That a correction's texts are paired with its story's pages in the reading order at its line.
 - That a refusal frees the pages below the home page without waiting for a timeout.
 - Reading a script, playing it, and the lines that are printed for it. Generated scripts are played
