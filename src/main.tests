@@ -724,3 +724,80 @@ test "`after` goes by the story, and not by the lower page that it runs on to" w
     expect play(script, "--loss 0 --late 0") == CommandResult { stdout }
   })
 }
+
+test "a refused correction frees its pages, though its publisher is cut off" with scenarios {
+  with_tool(() => {
+    script = """
+      # The publisher loses touch with page 2 just as page 5 refuses its correction.
+      story flood 5 6
+      story trial 1 2
+      correct 1 flood: River rises | Roads are shut
+      wait 2s
+      extend flood 2
+      correct 1 flood after nothing: Flood feared | Rain is due | Sandbags are out
+      wait 3ms
+      cut publisher 1 server 2
+      wait 1s
+      correct 2 trial: Guilty | Sentence to come
+      wait 10s
+      order 1 1 2 5
+      wait 1s
+      """
+    stdout = """
+      r1.1 published
+      r1.2 refused
+      r2.1 published
+      o1.1 accepted
+        page 1 v1
+          trial: Guilty
+        page 2 v1
+          trial: Sentence to come
+        page 5 v1
+          flood: River rises
+      every rule held
+
+      """
+    expect play(script, "--loss 0 --late 0 --delay 1ms") == CommandResult { stdout }
+  })
+}
+
+test "an outgrown correction frees its pages, though its publisher is dead" with scenarios {
+  with_tool(() => {
+    script = """
+      # The story has outgrown r1.1, whose publisher dies for good with pages 2 and 3 reserved.
+      story flood 5
+      story trial 1 3
+      extend flood 2
+      extend flood 3
+      crash publisher 1
+      correct 1 flood: River rises | Roads are shut | Rain is due
+      extend flood 6
+      correct 2 flood: River bursts banks | Town is cut off | Shelters open | How to help
+      wait 2s
+      restart publisher 1
+      wait 5ms
+      crash publisher 1
+      wait 1s
+      correct 3 trial: Guilty | Sentence to come
+      wait 1s
+      order 1 1 2 3
+      wait 10s
+      """
+    stdout = """
+      r1.1 orphan abandoned
+      r2.1 published
+      r3.1 published
+      o1.1 accepted
+        page 1 v1
+          trial: Guilty
+        page 2 v1
+          flood: Town is cut off
+        page 3 v2
+          flood: Shelters open
+          trial: Sentence to come
+      every rule held
+
+      """
+    expect play(script, "--loss 0 --late 0 --delay 1ms") == CommandResult { stdout }
+  })
+}

@@ -68,3 +68,18 @@ wait 20s
 END
 holds --script race.txt --nights 1000 --loss 30 --repeats 40 --late 15
 for outcome in published refused; do grep -q "^r1.1 $outcome" out; done
+
+# On the default network, a refused correction never costs another story its correction.
+cat > refused.txt <<END
+story flood 5 6
+story trial 1 2
+correct 1 flood: A | B
+wait 20s
+extend flood 2
+correct 1 flood after nothing: C | D | E
+wait 1s
+correct 2 trial: F | G
+wait 20s
+END
+holds --script refused.txt --nights 1000
+[ "$(grep -c '^r2.1 published$' out)" = 1000 ]
