@@ -1,9 +1,14 @@
 import ./audits { Audit }
 import ./revisions { Base }
-import ./samples { correction }
+import ./samples { based_on, correction, revision, with_home }
 
 // A cluster with four pages, two publishers and one plant, whose messages arrive in order.
-type Scene { cluster: Cluster = Cluster(4, 2, 1), down: List<Node> = [], reports: List<Text> = [] }
+type Scene {
+  cluster: Cluster = Cluster(4, 2, 1),
+  down: List<Node> = [],
+  lost: Ticket? = none,
+  reports: List<Text> = [],
+}
 
 fn text_of(version: Version) -> Text { version.stories.map((_, shown) => shown.text).join("+") }
 
@@ -32,7 +37,10 @@ fn Scene.submit(
 fn Scene.deliver(edit self, limit: Int = 1000) {
   for _ in 0..limit {
     ticket = @cluster.in_flight.keys().min() else return
-    if not @down.has(recipient(@cluster.in_flight[ticket])) { @note(@cluster.deliver(ticket)) }
+    if @lost != ticket and not @down.has(recipient(@cluster.in_flight[ticket])) {
+      @note(@cluster.deliver(ticket))
+    }
+
     @cluster.discard(ticket)
   }
 }
@@ -144,6 +152,32 @@ test "a published revision survives a crash of every node" {
   var scene = with_old_story()
   for node in scene.cluster.nodes() { scene.cluster.restart(node) }
   expect scene.fetch([4, 1]) == "old|old"
+}
+
+// A story has run on from this page to all four, and its home page has just refused r2.1.
+fn with_refusal(home: Page) -> Scene {
+  var scene = Scene {}
+  scene.submit(1, "flood", [home], "old")
+  scene.deliver()
+  late = with_home(home, based_on(:nothing, revision(2, 1, "flood", [1, 2, 3, 4])))
+  scene.note(scene.cluster.submit(2, late.correction))
+  scene.deliver(2 * home - 1)
+  expect scene.reports.take() == ["published r1.1"]
+  expect scene.cluster.servers.count(server => server.reserved_for == late) == home - 1
+  scene
+}
+
+// Counting from 0, with the messages that are already on their way.
+fn Scene.lose_message(edit self, index: Int) {
+  @lost = @cluster.next_ticket - @cluster.in_flight.size + index
+}
+
+test "a refused correction holds no page after 1 s, whichever message or publisher is lost" {
+  var scene = with_refusal(home: each(1..=4))
+  scene.lose_message(each(0..20))
+  if each(true, false) { scene.down = [:publisher(2)] }
+  scene.wait(10)
+  expect scene.cluster.servers.all(server => server.reserved_for is none)
 }
 
 // The rest of this file lets the test generator play the network, with no clock to keep it fair.
@@ -290,6 +324,13 @@ test "the runs that are proved to settle a cluster and fetch its pages get to th
   for _ in 0..plants.patience { _ = game.cluster.tick(:plant(1)) }
   expect fetch_in_peace(edit game.cluster, 1, [3, 1, 3]) is some(:accepted(_, edition))
     and edition == [3, 1, 3].map(page => game.cluster.servers[page - 1].current)
+}
+
+test "the run that's proved to free a refused revision's pages gets to its end" {
+  var scene = with_refusal(home: each(2..=4))
+  refused = scene.cluster.servers[0].reserved_for else panic("it's below the home page")
+  let_refusal_spread(edit scene.cluster, refused)
+  expect scene.cluster.servers.all(server => server.reserved_for is none)
 }
 
 test "the run that's proved to publish a revision gets to its end, and a plant then has it" (

@@ -63,6 +63,38 @@ fn ask_decider(edit cluster: Cluster, page: Page) {
   _ = cluster.deliver(decision)
 }
 
+// Rule 11. Each page that's holding a refused revision gets just one tick, and the servers hear
+// each other. No publisher takes part, and no message that was sent earlier has to arrive.
+pub fn let_refusal_spread(edit cluster: Cluster, refused: Revision) {
+  proved require cluster.bears_out(:refused(refused))
+  claim terminates
+  claim every server in cluster.servers { server.reserved_for != refused }
+
+  for index in 0..cluster.servers.size {
+    invariant cluster.bears_out(:refused(refused))
+    invariant every done in 0..index { cluster.servers[done].reserved_for != refused }
+
+    if cluster.servers[index].reserved_for == refused {
+      ask_about_refusal(edit cluster, index + 1, refused)
+    }
+  }
+}
+
+fn ask_about_refusal(edit cluster: Cluster, page: Page, refused: Revision) {
+  proved require cluster.bears_out(:refused(refused))
+  proved require 1 <= page <= cluster.servers.size
+    and cluster.servers[page - 1].reserved_for == refused
+  proved require every index in 0..page - 1 { cluster.servers[index].reserved_for != refused }
+  claim terminates
+  claim cluster.bears_out(:refused(refused))
+  claim cluster.keeps_servers(old cluster, besides: page)
+    and cluster.servers[page - 1].reserved_for is none
+
+  [question] = cluster.tick(:server(page)).sent else return
+  [decision] = cluster.deliver(question).sent else return
+  _ = cluster.deliver(decision)
+}
+
 // Rule 7. No page is reserved, the story stands at whatever the correction names and hasn't
 // outgrown it, and the first message of each of the publisher's ticks gets through.
 pub fn publish_in_peace(

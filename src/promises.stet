@@ -65,6 +65,9 @@ pub spec fn Cluster.comes_after(self, earlier: Cluster) -> Bool {
     and every id: RevisionId {
       if earlier.history.is_abandoned(id) { @history.is_abandoned(id) }
     }
+    and every id: RevisionId {
+      if earlier.history.refused.has(id) { @history.refused.has(id) }
+    }
     and every id: OrderId {
       if earlier.history.floors.has(id) {
         @history.floors.get(id) == earlier.history.floors.get(id)
