@@ -2,10 +2,7 @@
 
 ## Open questions
 
-- **What should become of a correction from before an `extend`, if a longer one lands first?** It
-  has no text for the new page, so publishing it would leave its opening with the other's
-  continuation, against rule 1. Here it's refused, even without `after`. The alternative is to
-  publish it and take the story off the new page, which a correction can't do today.
+None.
 
 ## Rules that must always hold
 
@@ -28,6 +25,9 @@
    other than the one that it names, or one that runs on to a page that it has no text for.
 10. A published correction's texts went to the story's pages in the reading order that the story had
     at that correction's line.
+11. While its servers are up and hear each other, a refused correction soon stops holding any page,
+    with no help from its publisher. That's within 1 s if they hear each other promptly, even if a
+    message is lost.
 
 ## Other rules that a user would notice
 
@@ -38,9 +38,8 @@
   `after` the last to commit wins. But one with fewer pages than the story has reached is refused.
 - A correction doesn't wait for the one that it names. Its turn comes when its request finds the
   story's home page free. That's the lowest-numbered page on its `story` line, whatever is added.
-- A refused correction's publisher tells the pages below the home page, once, to give it up. If they
-  don't hear, they hold it until it times out. If it times out before the publisher has heard of the
-  refusal, it may be reported as either abandoned or refused.
+- A refused correction whose publisher doesn't hear the refusal from the home page may be reported
+  as abandoned.
 - An abandoned or refused correction isn't sent again. A refusal is final, even if the story later
   comes to stand at what the correction named.
 - `after` names a correction and not its words. Two corrections with the same text are different.

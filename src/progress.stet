@@ -90,7 +90,10 @@ fn ask_about_refusal(edit cluster: Cluster, page: Page, refused: Revision) {
   claim cluster.keeps_servers(old cluster, besides: page)
     and cluster.servers[page - 1].reserved_for is none
 
-  [question] = cluster.tick(:server(page)).sent else return
+  // The deciding page asks the home page, and the others ask the deciding page.
+  sent = cluster.tick(:server(page)).sent
+  if cluster.servers[page - 1].reserved_for is none { return }  // Its time was up anyway.
+  [question] = sent else return
   [decision] = cluster.deliver(question).sent else return
   _ = cluster.deliver(decision)
 }

@@ -140,8 +140,8 @@ fn requests(revision: Revision, phase: Phase) -> List<Message> {
   }
 }
 
-// The pages below the home page were reserved before it refused. If one of these messages is lost,
-// its page is freed as an orphan's would be.
+// The pages below the home page were reserved before it refused. These messages only save time,
+// since those pages keep asking until they hear.
 fn releases(refused: Revision) -> List<Message> {
   held = refused.correction.parts[..refused.correction.home_part]
   held.map(part => Message.to_server(part.page, :abandon(refused.id)))

@@ -8,6 +8,7 @@
 // A story's home page refuses a revision, in place of reserving it, if the story doesn't stand at
 // what it names, or has outgrown it. Every correction of the story needs that page, so the story
 // can't move while it's reserved, and a revision that it has refused can never be committed.
+// If the deciding page is a lower one, it keeps asking the home page, to learn of a refusal.
 must only panic explicitly
 
 import ./histories { Change, History }
@@ -89,14 +90,16 @@ pub fn Server.tick(edit self) -> Message? {
 
   revision = try @reserved_for
   @ticks_reserved += 1
-  if revision.deciding_page() != @page() {
-    return :to_server(revision.deciding_page(), :ask(revision.id, @page()))
+  if revision.deciding_page() != @page() { return @ask(revision.deciding_page(), revision.id) }
+  if @ticks_reserved >= patience_per_page * revision.correction.parts.size {
+    @release()
+    return @answer(revision.id)
   }
 
-  if @ticks_reserved < patience_per_page * revision.correction.parts.size { return none }
-  @release()
-  @answer(revision.id)
+  if revision.home_page() == @page() { none } else { @ask(revision.home_page(), revision.id) }
 }
+
+fn Server.ask(self, other: Page, id: RevisionId) -> Message { :to_server(other, :ask(id, @page())) }
 
 fn Server.is_reserved_for(self, id: RevisionId) -> Bool {
   @reserved_for is some(revision) and revision.id == id
@@ -208,10 +211,16 @@ pub spec fn Server.gains_no_time(self, before: Server) -> Bool {
 }
 
 // At each tick, a page that's reserved counts down to its own decision, or asks for another's.
+// While it counts down, it asks whether the home page has refused.
 pub spec fn Server.presses_on(self, before: Server, sent: Message?) -> Bool {
   revision = before.reserved_for else return @reserved_for is none and sent is none
   if revision.deciding_page() == @page() {
-    @ticks_left() == before.ticks_left() - 1 and sent is none | some(:to_publisher(_))
+    @ticks_left() == before.ticks_left() - 1
+      and if @reserved_for is none or revision.home_page() == @page() {
+        sent is none | some(:to_publisher(_))
+      } else {
+        sent == :to_server(revision.home_page(), :ask(revision.id, @page()))
+      }
   } else {
     sent == :to_server(revision.deciding_page(), :ask(revision.id, @page()))
   }

@@ -54,6 +54,12 @@ test "any other page keeps its reservation, and asks" {
   expect server.reserved_for is none and server.tick() is none
 }
 
+test "a deciding page below the home page asks that one, until its time is up" {
+  var server = reserved(1, with_home(4, flood))
+  for _ in 1..40 { expect server.tick() == :to_server(4, :ask(flood.id, 1)) }
+  expect server.tick() == says(1, flood, :abandoned)
+}
+
 test "the deciding page tells an asker to commit, until the publisher has moved on" {
   var server = reserved(1, flood)
   _ = server.receive(:commit(flood.id))
