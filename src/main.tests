@@ -801,3 +801,34 @@ test "an outgrown correction frees its pages, though its publisher is dead" with
     expect play(script, "--loss 0 --late 0 --delay 1ms") == CommandResult { stdout }
   })
 }
+
+test "a publisher that was down for a refusal reports it when it's back" with scenarios {
+  with_tool(() => {
+    script = """
+      # The publisher crashes just before it would hear of the refusal, and is down for 10 s.
+      story flood 5 6
+      correct 1 flood: River rises | Roads are shut
+      wait 2s
+      extend flood 2
+      correct 2 flood after nothing: Flood feared | Rain is due | Sandbags are out
+      wait 3ms
+      crash publisher 2
+      wait 10s
+      restart publisher 2
+      wait 2s
+      order 1 5 2
+      wait 1s
+      """
+    stdout = """
+      r1.1 published
+      r2.1 refused
+      o1.1 accepted
+        page 5 v1
+          flood: River rises
+        page 2 v0
+      every rule held
+
+      """
+    expect play(script, "--loss 0 --late 0 --delay 1ms") == CommandResult { stdout }
+  })
+}
