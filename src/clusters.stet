@@ -37,6 +37,7 @@ pub type Cluster {
   claim every method except [discard] { @keeps_messages(old self) }
   claim every method { @comes_after(old self) }
   claim every method { @refuses_rightly(old self) }
+  claim every method { @times_out_rightly(old self) }
   claim every method {
     every index, server in @servers { server.gains_no_time((old @servers)[index]) }
   }

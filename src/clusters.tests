@@ -154,14 +154,20 @@ test "a published revision survives a crash of every node" {
   expect scene.fetch([4, 1]) == "old|old"
 }
 
-// A story has run on from this page to all four, and its home page has just refused r2.1.
-fn with_refusal(home: Page) -> Scene {
+// A story has run on from this page to all four, and its home page has just refused r2.1. By then,
+// page 1 has had this many of its 80 ticks.
+fn with_refusal(home: Page, ticks: Int = 0) -> Scene {
   var scene = Scene {}
   scene.submit(1, "flood", [home], "old")
   scene.deliver()
   late = with_home(home, based_on(:nothing, revision(2, 1, "flood", [1, 2, 3, 4])))
   scene.note(scene.cluster.submit(2, late.correction))
-  scene.deliver(2 * home - 1)
+  scene.deliver(2 * home - 2)
+  for _ in 0..ticks {
+    for ticket in scene.cluster.tick(:server(1)).sent { scene.cluster.discard(ticket) }
+  }
+
+  scene.deliver(1)
   expect scene.reports.take() == ["published r1.1"]
   expect scene.cluster.servers.count(server => server.reserved_for == late) == home - 1
   scene
@@ -178,6 +184,30 @@ test "a refused correction holds no page after 1 s, whichever message or publish
   if each(true, false) { scene.down = [:publisher(2)] }
   scene.wait(10)
   expect scene.cluster.servers.all(server => server.reserved_for is none)
+}
+
+test "a refusal is reported as one, whichever message is lost and however long its publisher is down" {
+  var scene = with_refusal(home: each(1..=4))
+  scene.lose_message(each(0..20))
+  scene.down = [:publisher(2)]
+  scene.wait(each(0, 1, 2, 100))
+  scene.down = []
+  scene.cluster.restart(:publisher(2))
+  scene.wait(10)
+  expect scene.reports == ["refused r2.1"]
+}
+
+test "a refusal is only reported as abandoned if time runs out before word can get through" {
+  (home, can_get_through) = (each(2..=4), each(true, false))
+  var scene = with_refusal(home, ticks: each(0, 78, 79))
+  scene.down = if can_get_through { [:publisher(2)] } else { [:publisher(2), :server(1)] }
+  scene.deliver()
+  scene.down = [:publisher(2), :server(home)]
+  scene.wait(80)
+  scene.down = [:server(home)]
+  scene.cluster.restart(:publisher(2))
+  scene.wait(1)
+  expect scene.reports == [if can_get_through { "refused r2.1" } else { "abandoned r2.1" }]
 }
 
 // The rest of this file lets the test generator play the network, with no clock to keep it fair.

@@ -17,6 +17,8 @@ pub spec data History {
   decisions: SpecMap<RevisionId, Bool>,
   // Those that weren't committed because they were refused. They count as abandoned too.
   refused: SpecSet<RevisionId>,
+  // Those that their deciding page held until their time ran out. They may have been refused too.
+  timed_out: SpecSet<RevisionId>,
   // The committed revisions, in the order that they were decided.
   log: List<Revision>,
   // Each order, with the pages that were asked for.
@@ -31,7 +33,7 @@ pub type Change =
   | reserve(Revision, Page)
   | commit(Revision)       // The deciding page applies it.
   | apply(Revision, Page)  // Another page does.
-  | abandon(Revision)
+  | time_out(Revision)
   | refuse(Revision)
   | order(Order, floors: List<Int>)
 
@@ -42,6 +44,7 @@ pub spec fn History.empty() -> History {
     applied: SpecSet<(RevisionId, Page)>(),
     decisions: SpecMap<RevisionId, Bool>(),
     refused: SpecSet<RevisionId>(),
+    timed_out: SpecSet<RevisionId>(),
     log: [],
     orders: SpecMap<OrderId, Order>(),
     floors: SpecMap<OrderId, List<Int>>(),
@@ -64,7 +67,7 @@ pub spec fn History.allows(self, change: Change) -> Bool {
     :commit(revision) =>
       @is_undecided(revision) and @has_reserved(revision) and versions.may_land(@log, revision)
     :apply(revision, _) => @is_submitted(revision) and @is_committed(revision.id)
-    :abandon(revision) => @is_submitted(revision) and not @is_committed(revision.id)
+    :time_out(revision) => @is_submitted(revision) and not @is_committed(revision.id)
     :refuse(revision) => @is_open_to_refusal(revision)
       and not @reserved.has((revision.id, revision.home_page()))
       and (revision.home_page() == revision.deciding_page() or @has_reached_decider(revision))
@@ -88,7 +91,11 @@ pub spec fn History.after(self, change: Change) -> History {
       log: @log + [revision],
     }
     :apply(revision, page) => History { ..self, applied: @applied.with_key((revision.id, page)) }
-    :abandon(revision) => History { ..self, decisions: @decisions.with_entry(revision.id, false) }
+    :time_out(revision) => History {
+      ..self,
+      decisions: @decisions.with_entry(revision.id, false),
+      timed_out: @timed_out.with_key(revision.id),
+    }
     :refuse(revision) => History {
       ..self,
       decisions: @decisions.with_entry(revision.id, false),
@@ -260,7 +267,8 @@ pub spec fn History.backs_version(self, order: OrderId, version: Version) -> Boo
 pub spec fn History.backs_report(self, report: Report) -> Bool {
   match report {
     :published(revision) => @is_submitted(revision) and @is_published(revision.id)
-    :abandoned(revision) => @is_submitted(revision) and @is_abandoned(revision.id)
+    :abandoned(revision) =>
+      @is_submitted(revision) and @is_abandoned(revision.id) and @timed_out.has(revision.id)
     :refused(revision) => @is_submitted(revision) and @is_refused(revision.id)
     :accepted(order, edition) => @is_placed(order)
       and edition.size == order.pages.size

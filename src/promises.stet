@@ -8,7 +8,9 @@ pub spec fn Cluster.bears_out(self, report: Report) -> Bool {
     :published(revision) => log.has(revision) and every server in @servers {
       if revision.covers(server.page()) { server.current.shows(log, revision) }
     }
-    :abandoned(revision) => @history.is_submitted(revision) and @history.is_abandoned(revision.id)
+    :abandoned(revision) => @history.is_submitted(revision)
+      and @history.is_abandoned(revision.id)
+      and @history.timed_out.has(revision.id)
     :refused(revision) => @history.is_submitted(revision) and @history.is_refused(revision.id)
     :accepted(order, edition) => @history.is_placed(order)
       and edition.size == order.pages.size
@@ -285,6 +287,16 @@ pub spec fn Cluster.refuses_rightly(self, before: Cluster) -> Bool {
       before.history.submitted.get(id) is some(revision)
         and before.history.is_open_to_refusal(revision)
         and not versions.may_land(before.history.log, revision)
+    }
+  }
+}
+
+// Rule 12. A revision is only reported as abandoned if it has timed out, as `bears_out` says. That
+// only happens on the last tick that its deciding page has for it. Every method claims this.
+pub spec fn Cluster.times_out_rightly(self, before: Cluster) -> Bool {
+  every id: RevisionId {
+    if @history.timed_out.has(id) and not before.history.timed_out.has(id) {
+      any server in before.servers { server.reserved_for?.id == id and server.ticks_left() == 1 }
     }
   }
 }

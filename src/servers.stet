@@ -275,7 +275,7 @@ pub spec fn change_between(before: Server, request: Request?, after: Server) -> 
   if after.reserved_for is not none { return :nothing }
   is_deciding = revision.deciding_page() == page
   if after.current.number == before.current.number {
-    if is_deciding { :abandon(revision) } else { :nothing }
+    if is_deciding and request is none { :time_out(revision) } else { :nothing }
   } else {
     if is_deciding { :commit(revision) } else { :apply(revision, page) }
   }

@@ -5,7 +5,7 @@ pub spec fn Server.makes(self, change: Change) -> Bool {
   match change {
     :nothing | :submit(_) | :order(_, _) => false
     :reserve(_, page) | :apply(_, page) => page == @page()
-    :commit(revision) | :abandon(revision) => revision.deciding_page() == @page()
+    :commit(revision) | :time_out(revision) => revision.deciding_page() == @page()
     :refuse(revision) => revision.home_page() == @page()
   }
 }
