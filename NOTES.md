@@ -28,6 +28,8 @@ None.
 11. While its servers are up and hear each other, a refused correction soon stops holding any page,
     with no help from its publisher. That's within 1 s if they hear each other promptly, even if a
     message is lost.
+12. A refused correction is reported as refused, however long its publisher was away. It may only be
+    reported as abandoned if its time ran out before word could get through between its servers.
 
 ## Other rules that a user would notice
 
@@ -38,8 +40,8 @@ None.
   `after` the last to commit wins. But one with fewer pages than the story has reached is refused.
 - A correction doesn't wait for the one that it names. Its turn comes when its request finds the
   story's home page free. That's the lowest-numbered page on its `story` line, whatever is added.
-- A refused correction whose publisher doesn't hear the refusal from the home page may be reported
-  as abandoned.
+- Word of a refusal reaches the first page from the home page or the publisher, and isn't passed on
+  to it by a page between them. If the first page times out without it, either report may be made.
 - An abandoned or refused correction isn't sent again. A refusal is final, even if the story later
   comes to stand at what the correction named.
 - `after` names a correction and not its words. Two corrections with the same text are different.

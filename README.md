@@ -73,8 +73,9 @@ first, and a mistake prints only an error with its line's number.
   story's home page is the lowest on its `story` line, so all of its corrections cover it. That
   server refuses a correction, in place of reserving it, if the story doesn't stand at what it
   names, or has outgrown it by standing at a take with more pages. Otherwise the reservation
-  keeps the story still until the correction is decided. If the first page is a lower one, it asks
-  the home page at each tick, so a refusal frees the lower pages without the publisher.
+  keeps the story still until the correction is decided. The home page tells any lower pages of a
+  refusal, and the first page also asks it at each tick, so freeing them needs no publisher. They
+  remember the refusal, for a publisher that missed it.
 - **Fetching.** Each version of a page counts the revisions that it has shared with each other page.
   A plant accepts a set when those counts agree for every pair. Until then it asks for the next
   version of each page that's behind, and in the end it reports failure.

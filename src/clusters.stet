@@ -113,7 +113,7 @@ pub fn Cluster.deliver(edit self, ticket: Ticket) -> Effects {
   }
 
   claim if (old @in_flight).get(ticket) is some(:to_server(page, request)) {
-    result.sent.size <= 1 and @has_stepped(old self, page, request, @first_message(result.sent))
+    @has_stepped_and_sent(old self, page, request, result.sent)
   }
 
   claim @accounts_for_work(old self, result.report)
@@ -131,9 +131,7 @@ pub fn Cluster.deliver(edit self, ticket: Ticket) -> Effects {
 pub fn Cluster.discard(edit self, ticket: Ticket) { @in_flight.swap_remove(ticket) }
 
 pub fn Cluster.tick(edit self, node: Node) -> Effects {
-  claim if node is :server(page) {
-    result.sent.size <= 1 and @has_stepped(old self, page, none, @first_message(result.sent))
-  }
+  claim if node is :server(page) { @has_stepped_and_sent(old self, page, none, result.sent) }
 
   claim if node is :publisher(id) {
     identical(@servers, old @servers)
@@ -170,15 +168,15 @@ pub fn Cluster.restart(edit self, node: Node) {
 fn Cluster.step_server(edit self, page: Page, request: Request?) -> Output {
   proved require if request is some(given) { @history.backs_request(page, given) }
   claim @history.backs_output(result) and result.report is none
-  claim result.messages.size <= 1 and @has_stepped(old self, page, request, result.messages.first())
+  claim @has_stepped(old self, page, request, result.messages)
 
   spec before = self
   edit server = @servers[page - 1]
-  message = if request is some(given) { server.receive(given) } else { server.tick() }
+  sent = if request is some(given) { server.receive(given) } else { server.tick() }
   spec change = servers.change_between(before.servers[page - 1], request, @servers[page - 1])
   proof others_still_fit(before, change)
   @history = proof_only(@history.after(change))
-  if message is some(only) { Output { messages: [only] } } else { Output {} }
+  Output { messages: sent }
 }
 
 fn Cluster.send(edit self, output: Output) -> Effects {

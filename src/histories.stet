@@ -213,6 +213,13 @@ pub spec fn History.is_published(self, id: RevisionId) -> Bool {
 
 pub spec fn History.is_over(self, id: RevisionId) -> Bool { @is_abandoned(id) or @is_published(id) }
 
+// It timed out, or else its publisher has moved on, and won't report whatever it hears of this one.
+pub spec fn History.has_lapsed(self, id: RevisionId) -> Bool {
+  @timed_out.has(id) or any later: RevisionId {
+    @submitted.has(later) and later.publisher == id.publisher and later.number > id.number
+  }
+}
+
 pub spec fn History.is_placed(self, order: Order) -> Bool {
   @orders.get(order.id) == order and @floors.has(order.id)
 }
@@ -241,7 +248,8 @@ pub spec fn History.backs_request(self, page: Page, request: Request) -> Bool {
       or (@submitted.get(id) is some(revision)
         and page == revision.deciding_page()
         and @has_reserved(revision))
-    :abandon(id) => @is_over(id)
+    :abandon(id) => @is_over(id) and @has_lapsed(id)
+    :refuse(id) => @is_refused(id)
     :ask(id, _) => @submitted.has(id)
     :fetch(order, wanted) => @backs_wanted(order, page, wanted)
   }
@@ -255,7 +263,7 @@ pub spec fn History.backs_answer(self, answer: Answer) -> Bool {
   match answer.status {
     :prepared => @reserved.has((answer.id, answer.page))
     :applied => @is_committed(answer.id) and @applied.has((answer.id, answer.page))
-    :abandoned => @is_abandoned(answer.id)
+    :abandoned => @is_abandoned(answer.id) and @has_lapsed(answer.id)
     :refused => @is_refused(answer.id)
   }
 }

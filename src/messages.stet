@@ -11,8 +11,16 @@ pub type Request =
   | prepare(Revision)      // Reserve the page for this revision.
   | commit(RevisionId)     // Apply it. The deciding page may have abandoned it by now.
   | abandon(RevisionId)    // Give up the reservation.
+  | refuse(RevisionId)     // Give it up too, and remember that the home page refused it.
   | ask(RevisionId, Page)  // This page is still reserved, and wants to know what was decided.
   | fetch(OrderId, Wanted)
+
+// Tells the pages below the home page, which were reserved before it refused. These messages only
+// save time, since those pages keep asking until they hear.
+pub fn word_of_refusal(refused: Revision) -> List<Message> {
+  held = refused.correction.parts[..refused.correction.home_part]
+  held.map(part => Message.to_server(part.page, :refuse(refused.id)))
+}
 
 // How a revision stands on one page.
 pub data Answer { id: RevisionId, page: Page, status: Status }

@@ -67,6 +67,7 @@ fn describe_request(request: Request) -> Text {
     :prepare(revision) => "prepare {revision.id}"
     :commit(id) => "commit {id}"
     :abandon(id) => "abandon {id}"
+    :refuse(id) => "refuse {id}"
     :ask(id, asker) => "server {asker} asks about {id}"
     :fetch(order, :newest) => "fetch the newest version for {order}"
     :fetch(order, :after(number)) => "fetch the version after v{number} for {order}"

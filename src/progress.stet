@@ -58,8 +58,12 @@ fn ask_decider(edit cluster: Cluster, page: Page) {
   claim cluster.keeps_servers(old cluster, besides: page)
     and cluster.servers[page - 1].reserved_for is none
 
+  spec revision = cluster.servers[page - 1].reserved_for else never
   [question] = cluster.tick(:server(page)).sent else return
+  prove cluster.in_flight.get(question)
+    == :to_server(revision.deciding_page(), :ask(revision.id, page))
   [decision] = cluster.deliver(question).sent else return
+  prove cluster.keeps_servers(old cluster, besides: page)
   _ = cluster.deliver(decision)
 }
 
@@ -265,13 +269,13 @@ spec fn Cluster.has_collected(
     and plant.collects(was, order, version, report, @history.log)
 }
 
-// The page's server has taken this request, or a tick if there's none, and sent this message.
+// The page's server has taken this request, or a tick if there's none, and sent these messages.
 spec fn Cluster.has_stepped(
   self,
   before: Cluster,
   page: Page,
   request: Request?,
-  sent: Message?,
+  sent: [Message],
 ) -> Bool {
   server = @servers.get(page - 1) else return false
   was = before.servers.get(page - 1) else return false
@@ -284,6 +288,18 @@ spec fn Cluster.has_stepped(
     } else {
       server.presses_on(was, sent)
     }
+}
+
+spec fn Cluster.has_stepped_and_sent(
+  self,
+  before: Cluster,
+  page: Page,
+  request: Request?,
+  tickets: [Ticket],
+) -> Bool {
+  any sent: List<Message> {
+    @has_sent(tickets, sent) and @has_stepped(before, page, request, sent)
+  }
 }
 
 spec fn Cluster.keeps_servers(self, before: Cluster, besides: Page) -> Bool {

@@ -17,7 +17,9 @@ pub type Publisher {
   pub readonly pending: Revision? = none,
   phase: Phase = :reserving(0),
 }
-  claim if @pending is some(revision) { revision.id.publisher == @id }
+  claim if @pending is some(revision) {
+    revision.id.publisher == @id and revision.id.number == @last_number
+  }
   claim if @pending is some(revision) { @phase.is_within(revision) }
   claim every method { @id == old @id }
 
@@ -78,7 +80,7 @@ pub fn Publisher.receive(edit self, answer: Answer) -> Output {
     }
     :refused => {
       @pending = none
-      Output { messages: releases(revision), report: :refused(revision) }
+      Output { messages: messages.word_of_refusal(revision), report: :refused(revision) }
     }
   }
 }
@@ -138,13 +140,6 @@ fn requests(revision: Revision, phase: Phase) -> List<Message> {
     :deciding => [:to_server(revision.deciding_page(), :commit(revision.id))]
     :spreading(pages) => pages.map(page => Message.to_server(page, :commit(revision.id)))
   }
-}
-
-// The pages below the home page were reserved before it refused. These messages only save time,
-// since those pages keep asking until they hear.
-fn releases(refused: Revision) -> List<Message> {
-  held = refused.correction.parts[..refused.correction.home_part]
-  held.map(part => Message.to_server(part.page, :abandon(refused.id)))
 }
 
 // The rest of this file says what a publisher owes, and how its state relates to the cluster's

@@ -65,7 +65,7 @@ test "a refusal frees the pages that were reserved before it" {
   _ = publisher.submit(with_home(6, flood).correction)
   for page in [1, 4] { _ = publisher.hear(page, :prepared) }
   expect publisher.hear(6, :refused) == Output {
-    messages: [:to_server(1, :abandon(flood.id)), :to_server(4, :abandon(flood.id))],
+    messages: [:to_server(1, :refuse(flood.id)), :to_server(4, :refuse(flood.id))],
     report: :refused(with_home(6, flood)),
   }
 }

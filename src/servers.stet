@@ -8,7 +8,8 @@
 // A story's home page refuses a revision, in place of reserving it, if the story doesn't stand at
 // what it names, or has outgrown it. Every correction of the story needs that page, so the story
 // can't move while it's reserved, and a revision that it has refused can never be committed.
-// If the deciding page is a lower one, it keeps asking the home page, to learn of a refusal.
+// It tells any lower pages, and in case that's lost, the deciding page keeps asking it. They all
+// remember the refusal, since a publisher that missed it may hear from any of them.
 must only panic explicitly
 
 import ./histories { Change, History }
@@ -51,7 +52,7 @@ pub fn Server.new(page: Page) -> Server {
 
 pub fn Server.page(self) -> Page { @current.page }
 
-pub fn Server.receive(edit self, request: Request) -> Message? {
+pub fn Server.receive(edit self, request: Request) -> List<Message> {
   proved require if request is :prepare(revision) { revision.covers(@page()) }
   claim @page() == old @page() and @gains_no_time(old self)
   claim @does_its_part(old self, request, result)
@@ -64,22 +65,27 @@ pub fn Server.receive(edit self, request: Request) -> Message? {
   match request {
     :prepare(revision) => {
       @reserve(revision)
-      @answer(revision.id)
+      answer = @answer(revision.id)
+      if @has_refused(revision) { answer + messages.word_of_refusal(revision) } else { answer }
     }
     :commit(id) => {
       if @is_reserved_for(id) { @apply() }
       @answer(id)
     }
     :abandon(id) => {
-      if @is_reserved_for(id) { @release() }
-      none
+      if @is_reserved_for(id) { @release(:abandoned) }
+      []
     }
-    :ask(id, asker) => :to_server(asker, try @decision(id))
-    :fetch(order, wanted) => :to_plant(order, try @find(wanted))
+    :refuse(id) => {
+      if @is_reserved_for(id) { @release(:refused) }
+      []
+    }
+    :ask(id, asker) => [:to_server(asker, @decision(id) else return [])]
+    :fetch(order, wanted) => [:to_plant(order, @find(wanted) else return [])]
   }
 }
 
-pub fn Server.tick(edit self) -> Message? {
+pub fn Server.tick(edit self) -> List<Message> {
   claim @page() == old @page() and @gains_no_time(old self)
   claim @presses_on(old self, result)
   claim every history: History {
@@ -88,18 +94,20 @@ pub fn Server.tick(edit self) -> Message? {
     }
   }
 
-  revision = try @reserved_for
+  revision = @reserved_for else return []
   @ticks_reserved += 1
   if revision.deciding_page() != @page() { return @ask(revision.deciding_page(), revision.id) }
   if @ticks_reserved >= patience_per_page * revision.correction.parts.size {
-    @release()
+    @release(:abandoned)
     return @answer(revision.id)
   }
 
-  if revision.home_page() == @page() { none } else { @ask(revision.home_page(), revision.id) }
+  if revision.home_page() == @page() { [] } else { @ask(revision.home_page(), revision.id) }
 }
 
-fn Server.ask(self, other: Page, id: RevisionId) -> Message { :to_server(other, :ask(id, @page())) }
+fn Server.ask(self, other: Page, id: RevisionId) -> List<Message> {
+  [:to_server(other, :ask(id, @page()))]
+}
 
 fn Server.is_reserved_for(self, id: RevisionId) -> Bool {
   @reserved_for is some(revision) and revision.id == id
@@ -107,6 +115,10 @@ fn Server.is_reserved_for(self, id: RevisionId) -> Bool {
 
 fn Server.has_closed(self, id: RevisionId) -> Bool {
   @closed.get(id.publisher) is some(last) and id.number <= last.number
+}
+
+fn Server.has_refused(self, revision: Revision) -> Bool {
+  revision.home_page() == @page() and @status(revision.id) == :refused
 }
 
 // If the page is taken, the publisher gets no answer, and asks again later.
@@ -117,7 +129,7 @@ fn Server.reserve(edit self, revision: Revision) {
     if history.is_sound()
         and (old self).fits(history)
         and history.backs_request(@page(), :prepare(revision)) {
-      is_safe_step(history, old self, :prepare(revision), self, none)
+      is_safe_step(history, old self, :prepare(revision), self, [])
     }
   }
 
@@ -140,7 +152,7 @@ fn Server.apply(edit self) {
         and (old self).fits(history)
         and old @reserved_for is some(revision)
         and history.backs_request(@page(), :commit(revision.id)) {
-      is_safe_step(history, old self, none, self, none)
+      is_safe_step(history, old self, none, self, [])
     }
   }
 
@@ -151,20 +163,11 @@ fn Server.apply(edit self) {
   @closed[revision.id.publisher] = Closed { number: revision.id.number, status: :applied }
 }
 
-fn Server.release(edit self) {
+fn Server.release(edit self, status: Status) {
   proved require @reserved_for is not none
-  claim @page() == old @page()
-  claim every history: History {
-    if history.is_sound()
-        and (old self).fits(history)
-        and old @reserved_for is some(revision)
-        and (revision.deciding_page() == @page() or history.is_over(revision.id)) {
-      is_safe_step(history, old self, none, self, none)
-    }
-  }
 
   revision = @reserved_for.take() else never
-  @closed[revision.id.publisher] = Closed { number: revision.id.number, status: :abandoned }
+  @closed[revision.id.publisher] = Closed { number: revision.id.number, status }
 }
 
 fn Server.status(self, id: RevisionId) -> Status? {
@@ -174,8 +177,9 @@ fn Server.status(self, id: RevisionId) -> Status? {
   last.status
 }
 
-fn Server.answer(self, id: RevisionId) -> Message? {
-  :to_publisher(Answer { id, page: @page(), status: try @status(id) })
+fn Server.answer(self, id: RevisionId) -> List<Message> {
+  status = @status(id) else return []
+  [:to_publisher(Answer { id, page: @page(), status })]
 }
 
 // What a page that's still reserved for this revision should do, if that has been decided.
@@ -184,7 +188,11 @@ fn Server.decision(self, id: RevisionId) -> Request? {
 
   // If the revision has been forgotten, its publisher has moved on. Had it been committed, every
   // page would have applied it by then, so a page that's still waiting can abandon it.
-  if @status(id) == :applied { :commit(id) } else { :abandon(id) }
+  match @status(id) {
+    :applied => :commit(id)
+    :refused => :refuse(id)
+    else => :abandon(id)
+  }
 }
 
 fn Server.find(self, wanted: Wanted) -> Version? {
@@ -212,19 +220,21 @@ pub spec fn Server.gains_no_time(self, before: Server) -> Bool {
 
 // At each tick, a page that's reserved counts down to its own decision, or asks for another's.
 // While it counts down, it asks whether the home page has refused.
-pub spec fn Server.presses_on(self, before: Server, sent: Message?) -> Bool {
-  revision = before.reserved_for else return @reserved_for is none and sent is none
+pub spec fn Server.presses_on(self, before: Server, sent: [Message]) -> Bool {
+  revision = before.reserved_for else return @reserved_for is none and sent is []
   if revision.deciding_page() == @page() {
     @ticks_left() == before.ticks_left() - 1
       and if @reserved_for is none or revision.home_page() == @page() {
-        sent is none | some(:to_publisher(_))
+        sent is [] | [:to_publisher(_)]
       } else {
-        sent == :to_server(revision.home_page(), :ask(revision.id, @page()))
+        is_just(sent, :to_server(revision.home_page(), :ask(revision.id, @page())))
       }
   } else {
-    sent == :to_server(revision.deciding_page(), :ask(revision.id, @page()))
+    is_just(sent, :to_server(revision.deciding_page(), :ask(revision.id, @page())))
   }
 }
+
+spec fn is_just(sent: [Message], message: Message) -> Bool { sent is [only] and only == message }
 
 pub spec fn Server.is_open_to(self, id: RevisionId) -> Bool {
   @reserved_for is none and not @has_closed(id)
@@ -235,31 +245,41 @@ pub spec fn Server.must_refuse(self, revision: Revision) -> Bool {
 }
 
 // It takes or refuses a new revision if it's free, acts on a decision, and answers whenever it can.
-pub spec fn Server.does_its_part(self, before: Server, request: Request, sent: Message?) -> Bool {
+pub spec fn Server.does_its_part(self, before: Server, request: Request, sent: [Message]) -> Bool {
   match request {
     :prepare(revision) => if before.is_open_to(revision.id) {
       if before.must_refuse(revision) {
         @reserved_for is none
-          and sent == :to_publisher(Answer { id: revision.id, page: @page(), status: :refused })
+          and sent.size == 1 + revision.correction.home_part
+          and sent[0] == :to_publisher(Answer { id: revision.id, page: @page(), status: :refused })
+          and every index in 0..revision.correction.home_part {
+            sent[1 + index]
+              == :to_server(revision.correction.parts[index].page, :refuse(revision.id))
+          }
       } else {
-        @reserved_for == revision
-          and sent == :to_publisher(Answer { id: revision.id, page: @page(), status: :prepared })
+        @reserved_for == revision and is_just(sent, :to_publisher(Answer {
+          id: revision.id,
+          page: @page(),
+          status: :prepared,
+        }))
       }
     }
     :commit(id) => if before.is_reserved_for(id) {
       @reserved_for is none
-        and sent == :to_publisher(Answer { id, page: @page(), status: :applied })
+        and is_just(sent, :to_publisher(Answer { id, page: @page(), status: :applied }))
     }
-    :abandon(id) => if before.is_reserved_for(id) { @reserved_for is none }
+    :abandon(id) | :refuse(id) => if before.is_reserved_for(id) { @reserved_for is none }
     :ask(id, asker) => identical(self, before)
       and if @has_closed(id) {
-        sent == :to_server(asker, :commit(id)) or sent == :to_server(asker, :abandon(id))
+        sent is [:to_server(to, :commit(about) | :abandon(about) | :refuse(about))]
+          and to == asker
+          and about == id
       } else {
-        sent is none
+        sent is []
       }
     :fetch(order, wanted) => identical(self, before)
       and if wanted is :newest {
-        sent is some(:to_plant(id, version)) and id == order and identical(version, @current)
+        sent is [:to_plant(id, version)] and id == order and identical(version, @current)
       }
   }
 }
@@ -286,13 +306,13 @@ pub spec fn is_safe_step(
   before: Server,
   request: Request?,
   after: Server,
-  sent: Message?,
+  sent: [Message],
 ) -> Bool {
   change = change_between(before, request, after)
   history.allows(change)
     and after.fits(history.after(change))
     and after.current.number >= before.current.number
-    and if sent is some(message) { history.after(change).backs(message) }
+    and every message in sent { history.after(change).backs(message) }
 }
 
 pub spec fn Server.fits(self, history: History) -> Bool {

@@ -5,8 +5,8 @@ const flood = revision(1, 1, "flood", [1, 4])
 const next_flood = revision(1, 2, "flood", [1, 4])
 const budget = revision(2, 1, "budget", [1, 2])
 
-fn says(page: Page, about: Revision, status: Status) -> Message {
-  :to_publisher(Answer { id: about.id, page, status })
+fn says(page: Page, about: Revision, status: Status) -> List<Message> {
+  [:to_publisher(Answer { id: about.id, page, status })]
 }
 
 fn reserved(page: Page, holder: Revision) -> Server {
@@ -22,53 +22,53 @@ test "a revision only shows once it's committed, and repeats change nothing" {
 
   repeats: List<Request> = [:commit(flood.id), :commit(flood.id), :prepare(flood)]
   for request in repeats { expect server.receive(request) == says(4, flood, :applied) }
-  expect server.receive(:abandon(flood.id)) is none
+  expect server.receive(:abandon(flood.id)) == []
   expect server.current.number == 1 and server.current.stories["flood"].text == "r1.1"
   expect server.reserved_for is none
 }
 
 test "a second revision waits for the first" {
   var server = reserved(1, flood)
-  expect server.receive(:prepare(budget)) is none
-  expect server.receive(:commit(budget.id)) is none
+  expect server.receive(:prepare(budget)) == []
+  expect server.receive(:commit(budget.id)) == []
   _ = server.receive(:commit(flood.id))
   expect server.receive(:prepare(budget)) == says(1, budget, :prepared)
 }
 
 test "the deciding page abandons a revision that takes too long, for good" {
   var server = reserved(1, flood)
-  for _ in 1..40 { expect server.tick() is none }
-  expect server.receive(:ask(flood.id, 4)) is none
+  for _ in 1..40 { expect server.tick() == [] }
+  expect server.receive(:ask(flood.id, 4)) == []
   expect server.tick() == says(1, flood, :abandoned)
 
   expect server.receive(:prepare(flood)) == says(1, flood, :abandoned)
   expect server.receive(:commit(flood.id)) == says(1, flood, :abandoned)
-  expect server.receive(:ask(flood.id, 4)) == :to_server(4, :abandon(flood.id))
+  expect server.receive(:ask(flood.id, 4)) == [:to_server(4, :abandon(flood.id))]
   expect server.current.number == 0
 }
 
 test "any other page keeps its reservation, and asks" {
   var server = reserved(4, flood)
-  for _ in 0..1000 { expect server.tick() == :to_server(1, :ask(flood.id, 4)) }
-  expect server.receive(:abandon(flood.id)) is none
-  expect server.reserved_for is none and server.tick() is none
+  for _ in 0..1000 { expect server.tick() == [:to_server(1, :ask(flood.id, 4))] }
+  expect server.receive(:abandon(flood.id)) == []
+  expect server.reserved_for is none and server.tick() == []
 }
 
 test "a deciding page below the home page asks that one, until its time is up" {
   var server = reserved(1, with_home(4, flood))
-  for _ in 1..40 { expect server.tick() == :to_server(4, :ask(flood.id, 1)) }
+  for _ in 1..40 { expect server.tick() == [:to_server(4, :ask(flood.id, 1))] }
   expect server.tick() == says(1, flood, :abandoned)
 }
 
 test "the deciding page tells an asker to commit, until the publisher has moved on" {
   var server = reserved(1, flood)
   _ = server.receive(:commit(flood.id))
-  expect server.receive(:ask(flood.id, 4)) == :to_server(4, :commit(flood.id))
+  expect server.receive(:ask(flood.id, 4)) == [:to_server(4, :commit(flood.id))]
 
   _ = server.receive(:prepare(next_flood))
   _ = server.receive(:commit(next_flood.id))
-  expect server.receive(:ask(flood.id, 4)) == :to_server(4, :abandon(flood.id))
-  expect server.receive(:prepare(flood)) is none
+  expect server.receive(:ask(flood.id, 4)) == [:to_server(4, :abandon(flood.id))]
+  expect server.receive(:prepare(flood)) == []
   expect server.reserved_for is none and server.current.stories["flood"].text == "r1.2"
 }
 
@@ -84,11 +84,11 @@ test "old versions are cleaned up, and a plant that wants one gets the next that
   order = OrderId { plant: 1, number: 1 }
   cases: List<(Wanted, Int)> = [(:newest, 20), (:after(19), 20), (:after(14), 15), (:after(3), 12)]
   for (wanted, number) in cases {
-    expect server.receive(:fetch(order, wanted)) is some(:to_plant(_, sent))
+    expect server.receive(:fetch(order, wanted)) is [:to_plant(_, sent)]
       and sent.stories["flood"].text == "r1.{number}"
   }
 
-  expect server.receive(:fetch(order, :after(20))) is none
+  expect server.receive(:fetch(order, :after(20))) == []
 }
 
 fn Server.publish(edit self, sent: Revision) {
@@ -123,7 +123,7 @@ test "a refusal is for good, though the story comes to stand at what was named" 
 test "a correction isn't judged while the page is taken, nor again once it's applied" {
   next = based_on(:revision(flood.id), revision(2, 1, "flood", [1, 4]))
   var server = reserved(1, flood)
-  expect server.receive(:prepare(next)) is none
+  expect server.receive(:prepare(next)) == []
   _ = server.receive(:commit(flood.id))
   server.publish(next)
   expect server.receive(:prepare(next)) == says(1, next, :applied)
@@ -134,7 +134,17 @@ test "only the story's home page refuses, whether or not it's the deciding page"
   early = with_home(home, based_on(:revision(flood.id), next_flood))
   expect reserved(other, early).reserved_for is not none
   var server = Server(home)
-  expect server.receive(:prepare(early)) == says(home, early, :refused)
+  told: List<Message> = if home == 4 { [:to_server(1, :refuse(early.id))] } else { [] }
+  expect server.receive(:prepare(early)) == says(home, early, :refused) + told
+}
+
+test "a page that's told of a refusal tells whoever asks, and doesn't time it out" {
+  late = with_home(6, revision(1, 1, "flood", [1, 4, 6]))
+  var server = reserved(1, late)
+  expect server.receive(:refuse(late.id)) == [] and server.reserved_for is none
+  for _ in 0..100 { expect server.tick() == [] }
+  expect server.receive(:prepare(late)) == says(1, late, :refused)
+  expect server.receive(:ask(late.id, 4)) == [:to_server(4, :refuse(late.id))]
 }
 
 test "a correction is refused once its story has outgrown it, whatever it names" {

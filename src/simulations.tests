@@ -137,7 +137,7 @@ test "a publisher or a plant that crashes loses its progress, and starts its wor
   expect started_over.size == stormy.publishers + stormy.plants
 }
 
-// Returns none for a commit or an abandon, which don't name their sender.
+// Returns none for a decision, which doesn't name its sender.
 fn sender(message: Message) -> Node? {
   match message {
     :to_publisher(answer) => :server(answer.page)
@@ -145,7 +145,7 @@ fn sender(message: Message) -> Node? {
     :to_server(_, :ask(_, asker)) => :server(asker)
     :to_server(_, :prepare(revision)) => :publisher(revision.id.publisher)
     :to_server(_, :fetch(order, _)) => :plant(order.plant)
-    :to_server(_, :commit(_) | :abandon(_)) => none
+    :to_server(_, :commit(_) | :abandon(_) | :refuse(_)) => none
   }
 }
 
