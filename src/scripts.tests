@@ -133,3 +133,66 @@ test problem_with {
   "wait r1.1 2"                           => :not_of_this_page
   "wait r2.1 1"                           => :not_of_this_page
 }
+
+// The first and last character of each of the category's runs. Surrogates aren't characters.
+fn samples_of(category: unicode.Category) -> List<Char> {
+  ends = unicode.category_ranges(category.label) else panic("it's a category")
+  ends.filter_map(code => Char.of(u32(code)))
+}
+
+fn is_declared(name: Str) -> Bool {
+  _ = parse("story {name} 1", sizes) catch _ { return false }
+  true
+}
+
+test "a name has letters, digits and hyphens, and after its first character marks and joiners" {
+  category = each(unicode.Category.all)
+  for c in samples_of(category) + ['-', '\u{200b}', '\u{200c}', '\u{200d}', '\u{200e}'] {
+    label = unicode.category(c).label
+    may_begin = label.starts_with("L") or label == "Nd" or c == '-'
+    may_follow = may_begin or label.starts_with("M") or c is '\u{200c}' | '\u{200d}'
+    expect is_declared("a{c}b") == may_follow
+    if not c.is_space() {
+      expect is_declared("{c}b") == may_begin and is_declared("a{c}") == may_follow
+    }
+  }
+}
+
+// The spellings in a row are canonically equivalent, and those in different rows aren't.
+const spellings: List<List<Text>> = [
+  ["caf\u{e9}", "cafe\u{301}", "cafe\u{341}"],
+  ["Caf\u{e9}"],
+  ["cafe"],
+  ["\u{c5}", "\u{212b}", "A\u{30a}"],
+  ["\u{1ec7}", "e\u{323}\u{302}", "e\u{302}\u{323}", "\u{ea}\u{323}"],
+  ["\u{d55c}", "\u{1112}\u{1161}\u{11ab}"],
+  ["\u{958}", "\u{915}\u{93c}"],
+  ["\u{915}\u{200d}\u{93c}"],
+  ["fi2"],
+  ["\u{fb01}2"],
+  ["fi\u{ff12}"],
+]
+
+fn outcome_of(script: Str) -> (List<Step>, Mistake?) {
+  (parse(script, sizes) catch mistake { return ([], mistake) }, none)
+}
+
+test "every kind of line takes an equivalent spelling for the declared name, and no other" {
+  (row, other_row) = (each(spellings), each(spellings))
+  for declared in row {
+    start = "story {declared} 1\ncorrect 1 {declared}: a\n"
+    expect parse(start, sizes) is [:correct(sent)] and sent.correction.story == declared
+    for lines in [
+      "story NAME 2",
+      "correct 2 NAME: b\nwait r2.1 1",
+      "correct 2 NAME after r1.1: b\ncorrect 2 {declared} after r2.1: c",
+      "extend NAME 2\ncorrect 2 {declared}: b | c\nwait r2.1 2",
+    ] {
+      alike = if row == other_row { declared } else { "another" }
+      for name in other_row {
+        expect outcome_of(start + lines.replace("NAME", name))
+          == outcome_of(start + lines.replace("NAME", alike))
+      }
+    }
+  }
+}
