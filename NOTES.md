@@ -66,6 +66,7 @@ None.
 - A scripted restart gives a node no extra tick. It sends again at its next one, within 100 ms.
 - A cut goes by when a message would arrive, so one that's sent during it can arrive after the mend.
 - A refused correction whose publisher never came back to report it is `orphan abandoned`.
-- A script is UTF-8, and its lines may be indented. A name's letters may be of any alphabet, and
-  their case matters. `wait` takes a time as `--rush` does.
+- A script is UTF-8, and its lines may be indented. `wait` takes a time as `--rush` does.
+- The only hyphen in a name is `-`. Page and node numbers only have the digits 0 to 9.
+- Texts are kept as they're spelled, and a page's stories are sorted by their declared spellings.
 - A night that breaks a rule prints no lines for its script's work.

@@ -38,7 +38,7 @@ skipped. A node is `server N`, `publisher N` or `plant N`.
 
 | Line | What it does |
 |-|-|
-| `story flood 1 5` | Gives a story its pages, in reading order. A name is letters, digits and hyphens. |
+| `story flood 1 5` | Gives a story its pages, in reading order. |
 | `extend flood 6` | Adds a page to the end of the story's reading order, for the corrections on later lines. |
 | `correct 2 flood: A \| B` | Gives publisher 2 a correction, with one text for each of the story's pages. |
 | `correct 2 flood after r1.1: A \| B` | The same, but it's refused unless the story stands at r1.1. `after nothing` means the blank story. |
@@ -47,6 +47,11 @@ skipped. A node is `server N`, `publisher N` or `plant N`.
 | `cut NODE NODE`, `mend NODE NODE` | Starts or stops dropping every message that would arrive between the two. |
 | `wait 2s` | Lets time pass. |
 | `wait r1.1 5` | Waits until page 5 has had that correction, or 60 s at most. |
+
+A story's name has letters and decimal digits of any alphabet, and hyphens. After its first
+character it may also have combining marks, and the joiners U+200C and U+200D. Case matters, but
+spellings that Unicode calls canonically equivalent are one name, which is printed as its `story`
+line spells it.
 
 `extend` changes no page itself, and corrections on earlier lines have no text for the new page. If
 a longer correction lands ahead of one of those, the shorter is refused, even without `after`, since

@@ -40,17 +40,23 @@ pub table Problem   | message: LogLine {
 
 pub data Mistake { line_number: Int, problem: Problem }
 
-// Its pages are in reading order. `home` is the lowest of those that it was declared with.
-data Story { pages: List<Page>, home: Page }
+// What all of a name's canonically equivalent spellings have in common.
+data StoryKey { normal_form: Text }
+
+fn StoryKey.new(name: Str) -> StoryKey { StoryKey { normal_form: unicode.nfc(name) } }
+
+// Its name is spelled as it was declared, and its pages are in reading order. `home` is the lowest
+// of those that it was declared with.
+data Story { name: Text, pages: List<Page>, home: Page }
 
 // A correction has texts for this many of its story's pages, from the first in reading order.
-data Extent { story: Text, page_count: Size }
+data Extent { story: StoryKey, page_count: Size }
 
 // What the lines so far have said.
 type Reader {
   sizes: Sizes,
   steps: List<Step> = [],
-  stories: Map<Text, Story> = Map(),
+  stories: Map<StoryKey, Story> = Map(),
   corrected: Map<RevisionId, Extent> = Map(),
   last_revisions: Map<PublisherId, Int> = Map(),
   last_orders: Map<PlantId, Int> = Map(),
@@ -75,7 +81,7 @@ fn Reader.read_line(edit self, line: Str) {
   words = head.words().list()
   if tail is some(texts) {
     ["correct", publisher, story, ..] = words else fail Problem.unknown_form
-    step = Step.correct(@correct(publisher, story, words[3..], texts))
+    step = Step.correct(@correct(publisher, StoryKey(story), words[3..], texts))
     @steps.push(step)
     return
   }
@@ -100,33 +106,46 @@ fn Reader.read_line(edit self, line: Str) {
 }
 
 fn Reader.declare(edit self, name: Str, words: [Str]) {
-  for c in name.chars {
-    if not (unicode.is_letter(c) or c is '0'..='9' | '-') { fail Problem.bad_name }
-  }
-
-  if @stories.has(name) { fail Problem.repeated_story }
+  if not is_name(name) { fail Problem.bad_name }
+  key = StoryKey(name)
+  if @stories.has(key) { fail Problem.repeated_story }
   pages = @pages(words)
   home = pages.min() else panic("a story has a page")
-  @stories[name] = Story { pages, home }
+  @stories[key] = Story { name, pages, home }
+}
+
+fn is_name(word: Str) -> Bool {
+  for index, c in word.char_list() {
+    may_begin = unicode.is_letter(c) or unicode.is_digit(c) or c == '-'
+    if not (may_begin or (index > 0 and is_mark_or_joiner(c))) { return false }
+  }
+
+  true
+}
+
+fn is_mark_or_joiner(c: Char) -> Bool {
+  unicode.category(c) is :nonspacing_mark | :spacing_mark | :enclosing_mark
+    or c is '\u{200c}' | '\u{200d}'
 }
 
 fn Reader.extend(edit self, name: Str, words: [Str]) {
-  if not @stories.has(name) { fail Problem.undeclared_story }
+  key = StoryKey(name)
+  if not @stories.has(key) { fail Problem.undeclared_story }
   [word] = words else fail Problem.not_one_page
   page = @page(word)
-  edit story = @stories[name]
+  edit story = @stories[key]
   if story.pages.has(page) { fail Problem.already_on_page }
   story.pages.push(page)
 }
 
-fn Reader.correct(edit self, sender: Str, story: Str, clause: [Str], texts: Str) -> Revision {
+fn Reader.correct(edit self, sender: Str, story: StoryKey, clause: [Str], texts: Str) -> Revision {
   publisher = number_up_to(@sizes.publishers, sender) else fail Problem.no_such_node
-  some(Story { pages, home }) = @stories.get(story) else fail Problem.undeclared_story
+  some(Story { name, pages, home }) = @stories.get(story) else fail Problem.undeclared_story
   home_part = pages.count(page => page < home)
 
   // allow(slow-guard): checking the parts' order costs less than reserving their pages.
   correction = Correction {
-    story,
+    story: name,
     parts: parts(pages, texts),
     after: @base(story, clause),
     home_part,
@@ -148,7 +167,7 @@ fn parts(pages: [Page], joined: Str) -> List<Part> {
     .sorted_by(part => part.page)
 }
 
-fn Reader.base(self, story: Str, clause: [Str]) -> Base {
+fn Reader.base(self, story: StoryKey, clause: [Str]) -> Base {
   match clause {
     [] => :anything
     ["after", "nothing"] => :nothing

@@ -105,6 +105,8 @@ test problem_with {
   "restart plant 0"                       => :no_such_node
   "mend plant 1 publisher 4"              => :no_such_node
   "story trial 1 7"                       => :no_such_page
+  "story trial ２"                        => :no_such_page
+  "crash server २"                        => :no_such_node
   "order 1 0"                             => :no_such_page
   "order 1 99999999999999999999"          => :no_such_page
   "wait r1.1 7"                           => :no_such_page
