@@ -1,0 +1,34 @@
+#!/bin/bash
+# Checks that a long wait takes the built program, $PROGRAM, about as long whatever its texts' length.
+set -u
+
+# Plays $script, with this many words in place of each TEXT.
+cpu_ms() {
+  local TIMEFORMAT=%3U text seconds
+  text=$(yes word | head -n "$1" | tr '\n' ' ')
+  shift
+  echo "${script//TEXT/$text}" > waits.txt
+  seconds=$({ time "$PROGRAM" --script waits.txt "$@" > /dev/null; } 2>&1) || return 1
+  echo $((10#${seconds//[.,]/}))
+}
+
+status=0
+waits_evenly() {
+  local title=$1 words=$2 short long
+  shift 2
+  short=$(cpu_ms 1 "$@") || exit 1
+  long=$(cpu_ms "$words" "$@") || exit 1
+  echo "$title: $long ms with $words words a text, against $short ms with one"
+  [ "$long" -le $((2 * short + 500)) ] || { echo "  too slow"; status=1; }
+}
+
+script=$(
+  for i in $(seq 0 127); do
+    echo "story s$i $((i % 64 + 1)) $(((i + 32) % 64 + 1))"
+    echo "correct 1 s$i: TEXT | TEXT"
+  done
+  echo "wait 8h"
+)
+waits_evenly "a full paper" 2000 --pages 64
+
+exit $status
