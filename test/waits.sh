@@ -31,4 +31,18 @@ script=$(
 )
 waits_evenly "a full paper" 2000 --pages 64
 
+# A correction is held up at each of its steps, while the nodes that are left keep asking.
+for node in "server 1" "server 2" "server 3" "publisher 1"; do
+  for ms in 0 2 4 6 8; do
+    script="story flood 2 3
+      extend flood 1
+      correct 1 flood: TEXT | TEXT | TEXT
+      wait ${ms}ms
+      crash $node
+      order 1 1 2 3
+      wait 1h"
+    waits_evenly "$node down after $ms ms" 50000 --loss 0 --late 0 --delay 1ms
+  done
+done
+
 exit $status
