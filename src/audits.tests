@@ -1,17 +1,17 @@
 // A correct cluster never trips the audit, so these tests break each rule by hand.
 import ./samples { based_on, correction, revision, with_home }
 
-const flood = revision(1, 1, "flood", [1, 2])
-const next_flood = revision(1, 2, "flood", [1, 2])
+fn flood() -> Revision { revision(1, 1, "flood", [1, 2]) }
+fn next_flood() -> Revision { revision(1, 2, "flood", [1, 2]) }
 const order = Order { id: OrderId { plant: 1, number: 1 }, pages: [1, 2] }
 
 fn blank(page: Page) -> Version { Version.blank(page) }
-fn fresh(page: Page) -> Version { blank(page).revised(flood) }
+fn fresh(page: Page) -> Version { blank(page).revised(flood()) }
 
 fn applied_to(pages: [Page]) -> Audit {
   var audit = Audit(2)
-  audit.note_revision(flood)
-  audit.note_revision(next_flood)
+  audit.note_revision(flood())
+  audit.note_revision(next_flood())
   audit.note_order(order)
   for page in pages { audit.check_page(fresh(page)) }
   audit
@@ -19,7 +19,7 @@ fn applied_to(pages: [Page]) -> Audit {
 
 test "an edition may be all old or all new" {
   var audit = applied_to([1, 2])
-  audit.check_report(:published(flood))
+  audit.check_report(:published(flood()))
   edition = if each(true, false) { [fresh(1), fresh(2)] } else { [blank(1), blank(2)] }
   expect audit.check_report(:accepted(order, edition)) succeeds
   expect audit.check_settled() succeeds
@@ -32,7 +32,7 @@ test "a torn edition is caught, whether or not the other page has caught up sinc
 
 test "an edition that lacks a published revision is caught" {
   var audit = applied_to([1, 2])
-  audit.check_report(:published(flood))
+  audit.check_report(:published(flood()))
   audit.note_order(order)
   expect audit.check_report(:accepted(order, [blank(1), blank(2)])) fails :stale(_, _)
 }
@@ -40,7 +40,7 @@ test "an edition that lacks a published revision is caught" {
 test "an edition with a missing page or the wrong text is caught" {
   var short = applied_to([1, 2]), wrong = applied_to([1, 2])
   expect short.check_report(:accepted(order, [fresh(1)])) fails :wrong_pages(_)
-  forged = blank(2).revised(next_flood)
+  forged = blank(2).revised(next_flood())
   expect wrong.check_report(:accepted(order, [fresh(1), forged])) fails :wrong_text(2)
 }
 
@@ -69,21 +69,21 @@ test "an order has to be answered, and only once" {
 test "an edition with a version that its server never had is caught" {
   var audit = applied_to([]), same_text = applied_to([1, 2])
   expect audit.check_report(:accepted(order, [fresh(1), fresh(2)])) fails :wrong_text(1)
-  renumbered = fresh(1).revised(flood)
+  renumbered = fresh(1).revised(flood())
   expect same_text.check_report(:accepted(order, [renumbered, fresh(2)])) fails :wrong_text(1)
 }
 
 test "a page that goes back to an earlier revision, or miscounts its versions, is caught" {
   var replayed = applied_to([1]), skipped = applied_to([])
-  second = fresh(1).revised(next_flood)
+  second = fresh(1).revised(next_flood())
   replayed.check_page(second)
-  expect replayed.check_page(second.revised(flood)) fails :wrong_text(1)
+  expect replayed.check_page(second.revised(flood())) fails :wrong_text(1)
   expect skipped.check_page(second) fails :wrong_text(1)
 }
 
 test "a page whose text changes without a new version is caught" {
   var audit = applied_to([1])
-  expect audit.check_page(blank(1).revised(next_flood)) fails :wrong_text(1)
+  expect audit.check_page(blank(1).revised(next_flood())) fails :wrong_text(1)
 }
 
 test "a page that drops one story as it gains another is caught" {
@@ -96,61 +96,67 @@ test "a page that drops one story as it gains another is caught" {
 test "a page that loses a revision, or applies one twice or that nobody sent, is caught" {
   var audit = applied_to([1])
   unknown = revision(2, 1, "flood", [1])
-  wrong = [blank(1), fresh(1).revised(flood), fresh(1).revised(unknown)]
+  wrong = [blank(1), fresh(1).revised(flood()), fresh(1).revised(unknown)]
   expect audit.check_page(wrong[each(0..3)]) fails :wrong_text(1)
 }
 
 test "a page that names a revision, but has another text or story, is caught" {
   var audit = applied_to([])
   forged = each(correction("flood", [1, 2], "other"), correction("budget", [1, 2], "r1.1"))
-  version = blank(1).revised(Revision { ..flood, correction: forged })
+  version = blank(1).revised(Revision { ..flood(), correction: forged })
   expect audit.check_page(version) fails :wrong_text(1)
 }
 
 test "two revisions with the same text are told apart" {
   var audit = applied_to([1, 2])
-  again = Revision { ..flood, id: next_flood.id }
+  again = Revision { ..flood(), id: next_flood().id }
   audit.note_revision(again)
   audit.check_page(fresh(1).revised(again))
-  expect audit.check_report(:published(flood)) succeeds
+  expect audit.check_report(:published(flood())) succeeds
   expect audit.check_report(:accepted(order, [fresh(1).revised(again), fresh(2)])) fails :torn(_, _)
 }
 
 test "a new opening with an old continuation is caught, though both pages have both revisions" {
   var audit = applied_to([1])
-  audit.check_page(fresh(1).revised(next_flood))
-  audit.check_page(blank(2).revised(next_flood))
-  expect audit.check_page(blank(2).revised(next_flood).revised(flood)) fails Violation.out_of_order(
-    flood.id, next_flood.id,
+  audit.check_page(fresh(1).revised(next_flood()))
+  audit.check_page(blank(2).revised(next_flood()))
+  expect audit.check_page(
+    blank(2).revised(next_flood()).revised(flood())
+  ) fails Violation.out_of_order(
+    RevisionId { publisher: 1, number: 1 },
+    RevisionId { publisher: 1, number: 2 },
   )
 }
 
 test "a half-applied revision can't be published, abandoned or left" {
   var published = applied_to([1]), abandoned = applied_to([1])
   expect published.check_settled() fails :incomplete(_)
-  expect published.check_report(:published(flood)) fails :incomplete(_)
-  expect abandoned.check_report(:abandoned(flood)) fails :abandoned_but_shown(_)
+  expect published.check_report(:published(flood())) fails :incomplete(_)
+  expect abandoned.check_report(:abandoned(flood())) fails :abandoned_but_shown(_)
 }
 
 test "an abandoned revision can't be applied or reported later" {
   var audit = applied_to([])
-  audit.check_report(:abandoned(flood))
-  expect audit.check_report(:abandoned(flood)) fails :reported_twice(_)
+  audit.check_report(:abandoned(flood()))
+  expect audit.check_report(:abandoned(flood())) fails :reported_twice(_)
   expect audit.check_page(fresh(1)) fails :abandoned_but_shown(_)
 }
 
 // What an editor may work from, in the order that the story stands at them.
-const bases: List<Base> = [:nothing, :revision(flood.id), :revision(next_flood.id)]
-const takes: List<Revision> = [flood, next_flood]
+fn bases() -> List<Base> {
+  [:nothing, :revision(flood().id), :revision(next_flood().id)]
+}
+
+fn takes() -> List<Revision> { [flood(), next_flood()] }
 
 fn late(base: Base) -> Revision { based_on(base, revision(2, 1, "flood", [1, 2])) }
 
 test "a correction may only land on what it names, on any of its pages" {
   (page, applied, named) = (each(1, 2), each(0..=2), each(0..=2))
   var audit = applied_to([])
-  audit.note_revision(late(bases[named]))
-  for count in 1..=applied { audit.check_page(after(page, takes[..count])) }
-  landed = after(page, takes[..applied]).revised(late(bases[named]))
+  audit.note_revision(late(bases()[named]))
+  for count in 1..=applied { audit.check_page(after(page, takes()[..count])) }
+  landed = after(page, takes()[..applied]).revised(late(bases()[named]))
   if named == applied {
     expect audit.check_page(landed) succeeds
   } else {
@@ -163,24 +169,24 @@ test "a refusal passes just if the story stood at something else while the corre
   when_reported = each(when_sent..=2)
   var audit = applied_to([])
   for count in 0..=when_reported {
-    audit.check_page(after(1, takes[..count]))  // Page 2 stays behind, which is no excuse.
-    if count == when_sent { audit.note_revision(late(bases[named])) }
+    audit.check_page(after(1, takes()[..count]))  // Page 2 stays behind, which is no excuse.
+    if count == when_sent { audit.note_revision(late(bases()[named])) }
   }
 
   if when_sent == named and when_reported == named {
-    expect audit.check_report(:refused(late(bases[named]))) fails :wrongly_refused(_)
+    expect audit.check_report(:refused(late(bases()[named]))) fails :wrongly_refused(_)
   } else {
-    expect audit.check_report(:refused(late(bases[named]))) succeeds
+    expect audit.check_report(:refused(late(bases()[named]))) succeeds
   }
 }
 
 test "a correction that names nothing can't be refused" {
   var audit = applied_to([1, 2])
-  expect audit.check_report(:refused(next_flood)) fails :wrongly_refused(_)
+  expect audit.check_report(:refused(next_flood())) fails :wrongly_refused(_)
 }
 
 test "a refused correction can't be on a page, before its report or after" {
-  early = late(:revision(flood.id))
+  early = late(:revision(flood().id))
   var before = applied_to([1]), afterward = applied_to([])
   before.note_revision(early)
   before.check_page(fresh(1).revised(early))
@@ -194,16 +200,17 @@ test "a refused correction can't be on a page, before its report or after" {
 }
 
 // This story begins on page 2, and then runs on to page 1.
-const flash = revision(3, 1, "flood", [2])
+fn flash() -> Revision { revision(3, 1, "flood", [2]) }
+const flash_id = RevisionId { publisher: 3, number: 1 }
 
 fn run_on(base: Base) -> Revision { with_home(2, late(base)) }
 
 test "a correction may land on a new page just if what it names has landed, and the page is blank" {
   (has_landed, is_blank) = (each(true, false), each(true, false))
-  longer = run_on(:revision(flash.id))
+  longer = run_on(:revision(flash().id))
   var audit = if is_blank { applied_to([]) } else { applied_to([1]) }
-  for sent in [flash, longer] { audit.note_revision(sent) }
-  if has_landed { audit.check_page(after(2, [flash])) }
+  for sent in [flash(), longer] { audit.note_revision(sent) }
+  if has_landed { audit.check_page(after(2, [flash()])) }
   landed = (if is_blank { blank(1) } else { fresh(1) }).revised(longer)
   if has_landed and is_blank {
     expect audit.check_page(landed) succeeds
@@ -213,10 +220,10 @@ test "a correction may land on a new page just if what it names has landed, and 
 }
 
 test "a refusal is judged by the story's home page, and not by a new page that's still blank" {
-  longer = run_on(each<Base>(:nothing, :revision(flash.id)))
+  longer = run_on(each<Base>(:nothing, :revision(flash().id)))
   var audit = applied_to([])
-  audit.note_revision(flash)
-  audit.check_page(after(2, [flash]))
+  audit.note_revision(flash())
+  audit.check_page(after(2, [flash()]))
   audit.note_revision(longer)
   if longer.correction.after == :nothing {
     expect audit.check_report(:refused(longer)) succeeds
@@ -228,19 +235,19 @@ test "a refusal is judged by the story's home page, and not by a new page that's
 test "a correction that its story has outgrown may be refused, and is caught if it lands" {
   longer = run_on(:anything)
   var audit = applied_to([])
-  for sent in [flash, longer] { audit.note_revision(sent) }
+  for sent in [flash(), longer] { audit.note_revision(sent) }
   audit.check_page(after(2, [longer]))
   if each(true, false) {
-    expect audit.check_report(:refused(flash)) succeeds
+    expect audit.check_report(:refused(flash())) succeeds
   } else {
-    expect audit.check_page(after(2, [longer, flash])) fails Violation.left_behind(flash.id, 1)
+    expect audit.check_page(after(2, [longer, flash()])) fails Violation.left_behind(flash_id, 1)
   }
 }
 
 test "a short correction can't be refused for a longer one that hasn't landed" {
   var audit = applied_to([])
-  for sent in [run_on(:anything), flash] { audit.note_revision(sent) }
-  expect audit.check_report(:refused(flash)) fails :wrongly_refused(_)
+  for sent in [run_on(:anything), flash()] { audit.note_revision(sent) }
+  expect audit.check_report(:refused(flash())) fails :wrongly_refused(_)
 }
 
 // The page once it has had its share of these revisions.

@@ -1,9 +1,9 @@
 import ./revisions { Base }
 import ./samples { based_on, revision, with_home }
 
-const flood = revision(1, 1, "flood", [1, 4])
-const next_flood = revision(1, 2, "flood", [1, 4])
-const budget = revision(2, 1, "budget", [1, 2])
+fn flood() -> Revision { revision(1, 1, "flood", [1, 4]) }
+fn next_flood() -> Revision { revision(1, 2, "flood", [1, 4]) }
+fn budget() -> Revision { revision(2, 1, "budget", [1, 2]) }
 
 fn says(page: Page, about: Revision, status: Status) -> List<Message> {
   [:to_publisher(Answer { id: about.id, page, status })]
@@ -16,59 +16,59 @@ fn reserved(page: Page, holder: Revision) -> Server {
 }
 
 test "a revision only shows once it's committed, and repeats change nothing" {
-  var server = reserved(4, flood)
-  expect server.receive(:prepare(flood)) == says(4, flood, :prepared)
+  var server = reserved(4, flood())
+  expect server.receive(:prepare(flood())) == says(4, flood(), :prepared)
   expect server.current.stories.is_empty()
 
-  repeats: List<Request> = [:commit(flood.id), :commit(flood.id), :prepare(flood)]
-  for request in repeats { expect server.receive(request) == says(4, flood, :applied) }
-  expect server.receive(:abandon(flood.id)) == []
+  repeats: List<Request> = [:commit(flood().id), :commit(flood().id), :prepare(flood())]
+  for request in repeats { expect server.receive(request) == says(4, flood(), :applied) }
+  expect server.receive(:abandon(flood().id)) == []
   expect server.current.number == 1 and server.current.stories["flood"].text == "r1.1"
   expect server.reserved_for is none
 }
 
 test "a second revision waits for the first" {
-  var server = reserved(1, flood)
-  expect server.receive(:prepare(budget)) == []
-  expect server.receive(:commit(budget.id)) == []
-  _ = server.receive(:commit(flood.id))
-  expect server.receive(:prepare(budget)) == says(1, budget, :prepared)
+  var server = reserved(1, flood())
+  expect server.receive(:prepare(budget())) == []
+  expect server.receive(:commit(budget().id)) == []
+  _ = server.receive(:commit(flood().id))
+  expect server.receive(:prepare(budget())) == says(1, budget(), :prepared)
 }
 
 test "the deciding page abandons a revision that takes too long, for good" {
-  var server = reserved(1, flood)
+  var server = reserved(1, flood())
   for _ in 1..40 { expect server.tick() == [] }
-  expect server.receive(:ask(flood.id, 4)) == []
-  expect server.tick() == says(1, flood, :abandoned)
+  expect server.receive(:ask(flood().id, 4)) == []
+  expect server.tick() == says(1, flood(), :abandoned)
 
-  expect server.receive(:prepare(flood)) == says(1, flood, :abandoned)
-  expect server.receive(:commit(flood.id)) == says(1, flood, :abandoned)
-  expect server.receive(:ask(flood.id, 4)) == [:to_server(4, :abandon(flood.id))]
+  expect server.receive(:prepare(flood())) == says(1, flood(), :abandoned)
+  expect server.receive(:commit(flood().id)) == says(1, flood(), :abandoned)
+  expect server.receive(:ask(flood().id, 4)) == [:to_server(4, :abandon(flood().id))]
   expect server.current.number == 0
 }
 
 test "any other page keeps its reservation, and asks" {
-  var server = reserved(4, flood)
-  for _ in 0..1000 { expect server.tick() == [:to_server(1, :ask(flood.id, 4))] }
-  expect server.receive(:abandon(flood.id)) == []
+  var server = reserved(4, flood())
+  for _ in 0..1000 { expect server.tick() == [:to_server(1, :ask(flood().id, 4))] }
+  expect server.receive(:abandon(flood().id)) == []
   expect server.reserved_for is none and server.tick() == []
 }
 
 test "a deciding page below the home page asks that one, until its time is up" {
-  var server = reserved(1, with_home(4, flood))
-  for _ in 1..40 { expect server.tick() == [:to_server(4, :ask(flood.id, 1))] }
-  expect server.tick() == says(1, flood, :abandoned)
+  var server = reserved(1, with_home(4, flood()))
+  for _ in 1..40 { expect server.tick() == [:to_server(4, :ask(flood().id, 1))] }
+  expect server.tick() == says(1, flood(), :abandoned)
 }
 
 test "the deciding page tells an asker to commit, until the publisher has moved on" {
-  var server = reserved(1, flood)
-  _ = server.receive(:commit(flood.id))
-  expect server.receive(:ask(flood.id, 4)) == [:to_server(4, :commit(flood.id))]
+  var server = reserved(1, flood())
+  _ = server.receive(:commit(flood().id))
+  expect server.receive(:ask(flood().id, 4)) == [:to_server(4, :commit(flood().id))]
 
-  _ = server.receive(:prepare(next_flood))
-  _ = server.receive(:commit(next_flood.id))
-  expect server.receive(:ask(flood.id, 4)) == [:to_server(4, :abandon(flood.id))]
-  expect server.receive(:prepare(flood)) == []
+  _ = server.receive(:prepare(next_flood()))
+  _ = server.receive(:commit(next_flood().id))
+  expect server.receive(:ask(flood().id, 4)) == [:to_server(4, :abandon(flood().id))]
+  expect server.receive(:prepare(flood())) == []
   expect server.reserved_for is none and server.current.stories["flood"].text == "r1.2"
 }
 
@@ -97,11 +97,11 @@ fn Server.publish(edit self, sent: Revision) {
 }
 
 test "a correction is reserved just if its story stands at what it names" {
-  bases: List<Base> = [:nothing, :revision(flood.id), :revision(next_flood.id), :anything]
+  bases: List<Base> = [:nothing, :revision(flood().id), :revision(next_flood().id), :anything]
   (applied, named) = (each(0..=2), each(0..=3))
   var server = Server(1)
-  for earlier in [flood, next_flood][..applied] { server.publish(earlier) }
-  server.publish(budget)  // Another story on the page makes no difference.
+  for earlier in [flood(), next_flood()][..applied] { server.publish(earlier) }
+  server.publish(budget())  // Another story on the page makes no difference.
 
   late = based_on(bases[named], revision(3, 1, "flood", [1, 4]))
   is_in_turn = named == applied or bases[named] == :anything
@@ -111,27 +111,27 @@ test "a correction is reserved just if its story stands at what it names" {
 }
 
 test "a refusal is for good, though the story comes to stand at what was named" {
-  early = based_on(:revision(flood.id), revision(2, 1, "flood", [1, 4]))
+  early = based_on(:revision(flood().id), revision(2, 1, "flood", [1, 4]))
   var server = Server(1)
   expect server.receive(:prepare(early)) == says(1, early, :refused)
-  server.publish(flood)
+  server.publish(flood())
   expect server.receive(:prepare(early)) == says(1, early, :refused)
   expect server.receive(:commit(early.id)) == says(1, early, :refused)
   expect server.reserved_for is none and server.current.number == 1
 }
 
 test "a correction isn't judged while the page is taken, nor again once it's applied" {
-  next = based_on(:revision(flood.id), revision(2, 1, "flood", [1, 4]))
-  var server = reserved(1, flood)
+  next = based_on(:revision(flood().id), revision(2, 1, "flood", [1, 4]))
+  var server = reserved(1, flood())
   expect server.receive(:prepare(next)) == []
-  _ = server.receive(:commit(flood.id))
+  _ = server.receive(:commit(flood().id))
   server.publish(next)
   expect server.receive(:prepare(next)) == says(1, next, :applied)
 }
 
 test "only the story's home page refuses, whether or not it's the deciding page" {
   (home, other) = each((1, 4), (4, 1))
-  early = with_home(home, based_on(:revision(flood.id), next_flood))
+  early = with_home(home, based_on(:revision(flood().id), next_flood()))
   expect reserved(other, early).reserved_for is not none
   var server = Server(home)
   told: List<Message> = if home == 4 { [:to_server(1, :refuse(early.id))] } else { [] }
@@ -149,7 +149,7 @@ test "a page that's told of a refusal tells whoever asks, and doesn't time it ou
 
 test "a correction is refused once its story has outgrown it, whatever it names" {
   longer = revision(2, 1, "flood", [1, 4, 6])
-  short = based_on(each<Base>(:anything, :revision(longer.id)), flood)
+  short = based_on(each<Base>(:anything, :revision(longer.id)), flood())
   var server = Server(1)
   server.publish(longer)
   expect server.receive(:prepare(short)) == says(1, short, :refused)
@@ -159,5 +159,5 @@ test "a longer correction that was abandoned, or is of another story, outgrows n
   var server = reserved(1, revision(2, 1, "flood", [1, 4, 6]))
   for _ in 0..60 { _ = server.tick() }
   server.publish(revision(2, 2, "budget", [1, 4, 6]))
-  server.publish(flood)
+  server.publish(flood())
 }

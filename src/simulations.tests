@@ -478,7 +478,8 @@ test "no script breaks a rule, and all of its work is answered unless a publishe
 
 // A correct cluster never fails a night, so the rest of this file tampers with one before it
 // starts.
-const flood = revision(1, 1, "flood", [1, 2])
+fn flood() -> Revision { revision(1, 1, "flood", [1, 2]) }
+const flood_id = RevisionId { publisher: 1, number: 1 }
 
 fn Night.finish(edit self) {
   @play((_, _) => {})
@@ -507,8 +508,8 @@ fn Night.stop_clock(edit self, stopped: Node) {
 // The publisher has `flood` pending, and this many of its messages have arrived.
 fn with_flood(steps: Int, plan: Plan = quiet) -> Night {
   var night = Night(plan, 1)
-  _ = night.cluster.submit(1, flood.correction)
-  night.audit.note_revision(flood)
+  _ = night.cluster.submit(1, flood().correction)
+  night.audit.note_revision(flood())
   night.relay(steps)
   night
 }
@@ -530,7 +531,7 @@ test "an orphan is finished just if its commit had arrived" {
   var night = with_flood(steps), events = List<Event>()
   night.lose_publisher()
   night.play((_, event) => events.push(event))
-  expect events.last() == :orphaned(flood, steps == 5)
+  expect events.last() == :orphaned(flood(), steps == 5)
 }
 
 test "a page that says what nobody wrote fails the night" {
@@ -543,18 +544,18 @@ test "a revision that's reported as published too soon fails the night" {
   var night = with_flood(0)
   night.audit.note_revision(revision(1, 1, "flood", [1, 2, 3]))
   var events = List<Event>()
-  expect night.play((_, event) => events.push(event)) fails Violation.incomplete(flood.id)
+  expect night.play((_, event) => events.push(event)) fails Violation.incomplete(flood_id)
 
   // The trace goes right up to the broken rule.
-  expect events.last() == :reported(:published(flood))
+  expect events.last() == :reported(:published(flood()))
 }
 
 test "a second report of an abandoned revision fails the night" {
   var night = with_flood(1)
   for _ in 0..40 { _ = night.cluster.tick(:server(1)) }
   night.relay(0)
-  night.audit.check_report(:abandoned(flood))
-  expect night.finish() fails Violation.reported_twice(flood.id)
+  night.audit.check_report(:abandoned(flood()))
+  expect night.finish() fails Violation.reported_twice(flood_id)
 }
 
 test "an edition or a failure that nobody ordered fails the night" {
@@ -579,7 +580,7 @@ test "a revision that's left half applied fails the night, though nobody reports
   var night = with_flood(5)
   night.lose_publisher()
   night.audit.note_revision(revision(1, 1, "flood", [1, 2, 3]))
-  expect night.finish() fails Violation.incomplete(flood.id)
+  expect night.finish() fails Violation.incomplete(flood_id)
 }
 
 test "a page that stays reserved fails the night" {
