@@ -10,7 +10,9 @@ type Scene {
   reports: List<Text> = [],
 }
 
-fn text_of(version: Version) -> Text { version.stories.map((_, shown) => shown.text).join("+") }
+fn text_of(version: Version) -> Text {
+  version.stories.map((_, shown) => shown.text.value).join("+")
+}
 
 fn Scene.note(edit self, effects: Effects) {
   report = effects.report else return
@@ -375,5 +377,5 @@ test "the run that's proved to publish a revision gets to its end, and a plant t
   late_news = correction("late news", spread.pages, "stop press")
   expect publish_in_peace(edit game.cluster, 1, late_news) is some(:published(_))
   expect fetch_in_peace(edit game.cluster, 1, spread.pages) is some(:accepted(_, edition))
-    and edition.all(version => version.stories.get("late news")?.text == "stop press")
+    and edition.all(version => version.stories.get("late news")?.text.value == "stop press")
 }

@@ -35,7 +35,7 @@ pub fn Newsroom.correct(edit self, edit rng: Rng) -> Correction {
   parts = List.filled_by(story.pages.size, index => {
     ending = if story.pages.get(index + 1) is some(next) { "see page {next}" } else { "ends" }
     beginning = if index == 0 { "opens" } else { "continues" }
-    Part { page: story.pages[index], text: "take {@takes} {beginning}, {ending}" }
+    Part { page: story.pages[index], text: Frozen.of("take {@takes} {beginning}, {ending}") }
   })
 
   // allow(slow-guard): a story has only a few parts.

@@ -11,7 +11,11 @@ RevisionId is Shown {
   fn text(self) -> Text { "r{@publisher}.{@number}" }
 }
 
-pub data Part { page: Page, text: Text }
+// Every message, version and record that has a text shares it. So however long it is, it costs
+// nothing to send again, or to compare with itself, as the audit does after each step.
+pub type Wording = Frozen<Text>
+
+pub data Part { page: Page, text: Wording }
 
 // What the editor worked from.
 pub type Base =
@@ -48,7 +52,7 @@ pub fn Revision.covers(self, page: Page) -> Bool {
   @correction.parts.any(part => part.page == page)
 }
 
-pub fn Revision.text_on(self, page: Page) -> Str? {
+pub fn Revision.text_on(self, page: Page) -> Wording? {
   @correction.parts.first_where(part => part.page == page)?.text
 }
 

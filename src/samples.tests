@@ -3,7 +3,7 @@ import ./revisions { Base, Correction, Page, Part, Revision, RevisionId }
 
 // Gives the story the same text on each of the pages.
 pub fn correction(story: Str, pages: [Page], text: Str) -> Correction {
-  Correction { story, parts: pages.map(page => Part { page, text }) }
+  Correction { story, parts: pages.map(page => Part { page, text: Frozen.of(Text(text)) }) }
 }
 
 // Its text is its id, as in "r1.2".

@@ -163,7 +163,10 @@ fn parts(pages: [Page], joined: Str) -> List<Part> {
   if texts.size != pages.size { fail Problem.wrong_text_count }
   if texts.any(text => text.is_empty()) { fail Problem.empty_text }
   List
-    .filled_by(pages.size, index => Part { page: pages[index], text: texts[index] })
+    .filled_by(pages.size, index => Part {
+      page: pages[index],
+      text: Frozen.of(Text(texts[index])),
+    })
     .sorted_by(part => part.page)
 }
 

@@ -23,9 +23,9 @@ test steps_of {
 
 test "texts are trimmed, and go to the story's pages in reading order" {
   parts: List<Part> = [
-    Part { page: 2, text: "Ends" },
-    Part { page: 5, text: "Goal #3: a  header" },
-    Part { page: 6, text: "Opens" },
+    Part { page: 2, text: Frozen.of("Ends") },
+    Part { page: 5, text: Frozen.of("Goal #3: a  header") },
+    Part { page: 6, text: Frozen.of("Opens") },
   ]
 
   expect steps_of("correct 2 derby:Opens|  Goal #3: a  header\t| Ends") is [:correct(revision)]

@@ -23,7 +23,7 @@ test "a revision only shows once it's committed, and repeats change nothing" {
   repeats: List<Request> = [:commit(flood().id), :commit(flood().id), :prepare(flood())]
   for request in repeats { expect server.receive(request) == says(4, flood(), :applied) }
   expect server.receive(:abandon(flood().id)) == []
-  expect server.current.number == 1 and server.current.stories["flood"].text == "r1.1"
+  expect server.current.number == 1 and server.current.stories["flood"].text.value == "r1.1"
   expect server.reserved_for is none
 }
 
@@ -69,7 +69,7 @@ test "the deciding page tells an asker to commit, until the publisher has moved 
   _ = server.receive(:commit(next_flood().id))
   expect server.receive(:ask(flood().id, 4)) == [:to_server(4, :abandon(flood().id))]
   expect server.receive(:prepare(flood())) == []
-  expect server.reserved_for is none and server.current.stories["flood"].text == "r1.2"
+  expect server.reserved_for is none and server.current.stories["flood"].text.value == "r1.2"
 }
 
 test "old versions are cleaned up, and a plant that wants one gets the next that's left" {
@@ -85,7 +85,7 @@ test "old versions are cleaned up, and a plant that wants one gets the next that
   cases: List<(Wanted, Int)> = [(:newest, 20), (:after(19), 20), (:after(14), 15), (:after(3), 12)]
   for (wanted, number) in cases {
     expect server.receive(:fetch(order, wanted)) is [:to_plant(_, sent)]
-      and sent.stories["flood"].text == "r1.{number}"
+      and sent.stories["flood"].text.value == "r1.{number}"
   }
 
   expect server.receive(:fetch(order, :after(20))) == []

@@ -455,7 +455,7 @@ test "no script breaks a rule, and all of its work is answered unless a publishe
           shown.add("{id}")
           for version in edition {
             meant = if submitted[id].covers(version.page) { "{id} for {version.page}" } else { "" }
-            expect (version.stories.get(beat.name)?.text else "") == meant
+            expect (version.stories.get(beat.name)?.text.value else "") == meant
           }
         }
       }

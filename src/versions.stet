@@ -1,11 +1,11 @@
 // A version is a page as it stood after some revision, with what a plant needs to tell whether it
 // belongs with a version of another page.
-import ./revisions { Correction, Page, Revision, RevisionId }
+import ./revisions { Correction, Page, Revision, RevisionId, Wording }
 
 part proofs/versions
 
 // A story's text on one page, the revision that wrote it, and how many pages that covered.
-pub data Take { source: RevisionId, text: Text, page_count: Size }
+pub data Take { source: RevisionId, text: Wording, page_count: Size }
 
 pub type Version {
   pub readonly page: Page,

@@ -19,10 +19,21 @@ test "a revision replaces its own story, and leaves the others" {
 
   expect front.number == 3
   expect front.stories == Map.of_pairs([
-    ("flood", Take { source: RevisionId { publisher: 1, number: 2 }, text: "r1.2", page_count: 2 }),
+    (
+      "flood",
+      Take {
+        source: RevisionId { publisher: 1, number: 2 },
+        text: Frozen.of("r1.2"),
+        page_count: 2,
+      },
+    ),
     (
       "budget",
-      Take { source: RevisionId { publisher: 2, number: 1 }, text: "r2.1", page_count: 2 },
+      Take {
+        source: RevisionId { publisher: 2, number: 1 },
+        text: Frozen.of("r2.1"),
+        page_count: 2,
+      },
     ),
   ])
 }
