@@ -198,3 +198,31 @@ test "every kind of line takes an equivalent spelling for the declared name, and
     }
   }
 }
+
+table Line | text: Str {
+  blank    | ""
+  comment  | "# wait 2s"
+  step     | "wait 1s"
+}
+
+table Ending | text: Str {
+  lf         | "\n"
+  cr         | "\r"
+  cr_lf      | "\r\n"
+}
+
+test "every line is read and counted once, whatever mix of endings the lines have" (
+  lines: List<(Line, Ending)>,
+) {
+  var script = "", count = 0
+  for (line, ending) in lines {
+    completes_cr_lf = script.ends_with("\r") and line == :blank and ending == :lf
+    if not completes_cr_lf { count += 1 }
+    script.add("{line.text}{ending.text}")
+  }
+
+  steps = List.filled(lines.count(((line, _)) => line == :step), Step.wait(1s))
+  expect outcome_of(script) == (steps, none)
+  expect outcome_of("{script}nonsense").1
+    == Mistake { line_number: count + 1, problem: :unknown_form }
+}
