@@ -34,7 +34,8 @@ failed for abandoning revisions, however many.
     order 1 1 5
 
 Lines run in order, and only `wait` takes time. Blank lines, and those that begin with `#`, are
-skipped. A node is `server N`, `publisher N` or `plant N`.
+skipped. A line ends at a line feed, a carriage return, or the two together. A node is `server N`,
+`publisher N` or `plant N`.
 
 | Line | What it does |
 |-|-|

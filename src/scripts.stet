@@ -65,7 +65,8 @@ type Reader {
 // Fails with the Mistake on the first line that has one.
 pub fn parse(script: Str, sizes: Sizes) -> List<Step> {
   var reader = Reader { sizes }
-  for index, line in script.trim_prefix("\u{feff}").lines() {
+  text = script.trim_prefix("\u{feff}").replace("\r\n", "\n").replace("\r", "\n")
+  for index, line in text.lines() {
     reader.read_line(unicode.trim(line)) catch problem {
       fail Mistake { line_number: index + 1, problem }
     }
