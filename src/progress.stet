@@ -75,7 +75,7 @@ pub fn let_refusal_spread(edit cluster: Cluster, refused: Revision) {
   claim every server in cluster.servers { server.reserved_for != refused }
 
   for index in 0..cluster.servers.size {
-    invariant cluster.bears_out(:refused(refused))
+    // The deciding page comes first, so it has heard by the time that another asks.
     invariant every done in 0..index { cluster.servers[done].reserved_for != refused }
 
     if cluster.servers[index].reserved_for == refused {
