@@ -2,7 +2,9 @@
 
 ## Open questions
 
-None.
+- **Should word of a refusal go around a cut?** Here a correction's first page hears it from the
+  home page or the publisher. If it's cut off from both, it times out, and the correction may be
+  reported as abandoned, even though one of the pages between them could have passed the word on.
 
 ## Rules that must always hold
 
@@ -40,8 +42,7 @@ None.
   `after` the last to commit wins. But one with fewer pages than the story has reached is refused.
 - A correction doesn't wait for the one that it names. Its turn comes when its request finds the
   story's home page free. That's the lowest-numbered page on its `story` line, whatever is added.
-- Word of a refusal reaches the first page from the home page or the publisher, and isn't passed on
-  to it by a page between them. If the first page times out without it, either report may be made.
+- If a refused correction's first page times out before it hears, either report may be made.
 - An abandoned or refused correction isn't sent again. A refusal is final, even if the story later
   comes to stand at what the correction named.
 - `after` names a correction and not its words. Two corrections with the same text are different.

@@ -113,6 +113,7 @@ The rules marked † also need a story to only ever gain pages. That it does is 
 - A revision that's reported as published is applied on all of its pages, stays so, and is in every
   edition that's ordered afterward. Later revisions may of course replace its text.
 - A revision that's reported as abandoned or refused is never applied on any page.
+- A revision is only reported as abandoned if its first page held it until its time ran out.
 - Once a revision is on one page, each of its other pages has it or is reserved for it.
 - Each page, on a server or in an edition, says just what its revisions wrote. Those were all
   submitted, each is applied once, and all pages take them in the same order.
@@ -138,6 +139,8 @@ order of events, in which nothing else happens meanwhile.
 
 - If the servers get their ticks and hear each other, every page is freed, and every revision that
   reached a page is abandoned or is on all of its pages. That needs no publisher.
+- If the servers hear each other, one tick of each page that's holding a refused revision frees them
+  all. That needs no publisher either, and no earlier message has to arrive.
 - If no page is reserved and its messages get through, a new revision is reported as published,
   unless it has to be refused.
 - If no page is reserved and its messages get through, a new order gets its edition.
@@ -169,7 +172,8 @@ is printed only after as many nights as were asked for, each with the audit's cl
   any that's no longer. The newsroom and the script's reader see to that, and the nodes only count
   pages. The rules marked † rest on this.
 - That a correction's texts are paired with its story's pages in the reading order at its line.
-- That a refusal frees the pages below the home page without waiting for a timeout.
+- That a refusal frees its pages within 1 s, and is reported as one by a publisher that comes back.
+  That's tried with each one message lost, and with the refusal just before the timeout.
 - Reading a script, playing it, and the lines that are printed for it. Generated scripts are played
   on faulty networks, with the audit watching.
 - That revisions get published despite faults and each other, and that a publisher that's up then
@@ -183,4 +187,5 @@ is printed only after as many nights as were asked for, each with the audit's cl
   that disagree on an order.
 - That a night fails if it doesn't settle. That's tried on nights that were tampered with.
 - That the simulated faults really happen, and all of the command's options and output.
-- That a night's time grows in step with its pages and its plants.
+- That a night's time grows in step with its pages and its plants, and that a wait takes no longer
+  with long texts.

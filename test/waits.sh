@@ -1,5 +1,5 @@
 #!/bin/bash
-# Checks that a long wait takes the built program, $PROGRAM, about as long whatever its texts' length.
+# Checks that a long wait takes the built program, $PROGRAM, no longer if its texts are long.
 set -u
 
 # Plays $script, with this many words in place of each TEXT.
