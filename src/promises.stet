@@ -273,7 +273,7 @@ pub proof fn no_take_is_built_on_twice(cluster: Cluster, first: Int, second: Int
   )
 }
 
-// Rule 9. A revision that was reported as refused is never in any version of a page.
+// Rule 3. A revision that was reported as refused is never in any version of a page.
 pub proof fn stays_refused(reported: Cluster, later: Cluster, revision: Revision) {
   require reported.bears_out(:refused(revision)), later.comes_after(reported)
   claim every version: Version { not version.shows(later.history.log, revision) }
