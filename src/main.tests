@@ -59,6 +59,11 @@ test "an option that's out of range is refused" {
   expect result.exit_code == 2 and result.stdout == ""
 }
 
+test "the error for a percentage says what it may be" {
+  result = pressrun("--loss 101")
+  expect result.exit_code == 2 and result.stdout == "" and result.stderr.contains("from 0 to 100")
+}
+
 test "the made-up rush's options have no effect on a script" {
   script = "story flood 1 5\ncorrect 1 flood: a|b\norder 1 5 1\nwait 3s"
   options = each("--rush 0s", "--rush 1h", "--crashes 100", "--crashes 100 --lose-publishers")

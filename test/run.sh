@@ -26,6 +26,11 @@ code=0
 [ "$code" = 2 ]
 grep -q 'from 0 to 100' err
 
+# Output that can't be written has an exit code of its own.
+code=0
+"$PROGRAM" > /dev/full 2> err || code=$?
+[ "$code" = 101 ]
+
 # A long script, in which each correction names the one before while all three nodes' work waits.
 awk 'BEGIN {
   print "story flood 5 1\nstory trial 1 2\ncrash server 1"

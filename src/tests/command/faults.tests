@@ -101,3 +101,41 @@ test "work waits for a busy or crashed node, and a crashed publisher's is never 
     """
   expect play(script, "--loss 0 --late 0") == CommandResult { stdout }
 }
+
+test "a script's faults stop at its last line, before its last work can meet them" {
+  script = """
+    # Nothing waits, so the crash is over before it can matter.
+    story flood 1 5
+    crash server 5
+    crash server 2
+    correct 1 flood: River rises | Roads are shut
+    order 1 2
+    """
+  stdout = """
+    r1.1 published
+    o1.1 accepted
+      page 2 v0
+    every rule held
+
+    """
+  expect play(script, "--loss 0 --late 0") == CommandResult { stdout }
+}
+
+test "a closing wait lets a script's last work meet its faults" {
+  script = """
+    # The same work meets the crash, since a wait follows it.
+    story flood 1 5
+    crash server 5
+    crash server 2
+    correct 1 flood: River rises | Roads are shut
+    order 1 2
+    wait 10s
+    """
+  stdout = """
+    r1.1 abandoned
+    o1.1 failed
+    every rule held
+
+    """
+  expect play(script, "--loss 0 --late 0") == CommandResult { stdout }
+}

@@ -252,3 +252,35 @@ test "a refused correction whose publisher never hears so is an abandoned orphan
   stdout = "r1.1 published\nr1.2 orphan abandoned\nevery rule held\n"
   expect play(script, "--loss 0 --late 0") == CommandResult { stdout }
 }
+
+test "word of a refusal isn't relayed around a cut, so the report may be `abandoned`" {
+  script = """
+    # Page 5 refuses r2.1, but page 2 hears from neither it nor the publisher until time has run out.
+    story flood 5
+    correct 1 flood: Flash
+    wait 2s
+    extend flood 2
+    extend flood 3
+    cut server 2 server 5
+    correct 2 flood after nothing: Flood feared | Rain is due | Sandbags are out
+    wait 5ms
+    crash publisher 2
+    wait 10s
+    restart publisher 2
+    wait 2s
+    order 1 2 3 5
+    wait 1s
+    """
+  stdout = """
+    r1.1 published
+    r2.1 abandoned
+    o1.1 accepted
+      page 2 v0
+      page 3 v0
+      page 5 v1
+        flood: Flash
+    every rule held
+
+    """
+  expect play(script, "--loss 0 --late 0 --delay 1ms") == CommandResult { stdout }
+}
