@@ -180,7 +180,7 @@ test "a refusal passes just if the story stood at something else while the corre
   }
 }
 
-test "a correction that names nothing can't be refused" {
+test "a correction without `after` can't be refused if its story hasn't outgrown it" {
   var audit = applied_to([1, 2])
   expect audit.check_report(:refused(next_flood())) fails :wrongly_refused(_)
 }

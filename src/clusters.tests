@@ -150,7 +150,8 @@ test "a server that's down doesn't hold up revisions of other pages for long" {
   expect scene.reports == ["abandoned r1.1", "published r1.2"]
 }
 
-test "a published revision survives a crash of every node" {
+// A server's restart does nothing, so this can't show that a server keeps its page through a crash.
+test "a published revision can be fetched after its publisher and the plant have restarted" {
   var scene = with_old_story()
   for node in scene.cluster.nodes() { scene.cluster.restart(node) }
   expect scene.fetch([4, 1]) == "old|old"
@@ -231,7 +232,7 @@ table Growth | pages: List<Page> | home_part: Size {
 type One = Int where 1 <= it <= 2
 
 // What an editor works from: the blank story, its take on one of its pages, or any revision at all.
-type Seen = blank | first_page | last_page | guess(publisher: One, number: One)
+type Seen = blank | lowest_page | highest_page | guess(publisher: One, number: One)
 
 type Move =
   | submit(One, story: One, Spread)
@@ -289,8 +290,8 @@ fn Game.base(self, story: Str, pages: [Page], seen: Seen) -> Base {
   page = match seen {
     :blank => return :nothing
     :guess(publisher, number) => return :revision(RevisionId { publisher, number })
-    :first_page => pages[0]
-    :last_page => pages[pages.size - 1]
+    :lowest_page => pages[0]
+    :highest_page => pages[pages.size - 1]
   }
 
   shown = @cluster.servers[page - 1].current.stories.get(story) else return :nothing

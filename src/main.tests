@@ -45,7 +45,7 @@ test "each option goes to its own part of the plan" {
   }
 }
 
-test "an option that's out of range is refused" {
+test "an option that's out of range exits with 2" {
   result = pressrun(
     each(
       "--loss 101",

@@ -54,9 +54,9 @@ test "work starts at the moment that its node is up and free" {
 
 test "a cut drops what would arrive during it, either way, whenever that was sent" {
   link = each("plant 1 server 1", "server 1 plant 1")
-  slow = Network { ..no_delay, repeats: 100 }
+  repeating = Network { ..no_delay, repeats: 100 }
   for time in ["0s", "1500us"] {
-    events = scripted("order 1 1\nwait {time}\ncut {link}\nwait 6s", slow)
+    events = scripted("order 1 1\nwait {time}\ncut {link}\nwait 6s", repeating)
     expect events.any(((_, event)) => event is :reported(:failed(_)))
   }
 
