@@ -1,5 +1,5 @@
 // A correct cluster never trips the audit, so these tests break each rule by hand.
-import ./samples { based_on, correction, revision, with_home }
+import ./samples { Spread, based_on, correction, page_after, revision, with_home }
 
 fn flood() -> Revision { revision(1, 1, "flood", [1, 2]) }
 fn next_flood() -> Revision { revision(1, 2, "flood", [1, 2]) }
@@ -155,8 +155,8 @@ test "a correction may only land on what it names, on any of its pages" {
   (page, applied, named) = (each(1, 2), each(0..=2), each(0..=2))
   var audit = applied_to([])
   audit.note_revision(late(bases()[named]))
-  for count in 1..=applied { audit.check_page(after(page, takes()[..count])) }
-  landed = after(page, takes()[..applied]).revised(late(bases()[named]))
+  for count in 1..=applied { audit.check_page(page_after(page, takes()[..count])) }
+  landed = page_after(page, takes()[..applied]).revised(late(bases()[named]))
   if named == applied {
     expect audit.check_page(landed) succeeds
   } else {
@@ -169,7 +169,7 @@ test "a refusal passes just if the story stood at something else while the corre
   when_reported = each(when_sent..=2)
   var audit = applied_to([])
   for count in 0..=when_reported {
-    audit.check_page(after(1, takes()[..count]))  // Page 2 stays behind, which is no excuse.
+    audit.check_page(page_after(1, takes()[..count]))  // Page 2 stays behind, which is no excuse.
     if count == when_sent { audit.note_revision(late(bases()[named])) }
   }
 
@@ -210,7 +210,7 @@ test "a correction may land on a new page just if what it names has landed, and 
   longer = run_on(:revision(flash().id))
   var audit = if is_blank { applied_to([]) } else { applied_to([1]) }
   for sent in [flash(), longer] { audit.note_revision(sent) }
-  if has_landed { audit.check_page(after(2, [flash()])) }
+  if has_landed { audit.check_page(page_after(2, [flash()])) }
   landed = (if is_blank { blank(1) } else { fresh(1) }).revised(longer)
   if has_landed and is_blank {
     expect audit.check_page(landed) succeeds
@@ -223,7 +223,7 @@ test "a refusal is judged by the story's home page, and not by a new page that's
   longer = run_on(each<Base>(:nothing, :revision(flash().id)))
   var audit = applied_to([])
   audit.note_revision(flash())
-  audit.check_page(after(2, [flash()]))
+  audit.check_page(page_after(2, [flash()]))
   audit.note_revision(longer)
   if longer.correction.after == :nothing {
     expect audit.check_report(:refused(longer)) succeeds
@@ -236,11 +236,12 @@ test "a correction that its story has outgrown may be refused, and is caught if 
   longer = run_on(:anything)
   var audit = applied_to([])
   for sent in [flash(), longer] { audit.note_revision(sent) }
-  audit.check_page(after(2, [longer]))
+  audit.check_page(page_after(2, [longer]))
   if each(true, false) {
     expect audit.check_report(:refused(flash())) succeeds
   } else {
-    expect audit.check_page(after(2, [longer, flash()])) fails Violation.left_behind(flash_id, 1)
+    landed = page_after(2, [longer, flash()])
+    expect audit.check_page(landed) fails Violation.left_behind(flash_id, 1)
   }
 }
 
@@ -248,16 +249,6 @@ test "a short correction can't be refused for a longer one that hasn't landed" {
   var audit = applied_to([])
   for sent in [run_on(:anything), flash()] { audit.note_revision(sent) }
   expect audit.check_report(:refused(flash())) fails :wrongly_refused(_)
-}
-
-// The page once it has had its share of these revisions.
-fn after(page: Page, log: [Revision]) -> Version {
-  var version = blank(page)
-  for entry in log {
-    if entry.covers(page) { version = version.revised(entry) }
-  }
-
-  version
 }
 
 test "an edition passes just when it's whole and has what was published, in every small paper" {
@@ -271,7 +262,7 @@ test "an edition passes just when it's whole and has what was published, in ever
     var audit = Audit(2)
     for index, entry in log {
       audit.note_revision(entry)
-      for page in entry.pages() { audit.check_page(after(page, log[..=index])) }
+      for page in entry.pages() { audit.check_page(page_after(page, log[..=index])) }
     }
 
     // Publishers needn't report in the order that their revisions were applied.
@@ -283,7 +274,7 @@ test "an edition passes just when it's whole and has what was published, in ever
           or log[min(inside, published)..published].any(entry => entry.covers(2))
 
         audit.note_order(order)
-        report = Report.accepted(order, [after(1, log[..front]), after(2, log[..inside])])
+        report = Report.accepted(order, [page_after(1, log[..front]), page_after(2, log[..inside])])
         if not is_torn and not is_stale {
           expect audit.check_report(report) succeeds
         } else if not is_stale {
@@ -298,12 +289,8 @@ test "an edition passes just when it's whole and has what was published, in ever
   }
 }
 
-table Spread | pages: List<Page> {
-  jump       | [1, 2]
-  back       | [2, 3]
-  everywhere | [1, 2, 3]
-}
-
+// Any two of these share page 2, and most share another, so their order can go wrong.
+type Overlapping = Spread where it is :jump | :back | :everywhere
 type Third = Int where 0 <= it <= 2
 
 fn agree_on_order(a: [Revision], b: [Revision]) -> Bool {
@@ -311,7 +298,7 @@ fn agree_on_order(a: [Revision], b: [Revision]) -> Bool {
 }
 
 test "pages pass just while they agree on the order of what they share, and no takes are mixed" (
-  spreads: [Spread; 3],
+  spreads: [Overlapping; 3],
   steps: [(Third, Third); 30],
 ) {
   sent = List.filled_by(3, at => revision(at + 1, 1, spreads[at].name, spreads[at].pages))
@@ -320,7 +307,7 @@ test "pages pass just while they agree on the order of what they share, and no t
   for (which, index) in steps {
     if not sent[which].covers(index + 1) or taken[index].has(sent[which]) { continue }
     taken[index].push(sent[which])
-    version = after(index + 1, taken[index])
+    version = page_after(index + 1, taken[index])
     if not taken.all(other => agree_on_order(taken[index], other)) {
       expect audit.check_page(version) fails :out_of_order(_, _)
       return
@@ -331,7 +318,7 @@ test "pages pass just while they agree on the order of what they share, and no t
 
   // Whatever the audit's rules are, a reader must find one take of each story.
   whole = Order { ..order, pages: [1, 2, 3] }
-  edition = whole.pages.map(page => after(page, taken[page - 1]))
+  edition = whole.pages.map(page => page_after(page, taken[page - 1]))
   audit.note_order(whole)
   audit.check_report(:accepted(whole, edition)) catch _ { return }
   for spread in Spread.all {

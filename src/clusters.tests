@@ -1,6 +1,6 @@
 import ./audits { Audit }
 import ./revisions { Base }
-import ./samples { based_on, correction, revision, with_home }
+import ./samples { Spread, based_on, correction, revision, with_home }
 
 // A cluster with four pages, two publishers and one plant, whose messages arrive in order.
 type Scene {
@@ -214,13 +214,6 @@ test "a refusal is only reported as abandoned if time runs out before word can g
 }
 
 // The rest of this file lets the test generator play the network, with no clock to keep it fair.
-table Spread | pages: List<Page> {
-  inside     | [2]
-  jump       | [1, 2]
-  far_jump   | [1, 3]
-  back       | [2, 3]
-  everywhere | [1, 2, 3]
-}
 
 // One story begins on page 2, and runs on to page 3 and then to page 1.
 table Growth | pages: List<Page> | home_part: Size {

@@ -1,15 +1,10 @@
-import ./samples { revision }
+import ./samples { page_after, revision }
 
 const first = Order { id: OrderId { plant: 1, number: 1 }, pages: [1, 4] }
 
 // The page after this many corrections to a story that runs from page 1 to page 4.
 fn version(page: Page, count: Int) -> Version {
-  var result = Version.blank(page)
-  for number in 1..=count {
-    result = result.revised(revision(1, number, "flood", [1, 4]))
-  }
-
-  result
+  page_after(page, List.filled_by(count, index => revision(1, index + 1, "flood", [1, 4])))
 }
 
 fn fetch(page: Page, wanted: Wanted) -> Message { :to_server(page, :fetch(first.id, wanted)) }

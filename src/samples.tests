@@ -1,5 +1,6 @@
-// Corrections and revisions for the other tests.
+// Corrections, revisions and pages for the other tests.
 import ./revisions { Base, Correction, Page, Part, Revision, RevisionId }
+import ./versions { Version }
 
 // Gives the story the same text on each of the pages.
 pub fn correction(story: Str, pages: [Page], text: Str) -> Correction {
@@ -19,4 +20,24 @@ pub fn based_on(after: Base, sent: Revision) -> Revision {
 pub fn with_home(page: Page, sent: Revision) -> Revision {
   home_part = sent.pages().find(page) else panic("a revision covers its story's home page")
   Revision { ..sent, correction: Correction { ..sent.correction, home_part } }
+}
+
+// The page once it has had its share of these revisions.
+pub fn page_after(page: Page, log: [Revision]) -> Version {
+  var version = Version.blank(page)
+  for entry in log {
+    if entry.covers(page) { version = version.revised(entry) }
+  }
+
+  version
+}
+
+// Pages that a generated story may have, in a paper of three.
+pub table Spread | pages: List<Page> {
+  front          | [1]
+  inside         | [2]
+  jump           | [1, 2]
+  far_jump       | [1, 3]
+  back           | [2, 3]
+  everywhere     | [1, 2, 3]
 }

@@ -1,17 +1,11 @@
-import ./samples { revision }
-
-fn after(page: Page, applied: [Revision]) -> Version {
-  var version = Version.blank(page)
-  for each_revision in applied { version = version.revised(each_revision) }
-  version
-}
+import ./samples { Spread, page_after, revision }
 
 fn behind(set: [Version]) -> List<Page> {
   pages_behind(Map.of(set, version => (version.page, version))).keys().sorted()
 }
 
 test "a revision replaces its own story, and leaves the others" {
-  front = after(1, [
+  front = page_after(1, [
     revision(1, 1, "flood", [1, 4]),
     revision(2, 1, "budget", [1, 2]),
     revision(1, 2, "flood", [1, 4]),
@@ -40,28 +34,20 @@ test "a revision replaces its own story, and leaves the others" {
 
 test "a new opening doesn't match an old continuation, nor an old opening a new one" {
   flood = revision(1, 1, "flood", [1, 4])
-  expect behind([after(1, [flood]), after(4, [])]) == [4]
-  expect behind([after(1, []), after(4, [flood])]) == [1]
-  expect behind([after(1, [flood]), after(4, [flood])]) == []
-  expect behind([after(1, []), after(4, [])]) == []
+  expect behind([page_after(1, [flood]), page_after(4, [])]) == [4]
+  expect behind([page_after(1, []), page_after(4, [flood])]) == [1]
+  expect behind([page_after(1, [flood]), page_after(4, [flood])]) == []
+  expect behind([page_after(1, []), page_after(4, [])]) == []
 }
 
 test "a later revision of the front page doesn't hide a half-applied one" {
   (flood, budget) = (revision(1, 1, "flood", [1, 4]), revision(2, 1, "budget", [1, 2]))
-  expect behind([after(1, [flood, budget]), after(2, [budget]), after(4, [])]) == [4]
+  expect behind([page_after(1, [flood, budget]), page_after(2, [budget]), page_after(4, [])]) == [4]
 }
 
 test "a page that isn't in the set holds nothing up" {
-  expect behind([after(1, [revision(1, 1, "flood", [1, 4])]), after(2, [])]) == []
+  expect behind([page_after(1, [revision(1, 1, "flood", [1, 4])]), page_after(2, [])]) == []
   expect behind([]) == []
-}
-
-table Spread | pages: List<Page> {
-  front      | [1]
-  jump       | [1, 2]
-  far_jump   | [1, 3]
-  inside     | [2, 3]
-  everywhere | [1, 2, 3]
 }
 
 test "a page is behind just when it lacks a revision that another page has" (
@@ -79,5 +65,5 @@ test "a page is behind just when it lacks a revision that another page has" (
     other.any(entry => entry.covers(page) and not applied[page - 1].has(entry))
   }))
 
-  expect behind(pages.map(page => after(page, applied[page - 1]))) == lacking
+  expect behind(pages.map(page => page_after(page, applied[page - 1]))) == lacking
 }
