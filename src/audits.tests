@@ -1,15 +1,15 @@
 // A correct cluster never trips the audit, so these tests break each rule by hand.
-import ./samples { Spread, based_on, correction, page_after, revision, with_home }
+import ./samples {
+  Spread, based_on, budget, correction, flood, next_flood, page_after, revision, with_home,
+}
 
-fn flood() -> Revision { revision(1, 1, "flood", [1, 2]) }
-fn next_flood() -> Revision { revision(1, 2, "flood", [1, 2]) }
-const order = Order { id: OrderId { plant: 1, number: 1 }, pages: [1, 2] }
+const order = Order { id: OrderId { plant: 1, number: 1 }, pages: [1, 4] }
 
 fn blank(page: Page) -> Version { Version.blank(page) }
 fn fresh(page: Page) -> Version { blank(page).revised(flood()) }
 
 fn applied_to(pages: [Page]) -> Audit {
-  var audit = Audit(2)
+  var audit = Audit(4)
   audit.note_revision(flood())
   audit.note_revision(next_flood())
   audit.note_order(order)
@@ -18,35 +18,35 @@ fn applied_to(pages: [Page]) -> Audit {
 }
 
 test "an edition may be all old or all new" {
-  var audit = applied_to([1, 2])
+  var audit = applied_to([1, 4])
   audit.check_report(:published(flood()))
-  edition = if each(true, false) { [fresh(1), fresh(2)] } else { [blank(1), blank(2)] }
+  edition = if each(true, false) { [fresh(1), fresh(4)] } else { [blank(1), blank(4)] }
   expect audit.check_report(:accepted(order, edition)) succeeds
   expect audit.check_settled() succeeds
 }
 
 test "a torn edition is caught, whether or not the other page has caught up since" {
-  var audit = if each(true, false) { applied_to([1]) } else { applied_to([1, 2]) }
-  expect audit.check_report(:accepted(order, [fresh(1), blank(2)])) fails :torn(_, _)
+  var audit = if each(true, false) { applied_to([1]) } else { applied_to([1, 4]) }
+  expect audit.check_report(:accepted(order, [fresh(1), blank(4)])) fails :torn(_, _)
 }
 
 test "an edition that lacks a published revision is caught" {
-  var audit = applied_to([1, 2])
+  var audit = applied_to([1, 4])
   audit.check_report(:published(flood()))
   audit.note_order(order)
-  expect audit.check_report(:accepted(order, [blank(1), blank(2)])) fails :stale(_, _)
+  expect audit.check_report(:accepted(order, [blank(1), blank(4)])) fails :stale(_, _)
 }
 
 test "an edition with a missing page or the wrong text is caught" {
-  var short = applied_to([1, 2]), wrong = applied_to([1, 2])
+  var short = applied_to([1, 4]), wrong = applied_to([1, 4])
   expect short.check_report(:accepted(order, [fresh(1)])) fails :wrong_pages(_)
-  forged = blank(2).revised(next_flood())
-  expect wrong.check_report(:accepted(order, [fresh(1), forged])) fails :wrong_text(2)
+  forged = blank(4).revised(next_flood())
+  expect wrong.check_report(:accepted(order, [fresh(1), forged])) fails :wrong_text(4)
 }
 
 test "a report that names other pages than were ordered is caught, though its edition agrees" {
-  var audit = applied_to([1, 2])
-  pages = each<List<Page>>([1], [2, 1], [1, 2, 2])
+  var audit = applied_to([1, 4])
+  pages = each<List<Page>>([1], [4, 1], [1, 4, 4])
   renamed = Order { ..order, pages }
   report: Report = if each(true, false) {
     :accepted(renamed, pages.map(fresh))
@@ -59,7 +59,7 @@ test "a report that names other pages than were ordered is caught, though its ed
 
 test "an order has to be answered, and only once" {
   var audit = applied_to([])
-  answers: List<Report> = [:accepted(order, [blank(1), blank(2)]), :failed(order)]
+  answers: List<Report> = [:accepted(order, [blank(1), blank(4)]), :failed(order)]
   expect audit.check_answered() fails :unanswered(_)
   audit.check_report(answers[each(0..2)])
   expect audit.check_answered() succeeds
@@ -67,10 +67,10 @@ test "an order has to be answered, and only once" {
 }
 
 test "an edition with a version that its server never had is caught" {
-  var audit = applied_to([]), same_text = applied_to([1, 2])
-  expect audit.check_report(:accepted(order, [fresh(1), fresh(2)])) fails :wrong_text(1)
+  var audit = applied_to([]), same_text = applied_to([1, 4])
+  expect audit.check_report(:accepted(order, [fresh(1), fresh(4)])) fails :wrong_text(1)
   renumbered = fresh(1).revised(flood())
-  expect same_text.check_report(:accepted(order, [renumbered, fresh(2)])) fails :wrong_text(1)
+  expect same_text.check_report(:accepted(order, [renumbered, fresh(4)])) fails :wrong_text(1)
 }
 
 test "a page that goes back to an earlier revision, or miscounts its versions, is caught" {
@@ -88,9 +88,8 @@ test "a page whose text changes without a new version is caught" {
 
 test "a page that drops one story as it gains another is caught" {
   var audit = applied_to([1])
-  budget = revision(2, 1, "budget", [1])
-  audit.note_revision(budget)
-  expect audit.check_page(blank(1).revised(budget).revised(budget)) fails :wrong_text(1)
+  audit.note_revision(budget())
+  expect audit.check_page(blank(1).revised(budget()).revised(budget())) fails :wrong_text(1)
 }
 
 test "a page that loses a revision, or applies one twice or that nobody sent, is caught" {
@@ -102,26 +101,26 @@ test "a page that loses a revision, or applies one twice or that nobody sent, is
 
 test "a page that names a revision, but has another text or story, is caught" {
   var audit = applied_to([])
-  forged = each(correction("flood", [1, 2], "other"), correction("budget", [1, 2], "r1.1"))
+  forged = each(correction("flood", [1, 4], "other"), correction("budget", [1, 4], "r1.1"))
   version = blank(1).revised(Revision { ..flood(), correction: forged })
   expect audit.check_page(version) fails :wrong_text(1)
 }
 
 test "two revisions with the same text are told apart" {
-  var audit = applied_to([1, 2])
+  var audit = applied_to([1, 4])
   again = Revision { ..flood(), id: next_flood().id }
   audit.note_revision(again)
   audit.check_page(fresh(1).revised(again))
   expect audit.check_report(:published(flood())) succeeds
-  expect audit.check_report(:accepted(order, [fresh(1).revised(again), fresh(2)])) fails :torn(_, _)
+  expect audit.check_report(:accepted(order, [fresh(1).revised(again), fresh(4)])) fails :torn(_, _)
 }
 
 test "a new opening with an old continuation is caught, though both pages have both revisions" {
   var audit = applied_to([1])
   audit.check_page(fresh(1).revised(next_flood()))
-  audit.check_page(blank(2).revised(next_flood()))
+  audit.check_page(blank(4).revised(next_flood()))
   expect audit.check_page(
-    blank(2).revised(next_flood()).revised(flood())
+    blank(4).revised(next_flood()).revised(flood())
   ) fails Violation.out_of_order(
     RevisionId { publisher: 1, number: 1 },
     RevisionId { publisher: 1, number: 2 },
@@ -149,10 +148,10 @@ fn bases() -> List<Base> {
 
 fn takes() -> List<Revision> { [flood(), next_flood()] }
 
-fn late(base: Base) -> Revision { based_on(base, revision(2, 1, "flood", [1, 2])) }
+fn late(base: Base) -> Revision { based_on(base, revision(2, 1, "flood", [1, 4])) }
 
 test "a correction may only land on what it names, on any of its pages" {
-  (page, applied, named) = (each(1, 2), each(0..=2), each(0..=2))
+  (page, applied, named) = (each(1, 4), each(0..=2), each(0..=2))
   var audit = applied_to([])
   audit.note_revision(late(bases()[named]))
   for count in 1..=applied { audit.check_page(page_after(page, takes()[..count])) }
@@ -169,7 +168,7 @@ test "a refusal passes just if the story stood at something else while the corre
   when_reported = each(when_sent..=2)
   var audit = applied_to([])
   for count in 0..=when_reported {
-    audit.check_page(page_after(1, takes()[..count]))  // Page 2 stays behind, which is no excuse.
+    audit.check_page(page_after(1, takes()[..count]))  // Page 4 stays behind, which is no excuse.
     if count == when_sent { audit.note_revision(late(bases()[named])) }
   }
 
@@ -181,7 +180,7 @@ test "a refusal passes just if the story stood at something else while the corre
 }
 
 test "a correction without `after` can't be refused if its story hasn't outgrown it" {
-  var audit = applied_to([1, 2])
+  var audit = applied_to([1, 4])
   expect audit.check_report(:refused(next_flood())) fails :wrongly_refused(_)
 }
 
@@ -199,18 +198,18 @@ test "a refused correction can't be on a page, before its report or after" {
   expect afterward.check_report(:refused(early)) fails :reported_twice(_)
 }
 
-// This story begins on page 2, and then runs on to page 1.
-fn flash() -> Revision { revision(3, 1, "flood", [2]) }
+// This story begins on page 4, and then runs on to page 1.
+fn flash() -> Revision { revision(3, 1, "flood", [4]) }
 const flash_id = RevisionId { publisher: 3, number: 1 }
 
-fn run_on(base: Base) -> Revision { with_home(2, late(base)) }
+fn run_on(base: Base) -> Revision { with_home(4, late(base)) }
 
 test "a correction may land on a new page just if what it names has landed, and the page is blank" {
   (has_landed, is_blank) = (each(true, false), each(true, false))
   longer = run_on(:revision(flash().id))
   var audit = if is_blank { applied_to([]) } else { applied_to([1]) }
   for sent in [flash(), longer] { audit.note_revision(sent) }
-  if has_landed { audit.check_page(page_after(2, [flash()])) }
+  if has_landed { audit.check_page(page_after(4, [flash()])) }
   landed = (if is_blank { blank(1) } else { fresh(1) }).revised(longer)
   if has_landed and is_blank {
     expect audit.check_page(landed) succeeds
@@ -223,7 +222,7 @@ test "a refusal is judged by the story's home page, and not by a new page that's
   longer = run_on(each<Base>(:nothing, :revision(flash().id)))
   var audit = applied_to([])
   audit.note_revision(flash())
-  audit.check_page(page_after(2, [flash()]))
+  audit.check_page(page_after(4, [flash()]))
   audit.note_revision(longer)
   if longer.correction.after == :nothing {
     expect audit.check_report(:refused(longer)) succeeds
@@ -236,11 +235,11 @@ test "a correction that its story has outgrown may be refused, and is caught if 
   longer = run_on(:anything)
   var audit = applied_to([])
   for sent in [flash(), longer] { audit.note_revision(sent) }
-  audit.check_page(page_after(2, [longer]))
+  audit.check_page(page_after(4, [longer]))
   if each(true, false) {
     expect audit.check_report(:refused(flash())) succeeds
   } else {
-    landed = page_after(2, [longer, flash()])
+    landed = page_after(4, [longer, flash()])
     expect audit.check_page(landed) fails Violation.left_behind(flash_id, 1)
   }
 }
@@ -252,14 +251,14 @@ test "a short correction can't be refused for a longer one that hasn't landed" {
 }
 
 test "an edition passes just when it's whole and has what was published, in every small paper" {
-  spreads: List<List<Page>> = [[1], [2], [1, 2]]
+  spreads: List<List<Page>> = [[1], [4], [1, 4]]
   log = List.filled_by(3, index => {
     pages = spreads[each(0..3)]
     revision(index + 1, 1, "story on {pages}", pages)
   })
 
   for published in 0..=3 {
-    var audit = Audit(2)
+    var audit = Audit(4)
     for index, entry in log {
       audit.note_revision(entry)
       for page in entry.pages() { audit.check_page(page_after(page, log[..=index])) }
@@ -269,12 +268,12 @@ test "an edition passes just when it's whole and has what was published, in ever
     for entry in reverse log[..published] { audit.check_report(:published(entry)) }
     for front in 0..=3 {
       for inside in 0..=3 {
-        is_torn = log[min(front, inside)..max(front, inside)].any(entry => entry.pages() == [1, 2])
+        is_torn = log[min(front, inside)..max(front, inside)].any(entry => entry.pages() == [1, 4])
         is_stale = log[min(front, published)..published].any(entry => entry.covers(1))
-          or log[min(inside, published)..published].any(entry => entry.covers(2))
+          or log[min(inside, published)..published].any(entry => entry.covers(4))
 
         audit.note_order(order)
-        report = Report.accepted(order, [page_after(1, log[..front]), page_after(2, log[..inside])])
+        report = Report.accepted(order, [page_after(1, log[..front]), page_after(4, log[..inside])])
         if not is_torn and not is_stale {
           expect audit.check_report(report) succeeds
         } else if not is_stale {

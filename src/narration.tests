@@ -1,6 +1,6 @@
 import ./messages { OrderId }
 import ./revisions { RevisionId }
-import ./samples { page_after, revision }
+import ./samples { budget, flood, page_after }
 
 const order = OrderId { plant: 2, number: 5 }
 const id = RevisionId { publisher: 1, number: 3 }
@@ -24,7 +24,7 @@ test describe_violation {
 }
 
 test "an edition is printed with each page's own text, and its stories in order" {
-  log = [revision(1, 1, "flood", [1, 4]), revision(2, 1, "budget", [1])]
+  log = [flood(), budget()]
   expect edition_lines([page_after(1, log), page_after(4, log)])
     == ["  page 1 v2", "    budget: r2.1", "    flood: r1.1", "  page 4 v1", "    flood: r1.1"]
 }

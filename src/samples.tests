@@ -13,6 +13,16 @@ pub fn revision(publisher: Int, number: Int, story: Str, pages: [Page]) -> Revis
   Revision { id, correction: correction(story, pages, "{id}") }
 }
 
+// Two takes of a story that jumps from page 1 to page 4.
+pub fn flood() -> Revision { revision(1, 1, "flood", [1, 4]) }
+pub fn next_flood() -> Revision { revision(1, 2, "flood", [1, 4]) }
+
+// This has `flood`'s id, and one more page.
+pub fn long_flood() -> Revision { revision(1, 1, "flood", [1, 4, 6]) }
+
+// Another publisher's story, which shares page 1 with the flood.
+pub fn budget() -> Revision { revision(2, 1, "budget", [1, 2]) }
+
 pub fn based_on(after: Base, sent: Revision) -> Revision {
   Revision { ..sent, correction: Correction { ..sent.correction, after } }
 }

@@ -1,9 +1,5 @@
 import ./revisions { Base }
-import ./samples { based_on, revision, with_home }
-
-fn flood() -> Revision { revision(1, 1, "flood", [1, 4]) }
-fn next_flood() -> Revision { revision(1, 2, "flood", [1, 4]) }
-fn budget() -> Revision { revision(2, 1, "budget", [1, 2]) }
+import ./samples { based_on, budget, flood, long_flood, next_flood, revision, with_home }
 
 fn says(page: Page, about: Revision, status: Status) -> List<Message> {
   [:to_publisher(Answer { id: about.id, page, status })]
@@ -139,7 +135,7 @@ test "only the story's home page refuses, whether or not it's the deciding page"
 }
 
 test "a page that's told of a refusal tells whoever asks, and doesn't time it out" {
-  late = with_home(6, revision(1, 1, "flood", [1, 4, 6]))
+  late = with_home(6, long_flood())
   var server = reserved(1, late)
   expect server.receive(:refuse(late.id)) == [] and server.reserved_for is none
   for _ in 0..100 { expect server.tick() == [] }

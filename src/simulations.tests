@@ -2,10 +2,10 @@
 // of nights that are left alone are in tests/nights/.
 import ./audits { Violation }
 import ./messages { OrderId }
-import ./samples { revision }
+import ./samples { flood, long_flood }
 import ./tests/nights/plans { quiet }
 
-fn flood() -> Revision { revision(1, 1, "flood", [1, 2]) }
+const four_pages = Plan { ..quiet, pages: 4 }
 const flood_id = RevisionId { publisher: 1, number: 1 }
 
 fn Night.finish(edit self) {
@@ -33,8 +33,8 @@ fn Night.stop_clock(edit self, stopped: Node) {
 }
 
 // The publisher has `flood` pending, and this many of its messages have arrived.
-fn with_flood(steps: Int, plan: Plan = quiet) -> Night {
-  var night = Night(plan, 1)
+fn with_flood(steps: Int) -> Night {
+  var night = Night(four_pages, 1)
   _ = night.cluster.submit(1, flood().correction)
   night.audit.note_revision(flood())
   night.relay(steps)
@@ -63,13 +63,13 @@ test "an orphan is finished just if its commit had arrived" {
 
 test "a page that says what nobody wrote fails the night" {
   var night = with_flood(0)
-  night.audit = Audit(2)
+  night.audit = Audit(4)
   expect night.finish() fails Violation.wrong_text(1)
 }
 
 test "a revision that's reported as published too soon fails the night" {
   var night = with_flood(0)
-  night.audit.note_revision(revision(1, 1, "flood", [1, 2, 3]))
+  night.audit.note_revision(long_flood())
   var events = List<Event>()
   expect night.play((_, event) => events.push(event)) fails Violation.incomplete(flood_id)
 
@@ -106,7 +106,7 @@ test "an order that's never answered fails the night" {
 test "a revision that's left half applied fails the night, though nobody reports or fetches it" {
   var night = with_flood(5)
   night.lose_publisher()
-  night.audit.note_revision(revision(1, 1, "flood", [1, 2, 3]))
+  night.audit.note_revision(long_flood())
   expect night.finish() fails Violation.incomplete(flood_id)
 }
 
@@ -114,7 +114,7 @@ test "a page that stays reserved fails the night" {
   var night = with_flood(3)
   night.lose_publisher()
   night.agenda = Heap()
-  night.schedule(tick_interval, :tick(:server(each(1, 2))))
+  night.schedule(tick_interval, :tick(:server(each(1, 4))))
   expect night.finish() fails Stall.never_settled
 }
 

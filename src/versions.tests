@@ -1,16 +1,11 @@
-import ./samples { Spread, page_after, revision }
+import ./samples { Spread, budget, flood, next_flood, page_after, revision }
 
 fn behind(set: [Version]) -> List<Page> {
   pages_behind(Map.of(set, version => (version.page, version))).keys().sorted()
 }
 
 test "a revision replaces its own story, and leaves the others" {
-  front = page_after(1, [
-    revision(1, 1, "flood", [1, 4]),
-    revision(2, 1, "budget", [1, 2]),
-    revision(1, 2, "flood", [1, 4]),
-  ])
-
+  front = page_after(1, [flood(), budget(), next_flood()])
   expect front.number == 3
   expect front.stories == Map.of_pairs([
     (
@@ -33,20 +28,19 @@ test "a revision replaces its own story, and leaves the others" {
 }
 
 test "a new opening doesn't match an old continuation, nor an old opening a new one" {
-  flood = revision(1, 1, "flood", [1, 4])
-  expect behind([page_after(1, [flood]), page_after(4, [])]) == [4]
-  expect behind([page_after(1, []), page_after(4, [flood])]) == [1]
-  expect behind([page_after(1, [flood]), page_after(4, [flood])]) == []
+  expect behind([page_after(1, [flood()]), page_after(4, [])]) == [4]
+  expect behind([page_after(1, []), page_after(4, [flood()])]) == [1]
+  expect behind([page_after(1, [flood()]), page_after(4, [flood()])]) == []
   expect behind([page_after(1, []), page_after(4, [])]) == []
 }
 
 test "a later revision of the front page doesn't hide a half-applied one" {
-  (flood, budget) = (revision(1, 1, "flood", [1, 4]), revision(2, 1, "budget", [1, 2]))
-  expect behind([page_after(1, [flood, budget]), page_after(2, [budget]), page_after(4, [])]) == [4]
+  expect behind([page_after(1, [flood(), budget()]), page_after(2, [budget()]), page_after(4, [])])
+    == [4]
 }
 
 test "a page that isn't in the set holds nothing up" {
-  expect behind([page_after(1, [revision(1, 1, "flood", [1, 4])]), page_after(2, [])]) == []
+  expect behind([page_after(1, [flood()]), page_after(2, [])]) == []
   expect behind([]) == []
 }
 
