@@ -4,6 +4,13 @@ const first = RevisionId { publisher: 1, number: 1 }
 // Every test's own lines come after these four.
 const opening = "story flood 1 5\nstory derby 6 5 2\n\ncorrect 1 flood: Opening | Continuation\n"
 
+// The script's steps, or else its first mistake.
+fn outcome_of(script: Str) -> (List<Step>, Mistake?) {
+  (parse(script, sizes) catch mistake { return ([], mistake) }, none)
+}
+
+fn mistake_in(script: Str) -> Mistake? { outcome_of(script).1 }
+
 fn steps_of(lines: Str) -> List<Step> { copy parse("{opening}{lines}", sizes)[1..] }
 
 test steps_of {
@@ -75,11 +82,8 @@ expect parse("\u{feff}wait 1s", sizes) == [:wait(1s)]
 
 // A later mistake follows the line, and mustn't be the one that's reported.
 fn problem_with(line: Str) -> Problem? {
-  _ = steps_of("{line}\nnonsense") catch mistake {
-    return if mistake.line_number == 5 { mistake.problem } else { none }
-  }
-
-  none
+  mistake = try mistake_in("{opening}{line}\nnonsense")
+  if mistake.line_number == 5 { mistake.problem } else { none }
 }
 
 test problem_with {
@@ -142,10 +146,7 @@ fn samples_of(category: unicode.Category) -> List<Char> {
   ends.filter_map(code => Char.of(u32(code)))
 }
 
-fn is_declared(name: Str) -> Bool {
-  _ = parse("story {name} 1", sizes) catch _ { return false }
-  true
-}
+fn is_declared(name: Str) -> Bool { mistake_in("story {name} 1") is none }
 
 test "a name has letters, digits and hyphens, and after its first character marks and joiners" {
   category = each(unicode.Category.all)
@@ -174,10 +175,6 @@ const spellings: List<List<Text>> = [
   ["\u{fb01}2"],
   ["fi\u{ff12}"],
 ]
-
-fn outcome_of(script: Str) -> (List<Step>, Mistake?) {
-  (parse(script, sizes) catch mistake { return ([], mistake) }, none)
-}
 
 test "every kind of line takes an equivalent spelling for the declared name, and no other" {
   (row, other_row) = (each(spellings), each(spellings))
@@ -223,6 +220,6 @@ test "every line is read and counted once, whatever mix of endings the lines hav
 
   steps = List.filled(lines.count(((line, _)) => line == :step), Step.wait(1s))
   expect outcome_of(script) == (steps, none)
-  expect outcome_of("{script}nonsense").1
+  expect mistake_in("{script}nonsense")
     == Mistake { line_number: count + 1, problem: :unknown_form }
 }

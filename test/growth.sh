@@ -1,12 +1,7 @@
 #!/bin/bash
 # Checks that the time of the built program, $PROGRAM, grows in step with the size of a night.
 set -u
-
-cpu_ms() {
-  local TIMEFORMAT=%3U seconds
-  seconds=$({ time "$PROGRAM" "$@" > /dev/null; } 2>&1) || return 1
-  echo $((10#${seconds//[.,]/}))
-}
+. "$(dirname "$0")/timing.bash" || exit 1
 
 # One large night is as much work as 100 that are a hundredth of its size. It misses the processor's
 # caches, and so takes up to about 10 times as long.

@@ -1,23 +1,23 @@
 #!/bin/bash
 # Checks that a long wait takes the built program, $PROGRAM, no longer if its texts are long.
 set -u
+. "$(dirname "$0")/timing.bash" || exit 1
 
-# Plays $script, with this many words in place of each TEXT.
-cpu_ms() {
-  local TIMEFORMAT=%3U text seconds
+# Times $script, with this many words in place of each TEXT.
+script_ms() {
+  local text
   text=$(yes word | head -n "$1" | tr '\n' ' ')
   shift
   echo "${script//TEXT/$text}" > waits.txt
-  seconds=$({ time "$PROGRAM" --script waits.txt "$@" > /dev/null; } 2>&1) || return 1
-  echo $((10#${seconds//[.,]/}))
+  cpu_ms --script waits.txt "$@"
 }
 
 status=0
 waits_evenly() {
   local title=$1 words=$2 short long
   shift 2
-  short=$(cpu_ms 1 "$@") || exit 1
-  long=$(cpu_ms "$words" "$@") || exit 1
+  short=$(script_ms 1 "$@") || exit 1
+  long=$(script_ms "$words" "$@") || exit 1
   echo "$title: $long ms with $words words a text, against $short ms with one"
   [ "$long" -le $((2 * short + 500)) ] || { echo "  too slow"; status=1; }
 }
