@@ -17,6 +17,10 @@ fn applied_to(pages: [Page]) -> Audit {
   audit
 }
 
+fn late(base: Base) -> Revision { based_on(base, revision(2, 1, "flood", [1, 4])) }
+
+// Rules 1 and 2: an edition is whole, and has what was published before it was ordered.
+
 test "an edition may be all old or all new" {
   var audit = applied_to([1, 4])
   audit.check_report(:published(flood()))
@@ -37,34 +41,84 @@ test "an edition that lacks a published revision is caught" {
   expect audit.check_report(:accepted(order, [blank(1), blank(4)])) fails :stale(_, _)
 }
 
-test "an edition with a missing page or the wrong text is caught" {
-  var short = applied_to([1, 4]), wrong = applied_to([1, 4])
-  expect short.check_report(:accepted(order, [fresh(1)])) fails :wrong_pages(_)
-  forged = blank(4).revised(next_flood())
-  expect wrong.check_report(:accepted(order, [fresh(1), forged])) fails :wrong_text(4)
-}
-
-test "a report that names other pages than were ordered is caught, though its edition agrees" {
+test "two revisions with the same text are told apart" {
   var audit = applied_to([1, 4])
-  pages = each<List<Page>>([1], [4, 1], [1, 4, 4])
-  renamed = Order { ..order, pages }
-  report: Report = if each(true, false) {
-    :accepted(renamed, pages.map(fresh))
-  } else {
-    :failed(renamed)
+  again = Revision { ..flood(), id: next_flood().id }
+  audit.note_revision(again)
+  audit.check_page(fresh(1).revised(again))
+  expect audit.check_report(:published(flood())) succeeds
+  expect audit.check_report(:accepted(order, [fresh(1).revised(again), fresh(4)])) fails :torn(_, _)
+}
+
+test "an edition passes just when it's whole and has what was published, in every small paper" {
+  spreads: List<List<Page>> = [[1], [4], [1, 4]]
+  log = List.filled_by(3, index => {
+    pages = spreads[each(0..3)]
+    revision(index + 1, 1, "story on {pages}", pages)
+  })
+
+  for published in 0..=3 {
+    var audit = Audit(4)
+    for index, entry in log {
+      audit.note_revision(entry)
+      for page in entry.pages() { audit.check_page(page_after(page, log[..=index])) }
+    }
+
+    // Publishers needn't report in the order that their revisions were applied.
+    for entry in reverse log[..published] { audit.check_report(:published(entry)) }
+    for front in 0..=3 {
+      for inside in 0..=3 {
+        is_torn = log[min(front, inside)..max(front, inside)].any(entry => entry.pages() == [1, 4])
+        is_stale = log[min(front, published)..published].any(entry => entry.covers(1))
+          or log[min(inside, published)..published].any(entry => entry.covers(4))
+
+        audit.note_order(order)
+        report = Report.accepted(order, [page_after(1, log[..front]), page_after(4, log[..inside])])
+        if not is_torn and not is_stale {
+          expect audit.check_report(report) succeeds
+        } else if not is_stale {
+          expect audit.check_report(report) fails :torn(_, _)
+        } else if not is_torn {
+          expect audit.check_report(report) fails :stale(_, _)
+        } else {
+          expect audit.check_report(report) fails :torn(_, _) | :stale(_, _)
+        }
+      }
+    }
   }
-
-  expect audit.check_report(report) fails :wrong_pages(_)
 }
 
-test "an order has to be answered, and only once" {
+// Rule 3, and rules 2 and 5 for a revision that's half applied.
+
+test "a half-applied revision can't be published, abandoned or left" {
+  var published = applied_to([1]), abandoned = applied_to([1])
+  expect published.check_settled() fails :incomplete(_)
+  expect published.check_report(:published(flood())) fails :incomplete(_)
+  expect abandoned.check_report(:abandoned(flood())) fails :abandoned_but_shown(_)
+}
+
+test "an abandoned revision can't be applied or reported later" {
   var audit = applied_to([])
-  answers: List<Report> = [:accepted(order, [blank(1), blank(4)]), :failed(order)]
-  expect audit.check_answered() fails :unanswered(_)
-  audit.check_report(answers[each(0..2)])
-  expect audit.check_answered() succeeds
-  expect audit.check_report(answers[each(0..2)]) fails :not_ordered(_)
+  audit.check_report(:abandoned(flood()))
+  expect audit.check_report(:abandoned(flood())) fails :reported_twice(_)
+  expect audit.check_page(fresh(1)) fails :abandoned_but_shown(_)
 }
+
+test "a refused correction can't be on a page, before its report or after" {
+  early = late(:revision(flood().id))
+  var before = applied_to([1]), afterward = applied_to([])
+  before.note_revision(early)
+  before.check_page(fresh(1).revised(early))
+  expect before.check_report(:refused(early)) fails :refused_but_shown(_)
+
+  afterward.note_revision(early)
+  afterward.check_report(:refused(early))
+  afterward.check_page(fresh(1))
+  expect afterward.check_page(fresh(1).revised(early)) fails :refused_but_shown(_)
+  expect afterward.check_report(:refused(early)) fails :reported_twice(_)
+}
+
+// Rule 4: a page says what its revisions wrote, and pages agree on their order.
 
 test "an edition with a version that its server never had is caught" {
   var audit = applied_to([]), same_text = applied_to([1, 4])
@@ -106,15 +160,6 @@ test "a page that names a revision, but has another text or story, is caught" {
   expect audit.check_page(version) fails :wrong_text(1)
 }
 
-test "two revisions with the same text are told apart" {
-  var audit = applied_to([1, 4])
-  again = Revision { ..flood(), id: next_flood().id }
-  audit.note_revision(again)
-  audit.check_page(fresh(1).revised(again))
-  expect audit.check_report(:published(flood())) succeeds
-  expect audit.check_report(:accepted(order, [fresh(1).revised(again), fresh(4)])) fails :torn(_, _)
-}
-
 test "a new opening with an old continuation is caught, though both pages have both revisions" {
   var audit = applied_to([1])
   audit.check_page(fresh(1).revised(next_flood()))
@@ -127,19 +172,76 @@ test "a new opening with an old continuation is caught, though both pages have b
   )
 }
 
-test "a half-applied revision can't be published, abandoned or left" {
-  var published = applied_to([1]), abandoned = applied_to([1])
-  expect published.check_settled() fails :incomplete(_)
-  expect published.check_report(:published(flood())) fails :incomplete(_)
-  expect abandoned.check_report(:abandoned(flood())) fails :abandoned_but_shown(_)
+// Any two of these share page 2, and most share another, so their order can go wrong.
+type Overlapping = Spread where it is :jump | :back | :everywhere
+type Third = Int where 0 <= it <= 2
+
+fn agree_on_order(a: [Revision], b: [Revision]) -> Bool {
+  a.filter(entry => b.has(entry)) == b.filter(entry => a.has(entry))
 }
 
-test "an abandoned revision can't be applied or reported later" {
-  var audit = applied_to([])
-  audit.check_report(:abandoned(flood()))
-  expect audit.check_report(:abandoned(flood())) fails :reported_twice(_)
-  expect audit.check_page(fresh(1)) fails :abandoned_but_shown(_)
+test "pages pass just while they agree on the order of what they share, and no takes are mixed" (
+  spreads: [Overlapping; 3],
+  steps: [(Third, Third); 30],
+) {
+  sent = List.filled_by(3, at => revision(at + 1, 1, spreads[at].name, spreads[at].pages))
+  var audit = Audit(3), taken = List.filled(3, List<Revision>())
+  for entry in sent { audit.note_revision(entry) }
+  for (which, index) in steps {
+    if not sent[which].covers(index + 1) or taken[index].has(sent[which]) { continue }
+    taken[index].push(sent[which])
+    version = page_after(index + 1, taken[index])
+    if not taken.all(other => agree_on_order(taken[index], other)) {
+      expect audit.check_page(version) fails :out_of_order(_, _)
+      return
+    }
+
+    expect audit.check_page(version) succeeds
+  }
+
+  // Whatever the audit's rules are, a reader must find one take of each story.
+  whole = Order { ..order, pages: [1, 2, 3] }
+  edition = whole.pages.map(page => page_after(page, taken[page - 1]))
+  audit.note_order(whole)
+  audit.check_report(:accepted(whole, edition)) catch _ { return }
+  for spread in Spread.all {
+    middle = edition[1].stories.get(spread.name)
+    expect spread.pages.all(page => edition[page - 1].stories.get(spread.name) == middle)
+  }
 }
+
+// Rule 6: each order is answered once, with the pages that it asked for.
+
+test "an edition with a missing page or the wrong text is caught" {
+  var short = applied_to([1, 4]), wrong = applied_to([1, 4])
+  expect short.check_report(:accepted(order, [fresh(1)])) fails :wrong_pages(_)
+  forged = blank(4).revised(next_flood())
+  expect wrong.check_report(:accepted(order, [fresh(1), forged])) fails :wrong_text(4)
+}
+
+test "a report that names other pages than were ordered is caught, though its edition agrees" {
+  var audit = applied_to([1, 4])
+  pages = each<List<Page>>([1], [4, 1], [1, 4, 4])
+  renamed = Order { ..order, pages }
+  report: Report = if each(true, false) {
+    :accepted(renamed, pages.map(fresh))
+  } else {
+    :failed(renamed)
+  }
+
+  expect audit.check_report(report) fails :wrong_pages(_)
+}
+
+test "an order has to be answered, and only once" {
+  var audit = applied_to([])
+  answers: List<Report> = [:accepted(order, [blank(1), blank(4)]), :failed(order)]
+  expect audit.check_answered() fails :unanswered(_)
+  audit.check_report(answers[each(0..2)])
+  expect audit.check_answered() succeeds
+  expect audit.check_report(answers[each(0..2)]) fails :not_ordered(_)
+}
+
+// Rules 8 and 9: a correction lands on what it names, and is only refused with cause.
 
 // What an editor may work from, in the order that the story stands at them.
 fn bases() -> List<Base> {
@@ -147,8 +249,6 @@ fn bases() -> List<Base> {
 }
 
 fn takes() -> List<Revision> { [flood(), next_flood()] }
-
-fn late(base: Base) -> Revision { based_on(base, revision(2, 1, "flood", [1, 4])) }
 
 test "a correction may only land on what it names, on any of its pages" {
   (page, applied, named) = (each(1, 4), each(0..=2), each(0..=2))
@@ -182,20 +282,6 @@ test "a refusal passes just if the story stood at something else while the corre
 test "a correction without `after` can't be refused if its story hasn't outgrown it" {
   var audit = applied_to([1, 4])
   expect audit.check_report(:refused(next_flood())) fails :wrongly_refused(_)
-}
-
-test "a refused correction can't be on a page, before its report or after" {
-  early = late(:revision(flood().id))
-  var before = applied_to([1]), afterward = applied_to([])
-  before.note_revision(early)
-  before.check_page(fresh(1).revised(early))
-  expect before.check_report(:refused(early)) fails :refused_but_shown(_)
-
-  afterward.note_revision(early)
-  afterward.check_report(:refused(early))
-  afterward.check_page(fresh(1))
-  expect afterward.check_page(fresh(1).revised(early)) fails :refused_but_shown(_)
-  expect afterward.check_report(:refused(early)) fails :reported_twice(_)
 }
 
 // This story begins on page 4, and then runs on to page 1.
@@ -248,80 +334,4 @@ test "a short correction can't be refused for a longer one that hasn't landed" {
   var audit = applied_to([])
   for sent in [run_on(:anything), flash()] { audit.note_revision(sent) }
   expect audit.check_report(:refused(flash())) fails :wrongly_refused(_)
-}
-
-test "an edition passes just when it's whole and has what was published, in every small paper" {
-  spreads: List<List<Page>> = [[1], [4], [1, 4]]
-  log = List.filled_by(3, index => {
-    pages = spreads[each(0..3)]
-    revision(index + 1, 1, "story on {pages}", pages)
-  })
-
-  for published in 0..=3 {
-    var audit = Audit(4)
-    for index, entry in log {
-      audit.note_revision(entry)
-      for page in entry.pages() { audit.check_page(page_after(page, log[..=index])) }
-    }
-
-    // Publishers needn't report in the order that their revisions were applied.
-    for entry in reverse log[..published] { audit.check_report(:published(entry)) }
-    for front in 0..=3 {
-      for inside in 0..=3 {
-        is_torn = log[min(front, inside)..max(front, inside)].any(entry => entry.pages() == [1, 4])
-        is_stale = log[min(front, published)..published].any(entry => entry.covers(1))
-          or log[min(inside, published)..published].any(entry => entry.covers(4))
-
-        audit.note_order(order)
-        report = Report.accepted(order, [page_after(1, log[..front]), page_after(4, log[..inside])])
-        if not is_torn and not is_stale {
-          expect audit.check_report(report) succeeds
-        } else if not is_stale {
-          expect audit.check_report(report) fails :torn(_, _)
-        } else if not is_torn {
-          expect audit.check_report(report) fails :stale(_, _)
-        } else {
-          expect audit.check_report(report) fails :torn(_, _) | :stale(_, _)
-        }
-      }
-    }
-  }
-}
-
-// Any two of these share page 2, and most share another, so their order can go wrong.
-type Overlapping = Spread where it is :jump | :back | :everywhere
-type Third = Int where 0 <= it <= 2
-
-fn agree_on_order(a: [Revision], b: [Revision]) -> Bool {
-  a.filter(entry => b.has(entry)) == b.filter(entry => a.has(entry))
-}
-
-test "pages pass just while they agree on the order of what they share, and no takes are mixed" (
-  spreads: [Overlapping; 3],
-  steps: [(Third, Third); 30],
-) {
-  sent = List.filled_by(3, at => revision(at + 1, 1, spreads[at].name, spreads[at].pages))
-  var audit = Audit(3), taken = List.filled(3, List<Revision>())
-  for entry in sent { audit.note_revision(entry) }
-  for (which, index) in steps {
-    if not sent[which].covers(index + 1) or taken[index].has(sent[which]) { continue }
-    taken[index].push(sent[which])
-    version = page_after(index + 1, taken[index])
-    if not taken.all(other => agree_on_order(taken[index], other)) {
-      expect audit.check_page(version) fails :out_of_order(_, _)
-      return
-    }
-
-    expect audit.check_page(version) succeeds
-  }
-
-  // Whatever the audit's rules are, a reader must find one take of each story.
-  whole = Order { ..order, pages: [1, 2, 3] }
-  edition = whole.pages.map(page => page_after(page, taken[page - 1]))
-  audit.note_order(whole)
-  audit.check_report(:accepted(whole, edition)) catch _ { return }
-  for spread in Spread.all {
-    middle = edition[1].stories.get(spread.name)
-    expect spread.pages.all(page => edition[page - 1].stories.get(spread.name) == middle)
-  }
 }

@@ -72,6 +72,8 @@ fn with_old_story() -> Scene {
   scene
 }
 
+// Rules 1, 2, 5, 6 and 7: publishing and fetching while nodes are down or busy.
+
 // Once six messages have arrived, the publisher has sent the one that commits.
 test "a publisher that dies at any point leaves the story all old or all new" {
   delivered = each(0..=12)
@@ -115,6 +117,24 @@ test "two publishers that share the front page both get through, and it shows bo
   expect scene.fetch([1, 2, 3, 4]) == "a+b|b||a+b"
 }
 
+test "a server that's down doesn't hold up revisions of other pages for long" {
+  var scene = Scene { down: [:server(4)] }
+  scene.submit(1, "flood", [1, 2, 4], "a")
+  scene.wait(61)
+  scene.submit(1, "budget", [1, 2], "b")
+  scene.wait(2)
+  expect scene.reports == ["abandoned r1.1", "published r1.2"]
+}
+
+// A server's restart does nothing, so this can't show that a server keeps its page through a crash.
+test "a published revision can be fetched after its publisher and the plant have restarted" {
+  var scene = with_old_story()
+  for node in scene.cluster.nodes() { scene.cluster.restart(node) }
+  expect scene.fetch([4, 1]) == "old|old"
+}
+
+// Rules 8, 9 and 10: which corrections land.
+
 test "of two corrections that work from one take, only the first lands" {
   var scene = with_old_story()
   old_take = Base.revision(RevisionId { publisher: 1, number: 1 })
@@ -141,21 +161,7 @@ test "a correction that swaps one of its story's pages for another leaves the ol
   expect scene.fetch([1, 2, 3, 4]) == "new|new|new|old"
 }
 
-test "a server that's down doesn't hold up revisions of other pages for long" {
-  var scene = Scene { down: [:server(4)] }
-  scene.submit(1, "flood", [1, 2, 4], "a")
-  scene.wait(61)
-  scene.submit(1, "budget", [1, 2], "b")
-  scene.wait(2)
-  expect scene.reports == ["abandoned r1.1", "published r1.2"]
-}
-
-// A server's restart does nothing, so this can't show that a server keeps its page through a crash.
-test "a published revision can be fetched after its publisher and the plant have restarted" {
-  var scene = with_old_story()
-  for node in scene.cluster.nodes() { scene.cluster.restart(node) }
-  expect scene.fetch([4, 1]) == "old|old"
-}
+// Rules 11 and 12: what follows a refusal.
 
 // A story has run on from this page to all four, and its home page has just refused r2.1. By then,
 // page 1 has had this many of its 80 ticks.
@@ -213,7 +219,15 @@ test "a refusal is only reported as abandoned if time runs out before word can g
   expect scene.reports == [if can_get_through { "refused r2.1" } else { "abandoned r2.1" }]
 }
 
+test "the run that's proved to free a refused revision's pages gets to its end" {
+  var scene = with_refusal(home: each(2..=4))
+  refused = scene.cluster.servers[0].reserved_for else panic("it's below the home page")
+  let_refusal_spread(edit scene.cluster, refused)
+  expect scene.cluster.servers.all(server => server.reserved_for is none)
+}
+
 // The rest of this file lets the test generator play the network, with no clock to keep it fair.
+// It checks rules 5, 6 and 7, and the audit watches for the others.
 
 // One story begins on page 2, and runs on to page 3 and then to page 1.
 table Growth | pages: List<Page> | home_part: Size {
@@ -350,13 +364,6 @@ test "the runs that are proved to settle a cluster and fetch its pages get to th
   for _ in 0..plants.patience { _ = game.cluster.tick(:plant(1)) }
   expect fetch_in_peace(edit game.cluster, 1, [3, 1, 3]) is some(:accepted(_, edition))
     and edition == [3, 1, 3].map(page => game.cluster.servers[page - 1].current)
-}
-
-test "the run that's proved to free a refused revision's pages gets to its end" {
-  var scene = with_refusal(home: each(2..=4))
-  refused = scene.cluster.servers[0].reserved_for else panic("it's below the home page")
-  let_refusal_spread(edit scene.cluster, refused)
-  expect scene.cluster.servers.all(server => server.reserved_for is none)
 }
 
 test "the run that's proved to publish a revision gets to its end, and a plant then has it" (

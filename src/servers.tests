@@ -11,6 +11,8 @@ fn reserved(page: Page, holder: Revision) -> Server {
   server
 }
 
+// Rules 3, 4 and 5: reserving, committing and timing out.
+
 test "a revision only shows once it's committed, and repeats change nothing" {
   var server = reserved(4, flood())
   expect server.receive(:prepare(flood())) == says(4, flood(), :prepared)
@@ -50,12 +52,6 @@ test "any other page keeps its reservation, and asks" {
   expect server.reserved_for is none and server.tick() == []
 }
 
-test "a deciding page below the home page asks that one, until its time is up" {
-  var server = reserved(1, with_home(4, flood()))
-  for _ in 1..40 { expect server.tick() == [:to_server(4, :ask(flood().id, 1))] }
-  expect server.tick() == says(1, flood(), :abandoned)
-}
-
 test "the deciding page tells an asker to commit, until the publisher has moved on" {
   var server = reserved(1, flood())
   _ = server.receive(:commit(flood().id))
@@ -87,6 +83,8 @@ test "old versions are cleaned up, and a plant that wants one gets the next that
   expect server.receive(:fetch(order, :after(20))) == []
 }
 
+// Rules 8 and 9: what the home page refuses.
+
 fn Server.publish(edit self, sent: Revision) {
   _ = @receive(:prepare(sent))
   expect @receive(:commit(sent.id)) == says(@page(), sent, :applied)
@@ -106,43 +104,6 @@ test "a correction is reserved just if its story stands at what it names" {
   expect (server.reserved_for == late) == is_in_turn
 }
 
-test "a refusal is for good, though the story comes to stand at what was named" {
-  early = based_on(:revision(flood().id), revision(2, 1, "flood", [1, 4]))
-  var server = Server(1)
-  expect server.receive(:prepare(early)) == says(1, early, :refused)
-  server.publish(flood())
-  expect server.receive(:prepare(early)) == says(1, early, :refused)
-  expect server.receive(:commit(early.id)) == says(1, early, :refused)
-  expect server.reserved_for is none and server.current.number == 1
-}
-
-test "a correction isn't judged while the page is taken, nor again once it's applied" {
-  next = based_on(:revision(flood().id), revision(2, 1, "flood", [1, 4]))
-  var server = reserved(1, flood())
-  expect server.receive(:prepare(next)) == []
-  _ = server.receive(:commit(flood().id))
-  server.publish(next)
-  expect server.receive(:prepare(next)) == says(1, next, :applied)
-}
-
-test "only the story's home page refuses, whether or not it's the deciding page" {
-  (home, other) = each((1, 4), (4, 1))
-  early = with_home(home, based_on(:revision(flood().id), next_flood()))
-  expect reserved(other, early).reserved_for is not none
-  var server = Server(home)
-  told: List<Message> = if home == 4 { [:to_server(1, :refuse(early.id))] } else { [] }
-  expect server.receive(:prepare(early)) == says(home, early, :refused) + told
-}
-
-test "a page that's told of a refusal tells whoever asks, and doesn't time it out" {
-  late = with_home(6, long_flood())
-  var server = reserved(1, late)
-  expect server.receive(:refuse(late.id)) == [] and server.reserved_for is none
-  for _ in 0..100 { expect server.tick() == [] }
-  expect server.receive(:prepare(late)) == says(1, late, :refused)
-  expect server.receive(:ask(late.id, 4)) == [:to_server(4, :refuse(late.id))]
-}
-
 test "a correction is refused once its story has outgrown it, whatever it names" {
   longer = revision(2, 1, "flood", [1, 4, 6])
   short = based_on(each<Base>(:anything, :revision(longer.id)), flood())
@@ -156,4 +117,49 @@ test "a longer correction that was abandoned, or is of another story, outgrows n
   for _ in 0..60 { _ = server.tick() }
   server.publish(revision(2, 2, "budget", [1, 4, 6]))
   server.publish(flood())
+}
+
+test "a correction isn't judged while the page is taken, nor again once it's applied" {
+  next = based_on(:revision(flood().id), revision(2, 1, "flood", [1, 4]))
+  var server = reserved(1, flood())
+  expect server.receive(:prepare(next)) == []
+  _ = server.receive(:commit(flood().id))
+  server.publish(next)
+  expect server.receive(:prepare(next)) == says(1, next, :applied)
+}
+
+test "a refusal is for good, though the story comes to stand at what was named" {
+  early = based_on(:revision(flood().id), revision(2, 1, "flood", [1, 4]))
+  var server = Server(1)
+  expect server.receive(:prepare(early)) == says(1, early, :refused)
+  server.publish(flood())
+  expect server.receive(:prepare(early)) == says(1, early, :refused)
+  expect server.receive(:commit(early.id)) == says(1, early, :refused)
+  expect server.reserved_for is none and server.current.number == 1
+}
+
+// Rules 11 and 12: how word of a refusal gets to the other pages.
+
+test "only the story's home page refuses, whether or not it's the deciding page" {
+  (home, other) = each((1, 4), (4, 1))
+  early = with_home(home, based_on(:revision(flood().id), next_flood()))
+  expect reserved(other, early).reserved_for is not none
+  var server = Server(home)
+  told: List<Message> = if home == 4 { [:to_server(1, :refuse(early.id))] } else { [] }
+  expect server.receive(:prepare(early)) == says(home, early, :refused) + told
+}
+
+test "a deciding page below the home page asks that one, until its time is up" {
+  var server = reserved(1, with_home(4, flood()))
+  for _ in 1..40 { expect server.tick() == [:to_server(4, :ask(flood().id, 1))] }
+  expect server.tick() == says(1, flood(), :abandoned)
+}
+
+test "a page that's told of a refusal tells whoever asks, and doesn't time it out" {
+  late = with_home(6, long_flood())
+  var server = reserved(1, late)
+  expect server.receive(:refuse(late.id)) == [] and server.reserved_for is none
+  for _ in 0..100 { expect server.tick() == [] }
+  expect server.receive(:prepare(late)) == says(1, late, :refused)
+  expect server.receive(:ask(late.id, 4)) == [:to_server(4, :refuse(late.id))]
 }
