@@ -50,7 +50,7 @@ fn StoryKey.new(name: Str) -> StoryKey { StoryKey { normal_form: unicode.nfc(nam
 data Story { name: Text, pages: List<Page>, home: Page }
 
 // A correction has texts for this many of its story's pages, from the first in reading order.
-data Extent { story: StoryKey, page_count: Size }
+data Extent { key: StoryKey, page_count: Size }
 
 // What the lines so far have said.
 type Reader {
@@ -66,30 +66,35 @@ type Reader {
 pub fn parse(script: Str, sizes: Sizes) -> List<Step> {
   var reader = Reader { sizes }
   text = script.trim_prefix("\u{feff}").replace("\r\n", "\n").replace("\r", "\n")
-  for index, line in text.lines() {
-    reader.read_line(unicode.trim(line)) catch problem {
-      fail Mistake { line_number: index + 1, problem }
-    }
+  for index, padded in text.lines() {
+    line = unicode.trim(padded)
+    if line.is_empty() or line.starts_with("#") { continue }
+    reader.read_line(line) catch problem { fail Mistake { line_number: index + 1, problem } }
   }
 
   reader.steps
 }
 
+// A line either says which pages a story has, or is a step. Only a correction has a colon, which
+// comes before its texts.
 fn Reader.read_line(edit self, line: Str) {
-  if line.is_empty() or line.starts_with("#") { return }
-
   (head, tail) = line.cut(':')
   words = head.words().list()
-  if tail is some(texts) {
-    ["correct", publisher, story, ..] = words else fail Problem.unknown_form
-    step = Step.correct(@correct(publisher, StoryKey(story), words[3..], texts))
-    @steps.push(step)
-    return
+  match words {
+    ["story", name, ..] if tail is none => @declare(name, words[2..])
+    ["extend", name, ..] if tail is none => @extend(name, words[2..])
+    else => {
+      step = @step(words, tail)
+      @steps.push(step)
+    }
   }
+}
 
-  step: Step = match words {
-    ["story", name, ..] => return @declare(name, words[2..])
-    ["extend", name, ..] => return @extend(name, words[2..])
+fn Reader.step(edit self, words: [Str], tail: Str?) -> Step {
+  match words {
+    ["correct", publisher, name, ..] if tail is some(texts) =>
+      :correct(@correct(publisher, name, words[3..], texts))
+    _ if tail is not none => fail Problem.unknown_form
     ["order", plant, ..] => :order(@order(plant, words[2..]))
     ["crash", kind, number] => :crash(@node(kind, number))
     ["restart", kind, number] => :restart(@node(kind, number))
@@ -102,8 +107,6 @@ fn Reader.read_line(edit self, line: Str) {
     ["wait", ..] => :wait(length_of_time(words[1..].join(" ")))
     else => fail Problem.unknown_form
   }
-
-  @steps.push(step)
 }
 
 fn Reader.declare(edit self, name: Str, words: [Str]) {
@@ -139,22 +142,23 @@ fn Reader.extend(edit self, name: Str, words: [Str]) {
   story.pages.push(page)
 }
 
-fn Reader.correct(edit self, sender: Str, story: StoryKey, clause: [Str], texts: Str) -> Revision {
+fn Reader.correct(edit self, sender: Str, name: Str, clause: [Str], texts: Str) -> Revision {
   publisher = number_up_to(@sizes.publishers, sender) else fail Problem.no_such_node
-  some(Story { name, pages, home }) = @stories.get(story) else fail Problem.undeclared_story
-  home_part = pages.count(page => page < home)
+  key = StoryKey(name)
+  story = @stories.get(key) else fail Problem.undeclared_story
+  home_part = story.pages.count(page => page < story.home)
 
   // allow(slow-guard): checking the parts' order costs less than reserving their pages.
   correction = Correction {
-    story: name,
-    parts: parts(pages, texts),
-    after: @base(story, clause),
+    story: story.name,
+    parts: parts(story.pages, texts),
+    after: @base(key, clause),
     home_part,
   }
 
   @last_revisions.increment(publisher)
   id = RevisionId { publisher, number: @last_revisions[publisher] }
-  @corrected[id] = Extent { story, page_count: pages.size }
+  @corrected[id] = Extent { key, page_count: story.pages.size }
   Revision { id, correction }
 }
 
@@ -171,13 +175,13 @@ fn parts(pages: [Page], joined: Str) -> List<Part> {
     .sorted_by(part => part.page)
 }
 
-fn Reader.base(self, story: StoryKey, clause: [Str]) -> Base {
+fn Reader.base(self, key: StoryKey, clause: [Str]) -> Base {
   match clause {
     [] => :anything
     ["after", "nothing"] => :nothing
     ["after", word] => {
       id = revision_id(word) else fail Problem.not_of_this_story
-      if @corrected.get(id)?.story != story { fail Problem.not_of_this_story }
+      if @corrected.get(id)?.key != key { fail Problem.not_of_this_story }
       :revision(id)
     }
     else => fail Problem.unknown_form
@@ -195,9 +199,7 @@ fn Reader.wait_for(self, revision: Str, word: Str) -> Step {
   page = @page(word)
   id = revision_id(revision) else fail Problem.not_of_this_page
   extent = @corrected.get(id) else fail Problem.not_of_this_page
-  if not @stories[extent.story].pages[..extent.page_count].has(page) {
-    fail Problem.not_of_this_page
-  }
+  if not @stories[extent.key].pages[..extent.page_count].has(page) { fail Problem.not_of_this_page }
 
   :wait_for(id, page)
 }
