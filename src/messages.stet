@@ -15,8 +15,9 @@ pub type Request =
   | ask(RevisionId, Page)  // This page is still reserved, and wants to know what was decided.
   | fetch(OrderId, Wanted)
 
-// Tells the pages below the home page, which were reserved before it refused. These messages only
-// save time, since those pages keep asking until they hear.
+// Tells the pages below the home page, which were reserved before it refused. Those pages keep
+// asking until they hear, so it's safe to lose these messages. But near the timeout they decide
+// what's reported: a deciding page that hasn't heard by then tells the publisher "abandoned".
 pub fn word_of_refusal(refused: Revision) -> List<Message> {
   held = refused.correction.parts[..refused.correction.home_part]
   held.map(part => Message.to_server(part.page, :refuse(refused.id)))

@@ -79,6 +79,8 @@ pub fn Publisher.receive(edit self, answer: Answer) -> Output {
       Output { report: :abandoned(revision) }
     }
     :refused => {
+      // The home page has told the lower pages too, but its word may have been lost, or it may be
+      // cut off from them. They'd then stay reserved until they could ask it, or timed out.
       @pending = none
       Output { messages: messages.word_of_refusal(revision), report: :refused(revision) }
     }

@@ -63,10 +63,14 @@ pub fn Server.receive(edit self, request: Request) -> List<Message> {
   }
 
   match request {
-    :prepare(revision) => {
-      @reserve(revision)
-      answer = @answer(revision.id)
-      if @has_refused(revision) { answer + messages.word_of_refusal(revision) } else { answer }
+    :prepare(revision) => if @refuses(revision) {
+      // This is saved, or a repeat of the request could be taken once the story had caught up.
+      @close(revision.id, :refused)
+      @answer(revision.id) + messages.word_of_refusal(revision)
+    } else {
+      // If the page is taken, the publisher gets no answer, and asks again later.
+      if @is_free_for(revision.id) { @reserve(revision) }
+      @answer(revision.id)
     }
     :commit(id) => {
       if @is_reserved_for(id) { @apply() }
@@ -117,13 +121,21 @@ fn Server.has_closed(self, id: RevisionId) -> Bool {
   @closed.get(id.publisher) is some(last) and id.number <= last.number
 }
 
-fn Server.has_refused(self, revision: Revision) -> Bool {
-  revision.home_page() == @page() and @status(revision.id) == :refused
+fn Server.is_free_for(self, id: RevisionId) -> Bool {
+  @reserved_for is none and not @has_closed(id)
 }
 
-// If the page is taken, the publisher gets no answer, and asks again later.
+// Only a story's home page refuses. It judges a revision once, when it's free, and a repeat of the
+// request gets the same refusal.
+fn Server.refuses(self, revision: Revision) -> Bool {
+  if revision.home_page() != @page() { return false }
+  if @is_free_for(revision.id) { return not @current.admits(revision.correction) }
+  @status(revision.id) == :refused
+}
+
 fn Server.reserve(edit self, revision: Revision) {
-  proved require revision.covers(@page())
+  proved require revision.covers(@page()) and @is_open_to(revision.id)
+  proved require not @must_refuse(revision)
   claim @page() == old @page()
   claim every history: History {
     if history.is_sound()
@@ -131,13 +143,6 @@ fn Server.reserve(edit self, revision: Revision) {
         and history.backs_request(@page(), :prepare(revision)) {
       is_safe_step(history, old self, :prepare(revision), self, [])
     }
-  }
-
-  if @reserved_for is not none or @has_closed(revision.id) { return }
-  if revision.home_page() == @page() and not @current.admits(revision.correction) {
-    // This is saved, or a repeat of the request could be taken once the story had caught up.
-    @closed[revision.id.publisher] = Closed { number: revision.id.number, status: :refused }
-    return
   }
 
   @reserved_for = revision
@@ -160,14 +165,18 @@ fn Server.apply(edit self) {
   if @earlier.size == earlier_versions_kept { @earlier.remove(0) }
   @earlier.push(@current)
   @current = @current.revised(revision)
-  @closed[revision.id.publisher] = Closed { number: revision.id.number, status: :applied }
+  @close(revision.id, :applied)
 }
 
 fn Server.release(edit self, status: Status) {
   proved require @reserved_for is not none
 
   revision = @reserved_for.take() else never
-  @closed[revision.id.publisher] = Closed { number: revision.id.number, status }
+  @close(revision.id, status)
+}
+
+fn Server.close(edit self, id: RevisionId, status: Status) {
+  @closed[id.publisher] = Closed { number: id.number, status }
 }
 
 fn Server.status(self, id: RevisionId) -> Status? {
