@@ -70,17 +70,17 @@ first, and a mistake prints only an error with its line's number.
 ## How it works
 
 - **Publishing.** Each page has its own server. A publisher reserves a revision's pages in page
-  order, so overlapping revisions take turns and can't deadlock. It then commits on the first page,
+  order, so overlapping revisions take turns and can't deadlock. It then commits on the deciding page,
   and then on the rest. It reports the revision as published once all of them have applied it.
-  The first page is the lowest-numbered, whatever the story's reading order.
-- **Crashes.** The first page's server decides the revision, and abandons it if the commit doesn't
+  The deciding page is the lowest-numbered, whatever the story's reading order.
+- **Crashes.** The deciding page's server decides the revision, and abandons it if the commit doesn't
   come in time. The other servers ask that one, so a publisher needn't ever come back.
 - **Refusing.** A page knows which revision wrote each of its stories, and on how many pages. A
   story's home page is the lowest on its `story` line, so all of its corrections cover it. That
   server refuses a correction, in place of reserving it, if the story doesn't stand at what it
   names, or has outgrown it by standing at a take with more pages. Otherwise the reservation
   keeps the story still until the correction is decided. The home page tells any lower pages of a
-  refusal, and the first page also asks it at each tick, so freeing them needs no publisher. They
+  refusal, and the deciding page also asks it at each tick, so freeing them needs no publisher. They
   remember the refusal, for a publisher that missed it.
 - **Fetching.** Each version of a page counts the revisions that it has shared with each other page.
   A plant accepts a set when those counts agree for every pair. Until then it asks for the next
@@ -113,7 +113,7 @@ The rules marked † also need a story to only ever gain pages. That it does is 
 - A revision that's reported as published is applied on all of its pages, stays so, and is in every
   edition that's ordered afterward. Later revisions may of course replace its text.
 - A revision that's reported as abandoned or refused is never applied on any page.
-- A revision is only reported as abandoned if its first page held it until its time ran out.
+- A revision is only reported as abandoned if its deciding page held it until its time ran out.
 - Once a revision is on one page, each of its other pages has it or is reserved for it.
 - Each page, on a server or in an edition, says just what its revisions wrote. Those were all
   submitted, each is applied once, and all pages take them in the same order.
@@ -129,7 +129,7 @@ The rules marked † also need a story to only ever gain pages. That it does is 
   until it reports it, and never reports it twice.
 - A plant answers each order within 50 of its ticks, and only reports failure when its time is up.
   That it gets the full 50 is only tested.
-- The server of a revision's first page holds it for at most 20 of its ticks for each page that it
+- The server of a revision's deciding page holds it for at most 20 of its ticks for each page that it
   covers. The other pages wait for that server's decision, however long it's down.
 - No message or crash gives a plant or that server more ticks.
 - A server never keeps more than eight old versions.

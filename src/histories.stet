@@ -13,9 +13,9 @@ pub spec data History {
   // These two keep an entry after the page has moved on.
   reserved: SpecSet<(RevisionId, Page)>,
   applied: SpecSet<(RevisionId, Page)>,
-  // Whether each decided revision was committed.
+  // Whether each decided revision was committed. If not, it's aborted.
   decisions: SpecMap<RevisionId, Bool>,
-  // Those that weren't committed because they were refused. They count as abandoned too.
+  // Those that were aborted because their home page refused them.
   refused: SpecSet<RevisionId>,
   // Those that their deciding page held until their time ran out. They may have been refused too.
   timed_out: SpecSet<RevisionId>,
@@ -70,7 +70,7 @@ pub spec fn History.allows(self, change: Change) -> Bool {
     :time_out(revision) => @is_submitted(revision) and not @is_committed(revision.id)
     :refuse(revision) => @is_open_to_refusal(revision)
       and not @reserved.has((revision.id, revision.home_page()))
-      and (revision.home_page() == revision.deciding_page() or @has_reached_decider(revision))
+      and (revision.home_page() == revision.deciding_page() or @has_reached_deciding_page(revision))
       and not versions.may_land(@log, revision)
     :order(order, _) => not @floors.has(order.id)
   }
@@ -124,7 +124,7 @@ pub spec fn History.is_sound(self) -> Bool {
     and @takes_turns()
     and versions.each_may_land(@log)
     and every id: RevisionId {
-      if @refused.has(id) { @is_abandoned(id) }
+      if @refused.has(id) { @is_aborted(id) }
     }
     and @reservations_are_exclusive()
     and @home_pages_keep_still()
@@ -182,17 +182,19 @@ pub spec fn History.is_undecided(self, revision: Revision) -> Bool {
 }
 
 pub spec fn History.is_committed(self, id: RevisionId) -> Bool { @decisions.get(id) == true }
-pub spec fn History.is_abandoned(self, id: RevisionId) -> Bool { @decisions.get(id) == false }
+
+// It timed out or was refused, and so will never be committed.
+pub spec fn History.is_aborted(self, id: RevisionId) -> Bool { @decisions.get(id) == false }
 
 pub spec fn History.is_refused(self, id: RevisionId) -> Bool {
-  @is_abandoned(id) and @refused.has(id)
+  @is_aborted(id) and @refused.has(id)
 }
 
 // A home page that isn't the deciding page can't know if that one has just timed out.
 pub spec fn History.is_open_to_refusal(self, revision: Revision) -> Bool {
   @is_undecided(revision)
     or (@is_submitted(revision)
-      and @is_abandoned(revision.id)
+      and @is_aborted(revision.id)
       and revision.home_page() != revision.deciding_page())
 }
 
@@ -201,7 +203,7 @@ pub spec fn History.has_reserved(self, revision: Revision) -> Bool {
 }
 
 // Its deciding page has reserved it, and so will decide it sooner or later.
-pub spec fn History.has_reached_decider(self, revision: Revision) -> Bool {
+pub spec fn History.has_reached_deciding_page(self, revision: Revision) -> Bool {
   @reserved.has((revision.id, revision.deciding_page()))
 }
 
@@ -211,7 +213,7 @@ pub spec fn History.is_published(self, id: RevisionId) -> Bool {
     and every part in revision.correction.parts { @applied.has((id, part.page)) }
 }
 
-pub spec fn History.is_over(self, id: RevisionId) -> Bool { @is_abandoned(id) or @is_published(id) }
+pub spec fn History.is_over(self, id: RevisionId) -> Bool { @is_aborted(id) or @is_published(id) }
 
 // It timed out, or else its publisher has moved on, and won't report whatever it hears of this one.
 pub spec fn History.has_lapsed(self, id: RevisionId) -> Bool {
@@ -243,7 +245,7 @@ pub spec fn History.backs_request(self, page: Page, request: Request) -> Bool {
   match request {
     :prepare(revision) => @is_submitted(revision)
       and revision.covers(page)
-      and (page == revision.deciding_page() or @has_reached_decider(revision))
+      and (page == revision.deciding_page() or @has_reached_deciding_page(revision))
     :commit(id) => @is_committed(id)
       or (@submitted.get(id) is some(revision)
         and page == revision.deciding_page()
@@ -263,7 +265,7 @@ pub spec fn History.backs_answer(self, answer: Answer) -> Bool {
   match answer.status {
     :prepared => @reserved.has((answer.id, answer.page))
     :applied => @is_committed(answer.id) and @applied.has((answer.id, answer.page))
-    :abandoned => @is_abandoned(answer.id) and @has_lapsed(answer.id)
+    :abandoned => @is_aborted(answer.id) and @has_lapsed(answer.id)
     :refused => @is_refused(answer.id)
   }
 }
@@ -276,7 +278,7 @@ pub spec fn History.backs_report(self, report: Report) -> Bool {
   match report {
     :published(revision) => @is_submitted(revision) and @is_published(revision.id)
     :abandoned(revision) =>
-      @is_submitted(revision) and @is_abandoned(revision.id) and @timed_out.has(revision.id)
+      @is_submitted(revision) and @is_aborted(revision.id) and @timed_out.has(revision.id)
     :refused(revision) => @is_submitted(revision) and @is_refused(revision.id)
     :accepted(order, edition) => @is_placed(order)
       and edition.size == order.pages.size

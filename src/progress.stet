@@ -30,7 +30,7 @@ fn settle_page(edit cluster: Cluster, page: Page) {
   if revision.deciding_page() == page {
     time_out(edit cluster, page)
   } else {
-    ask_decider(edit cluster, page)
+    ask_deciding_page(edit cluster, page)
   }
 }
 
@@ -49,7 +49,7 @@ fn time_out(edit cluster: Cluster, page: Page) {
   }
 }
 
-fn ask_decider(edit cluster: Cluster, page: Page) {
+fn ask_deciding_page(edit cluster: Cluster, page: Page) {
   proved require 1 <= page <= cluster.servers.size
   proved require cluster.servers[page - 1].reserved_for is some(revision)
     and revision.deciding_page() < page

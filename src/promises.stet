@@ -9,7 +9,7 @@ pub spec fn Cluster.bears_out(self, report: Report) -> Bool {
       if revision.covers(server.page()) { server.current.shows(log, revision) }
     }
     :abandoned(revision) => @history.is_submitted(revision)
-      and @history.is_abandoned(revision.id)
+      and @history.is_aborted(revision.id)
       and @history.timed_out.has(revision.id)
     :refused(revision) => @history.is_submitted(revision) and @history.is_refused(revision.id)
     :accepted(order, edition) => @history.is_placed(order)
@@ -65,7 +65,7 @@ pub spec fn Cluster.comes_after(self, earlier: Cluster) -> Bool {
       server.current.number >= earlier.servers[index].current.number
     }
     and every id: RevisionId {
-      if earlier.history.is_abandoned(id) { @history.is_abandoned(id) }
+      if earlier.history.is_aborted(id) { @history.is_aborted(id) }
     }
     and every id: RevisionId {
       if earlier.history.refused.has(id) { @history.refused.has(id) }
@@ -143,7 +143,7 @@ pub proof fn can_always_be_finished(cluster: Cluster, version: Version, revision
   }
 }
 
-// Rule 5. Each revision that got as far as a page was abandoned, or is on all of its pages.
+// Rule 5. Each revision that got as far as a page was aborted, or is on all of its pages.
 pub spec fn Cluster.has_nothing_half_done(self) -> Bool {
   every server in @servers {
     every id: RevisionId {

@@ -56,7 +56,8 @@ pub fn Revision.text_on(self, page: Page) -> Wording? {
   @correction.parts.first_where(part => part.page == page)?.text
 }
 
-// The server of a revision's first page has the last word on whether it's published.
+// The server of a revision's lowest-numbered page has the last word on whether it's published. That
+// needn't be the page that the story opens on.
 pub fn Revision.deciding_page(self) -> Page { @correction.parts[0].page }
 
 // The lowest page that the story was declared with. It may gain lower ones, but every one of its

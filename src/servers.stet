@@ -1,9 +1,9 @@
 // The rules of a page server, which keeps one page.
 //
-// A revision first reserves each of its pages, and is then applied to each. The server of its first
-// page decides it: the revision is committed at the moment that server applies it, and abandoned if
-// that server gets tired of waiting first. The other servers ask that one, so nothing depends on a
-// publisher coming back.
+// A revision first reserves each of its pages, and is then applied to each. The lowest-numbered is
+// its deciding page: the revision is committed at the moment that page's server applies it, and
+// abandoned if that server gets tired of waiting first. The other servers ask that one, so nothing
+// depends on a publisher coming back.
 //
 // A story's home page refuses a revision, in place of reserving it, if the story doesn't stand at
 // what it names, or has outgrown it. Every correction of the story needs that page, so the story
@@ -347,7 +347,7 @@ pub spec fn Server.reservation_fits(self, history: History) -> Bool {
     and not @must_refuse(revision)
     and not @has_closed(revision.id)
     and history.reserved.has((revision.id, @page()))
-    and history.has_reached_decider(revision)
+    and history.has_reached_deciding_page(revision)
     and if revision.deciding_page() == @page() {
       history.is_undecided(revision) or history.is_refused(revision.id)
     }
