@@ -26,26 +26,25 @@ pub spec fn Cluster.bears_out(self, report: Report) -> Bool {
   }
 }
 
-// Rule 1. The two pages show all of a revision's changes to them, or none. And in the words that a
-// reader would see, a new opening never meets an old continuation.
+// Rule 1. The two pages show all of a revision's changes to them, or none.
 pub spec fn are_whole(a: Version, b: Version, log: [Revision]) -> Bool {
   every revision: Revision {
     if revision.covers(a.page) and revision.covers(b.page) {
       a.shows(log, revision) == b.shows(log, revision)
     }
   }
-    and every story: Text {
-      if is_revised_together(story, a.page, b.page, log) { have_one_source(story, a, b, log) }
-    }
+    // The same rule in a reader's words: a new opening never meets an old continuation. It assumes
+    // that the story only gains pages, which is only tested.
     and every story: Text {
       if versions.is_only_extended(log, story) { a.continues_on(b, story, log) }
     }
-}
-
-pub spec fn is_revised_together(story: Text, a: Page, b: Page, log: [Revision]) -> Bool {
-  every revision in log {
-    if revision.correction.story == story { revision.covers(a) == revision.covers(b) }
-  }
+    // This adds that two pages which are always revised together have one take, without that
+    // assumption. So it holds whatever becomes of the story's other pages.
+    and every story: Text {
+      if versions.is_revised_together(log, story, a.page, b.page) {
+        have_one_source(story, a, b, log)
+      }
+    }
 }
 
 // Neither page has the story yet, or both have the text that one revision gave them.
@@ -115,9 +114,10 @@ pub proof fn later_editions_have_it(
   }
 }
 
-// Rule 3. A revision that was reported as abandoned is never in any version of a page.
-pub proof fn stays_abandoned(reported: Cluster, later: Cluster, revision: Revision) {
-  require reported.bears_out(:abandoned(revision)), later.comes_after(reported)
+// Rule 3. A revision that was reported as abandoned or refused is never in any version of a page.
+pub proof fn stays_off_every_page(reported: Cluster, later: Cluster, revision: Revision) {
+  require reported.bears_out(:abandoned(revision)) or reported.bears_out(:refused(revision))
+  require later.comes_after(reported)
   claim every version: Version { not version.shows(later.history.log, revision) }
 }
 
@@ -221,21 +221,8 @@ pub proof fn no_order_waits_forever(cluster: Cluster) {
   }
 }
 
-// Rule 8. On any of its pages, the version that a revision replaces shows what the revision names.
-pub proof fn lands_on_what_it_names(cluster: Cluster, replaced: Version, revision: Revision) {
-  spec log = cluster.history.log
-
-  require replaced.follows(log)
-  require versions.covering(log, replaced.page).get(replaced.number) == revision
-  require is_revised_together(revision.correction.story, replaced.page, revision.home_page(), log)
-
-  claim replaced.has_base_of(revision.correction)
-
-  versions.replaces_its_base(log, replaced, revision)
-}
-
-// Rule 8, for a story that may run on. A revision names the story's latest take on any page, and
-// rewrites every page that the story has reached.
+// Rule 8. A revision names the story's latest take on any page, and rewrites every page that the
+// story has reached. It assumes that the story only gains pages, which is only tested.
 pub proof fn replaces_the_whole_story(cluster: Cluster, index: Int) {
   spec log = cluster.history.log
 
@@ -252,6 +239,26 @@ pub proof fn replaces_the_whole_story(cluster: Cluster, index: Int) {
 
   versions.latest_of_covering(log[..index], log[index].home_page(), correction.story)
   versions.only_grows(log, correction.story)
+}
+
+// What this adds to rule 8: it's about what a page showed, and not just the log, and it doesn't
+// assume that the story only gains pages. But it only covers the home page, and those that are
+// always revised with it. There, the version that a revision replaces shows what it names.
+pub proof fn lands_on_what_it_names(cluster: Cluster, replaced: Version, revision: Revision) {
+  spec log = cluster.history.log
+
+  require replaced.follows(log)
+  require versions.covering(log, replaced.page).get(replaced.number) == revision
+  require versions.is_revised_together(
+    log,
+    revision.correction.story,
+    replaced.page,
+    revision.home_page(),
+  )
+
+  claim replaced.has_base_of(revision.correction)
+
+  versions.replaces_its_base(log, replaced, revision)
 }
 
 // The harm that rule 8 is there to stop. Of two editors who worked from one take, the second never
@@ -271,12 +278,6 @@ pub proof fn no_take_is_built_on_twice(cluster: Cluster, first: Int, second: Int
     versions.covering(log[..first], log[first].home_page()),
     log[first].correction.story,
   )
-}
-
-// Rule 3. A revision that was reported as refused is never in any version of a page.
-pub proof fn stays_refused(reported: Cluster, later: Cluster, revision: Revision) {
-  require reported.bears_out(:refused(revision)), later.comes_after(reported)
-  claim every version: Version { not version.shows(later.history.log, revision) }
 }
 
 // Rule 9. A step only refuses a revision that's out and not committed, and whose story stands at

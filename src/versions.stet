@@ -139,6 +139,13 @@ pub spec fn is_only_extended(log: [Revision], story: Text) -> Bool {
   }
 }
 
+// Each of the story's revisions covers both pages, or neither.
+pub spec fn is_revised_together(log: [Revision], story: Text, a: Page, b: Page) -> Bool {
+  every revision in log {
+    if revision.correction.story == story { revision.covers(a) == revision.covers(b) }
+  }
+}
+
 pub spec fn has_pages_of(revision: Revision, other: Revision) -> Bool {
   every part in other.correction.parts { revision.covers(part.page) }
 }

@@ -77,7 +77,9 @@ proof fn matching_is_whole(a: Version, b: Version, log: [Revision]) {
   }
 
   prove every story: Text {
-    if is_revised_together(story, a.page, b.page, log) { have_one_source(story, a, b, log) }
+    if versions.is_revised_together(log, story, a.page, b.page) {
+      have_one_source(story, a, b, log)
+    }
   } by {
     versions.same_source(a, b, log, story)
     versions.latest_is_in(versions.covering(log, a.page)[..a.number], story)

@@ -42,10 +42,7 @@ pub proof fn latest_of_covering(log: [Revision], page: Page, story: Text) {
 // If a story is always revised on both pages together, they have it from the same revision.
 pub proof fn same_source(a: Version, b: Version, log: [Revision], story: Text) {
   require a.follows(log), b.follows(log), a.matches(b)
-  require every revision in log {
-    if revision.correction.story == story { revision.covers(a.page) == revision.covers(b.page) }
-  }
-
+  require is_revised_together(log, story, a.page, b.page)
   claim latest(covering(log, a.page)[..a.number], story)
     == latest(covering(log, b.page)[..b.number], story)
 
@@ -86,10 +83,7 @@ pub proof fn none_lags(versions: Map<Page, Version>, log: [Revision], page: Page
 }
 
 proof fn latest_on_either(log: [Revision], a: Page, b: Page, story: Text) {
-  require every revision in log {
-    if revision.correction.story == story { revision.covers(a) == revision.covers(b) }
-  }
-
+  require is_revised_together(log, story, a, b)
   claim latest(covering(log, a), story) == latest(covering(log, b), story)
 
   if log.last() is some(last) {
@@ -102,12 +96,7 @@ proof fn latest_on_either(log: [Revision], a: Page, b: Page, story: Text) {
 pub proof fn replaces_its_base(log: [Revision], replaced: Version, revision: Revision) {
   require each_may_land(log), replaced.follows(log)
   require covering(log, replaced.page).get(replaced.number) == revision
-  require every other in log {
-    if other.correction.story == revision.correction.story {
-      other.covers(replaced.page) == other.covers(revision.home_page())
-    }
-  }
-
+  require is_revised_together(log, revision.correction.story, replaced.page, revision.home_page())
   claim replaced.has_base_of(revision.correction)
 
   if log.last() is some(last) {
