@@ -146,7 +146,8 @@ pub fn Outcomes.add(edit self, event: Event) {
 pub fn Outcomes.lines(self, script: [Step]) -> List<Text> {
   var lines = List<Text>()
   for step in script {
-    match step {
+    :work(work) = step else continue
+    match work {
       :correct(revision) => lines.push("{revision.id} {@revisions.get(revision.id) else "unsent"}")
       :order(order) => if @editions[order.id] is some(edition) {
         lines.push("{order.id} accepted")
@@ -154,7 +155,6 @@ pub fn Outcomes.lines(self, script: [Step]) -> List<Text> {
       } else {
         lines.push("{order.id} failed")
       }
-      else => {}
     }
   }
 

@@ -3,16 +3,13 @@ part of simulations
 
 const longest_wait_for_a_page = 60s
 
-type Work = correct(Revision) | order(Order)
-
 fn Night.play_script(edit self, script: [Step], observe: fn(Duration, Event)) {
   claim if succeeds { audit_found_nothing() }
 
   @stage = :script
   for step in script {
     match step {
-      :correct(revision) => @assign(:publisher(revision.id.publisher), :correct(revision))
-      :order(order) => @assign(:plant(order.id.plant), :order(order))
+      :work(work) => @assign(work)
       :crash(node) => @crash(node)
       :restart(node) => {
         @restart(node)
@@ -43,8 +40,13 @@ fn Night.wait_for(edit self, id: RevisionId, page: Page, observe: fn(Duration, E
   }
 }
 
-fn Night.assign(edit self, node: Node, take work: Work) {
+fn Night.assign(edit self, take work: Work) {
   claim if succeeds { audit_found_nothing() }
+
+  node: Node = match work {
+    :correct(revision) => :publisher(revision.id.publisher)
+    :order(order) => :plant(order.id.plant)
+  }
 
   @waiting.get_or_insert(node, Deque()).push_back(work)
   @start_waiting_work(node)
@@ -89,8 +91,8 @@ fn Night.undo_scripted_faults(edit self) {
 
 fn ticks_to_time_out(step: Step) -> Int {
   match step {
-    :correct(revision) => servers.patience_per_page * revision.correction.parts.size
-    :order(_) => plants.patience
+    :work(:correct(revision)) => servers.patience_per_page * revision.correction.parts.size
+    :work(:order(_)) => plants.patience
     else => 0
   }
 }

@@ -6,9 +6,10 @@ import ./messages { Order, OrderId, PlantId }
 import ./revisions { Base, Correction, Page, Part, PublisherId, Revision, RevisionId }
 
 // Work has the number that its node will give it, since each node takes its work in script order.
+pub type Work = correct(Revision) | order(Order)
+
 pub type Step =
-  | correct(Revision)
-  | order(Order)
+  | work(Work)
   | crash(Node)
   | restart(Node)
   | cut(Node, Node)
@@ -93,9 +94,9 @@ fn Reader.read_line(edit self, line: Str) {
 fn Reader.step(edit self, words: [Str], tail: Str?) -> Step {
   match words {
     ["correct", publisher, name, ..] if tail is some(texts) =>
-      :correct(@correct(publisher, name, words[3..], texts))
+      :work(:correct(@correct(publisher, name, words[3..], texts)))
     _ if tail is not none => fail Problem.unknown_form
-    ["order", plant, ..] => :order(@order(plant, words[2..]))
+    ["order", plant, ..] => :work(:order(@order(plant, words[2..])))
     ["crash", kind, number] => :crash(@node(kind, number))
     ["restart", kind, number] => :restart(@node(kind, number))
     ["cut" | "mend", kind, number, other_kind, other_number] => {

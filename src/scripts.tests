@@ -14,7 +14,7 @@ fn mistake_in(script: Str) -> Mistake? { outcome_of(script).1 }
 fn steps_of(lines: Str) -> List<Step> { copy parse("{opening}{lines}", sizes)[1..] }
 
 test steps_of {
-  "order 2 5 2"                     => [:order(Order { id: OrderId { plant: 2, number: 1 }, pages: [5, 2] })]
+  "order 2 5 2"                     => [:work(:order(Order { id: OrderId { plant: 2, number: 1 }, pages: [5, 2] }))]
   "crash server 6"                  => [:crash(:server(6))]
   "restart publisher 3"             => [:restart(:publisher(3))]
   "cut plant 1 server 1"            => [:cut(:plant(1), :server(1))]
@@ -35,7 +35,8 @@ test "texts are trimmed, and go to the story's pages in reading order" {
     Part { page: 6, text: Frozen.of("Opens") },
   ]
 
-  expect steps_of("correct 2 derby:Opens|  Goal #3: a  header\t| Ends") is [:correct(revision)]
+  expect steps_of("correct 2 derby:Opens|  Goal #3: a  header\t| Ends")
+      is [:work(:correct(revision))]
     and revision.correction == Correction { story: "derby", parts }
 }
 
@@ -48,7 +49,7 @@ test "a new page comes last in reading order, and the story keeps its home page"
     correct 2 derby after r2.1: a|b|c|d|e
     """
   sent = steps_of(lines).map(step => {
-    :correct(revision) = step else panic("an extend isn't a step")
+    :work(:correct(revision)) = step else panic("an extend isn't a step")
     expect revision.home_page() == 2
     revision.correction.parts.map(part => "{part.page}{part.text}").join(" ")
   })
@@ -62,15 +63,15 @@ test "a correction may name what its editor worked from" {
     ("after nothing", :nothing),
     ("after r1.1", :revision(first)),
   )
-  expect steps_of("correct 2 flood {clause}: a | b") is [:correct(revision)]
+  expect steps_of("correct 2 flood {clause}: a | b") is [:work(:correct(revision))]
     and revision.correction.after == base
 }
 
 test "each node's work is numbered in script order" {
   lines = "correct 2 flood: a|b\norder 1 1\ncorrect 1 derby: a|b|c\norder 2 1\norder 1 1"
   numbers = steps_of(lines).map(step => match step {
-    :correct(revision) => "{revision.id}"
-    :order(order) => "{order.id}"
+    :work(:correct(revision)) => "{revision.id}"
+    :work(:order(order)) => "{order.id}"
     else => ""
   })
 
@@ -180,7 +181,7 @@ test "every kind of line takes an equivalent spelling for the declared name, and
   (row, other_row) = (each(spellings), each(spellings))
   for declared in row {
     start = "story {declared} 1\ncorrect 1 {declared}: a\n"
-    expect parse(start, sizes) is [:correct(sent)] and sent.correction.story == declared
+    expect parse(start, sizes) is [:work(:correct(sent))] and sent.correction.story == declared
     for lines in [
       "story NAME 2",
       "correct 2 NAME: b\nwait r2.1 1",

@@ -13,7 +13,7 @@ import ./networks { Network, Percent }
 import ./newsrooms { Newsroom }
 import ./plants
 import ./revisions { Correction, Page, Revision, RevisionId }
-import ./scripts { Step }
+import ./scripts { Step, Work }
 import ./servers
 
 part playback

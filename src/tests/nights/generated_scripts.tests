@@ -130,13 +130,13 @@ test "no script breaks a rule, and all of its work is answered unless a publishe
 
   expect not dropped.any(id => shown.has(id))
   for step in script {
-    if step is :correct(sent) {
+    if step is :work(:correct(sent)) {
       expect answered.has("{sent.id}") or down.has(:publisher(sent.id.publisher))
       if sent.correction.after is :revision(named) and dropped.has("{named}") {
         expect not shown.has("{sent.id}")
       }
     }
 
-    if step is :order(order) { expect answered.has("{order.id}") }
+    if step is :work(:order(order)) { expect answered.has("{order.id}") }
   }
 }

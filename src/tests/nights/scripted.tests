@@ -103,7 +103,7 @@ test "the network's faults last as long as the script, and then the remaining wo
 
 test "a night waits for the orphan of a long story to time out" {
   pages = List.filled_by(40, index => index + 1)
-  script: List<Step> = [:correct(revision(1, 1, "flood", pages)), :crash(:publisher(1))]
+  script: List<Step> = [:work(:correct(revision(1, 1, "flood", pages))), :crash(:publisher(1))]
   events = events_of(Plan { ..quiet, pages: 40, script }, 1)
   expect events.last() is some(:orphaned(_, false))
 }
