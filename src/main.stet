@@ -4,8 +4,8 @@ import io
 import ./audits { Violation }
 import ./narration { Outcomes, Tally }
 import ./networks { Network, Percent }
-import ./scripts { Mistake, Sizes, Step }
-import ./simulations { Count, Plan, Stall }
+import ./scripts { Mistake, Sizes }
+import ./simulations { Count, Plan, Rush, Stall, Workload }
 import ./versions { Version }
 
 // Simulates publishers, page servers and print plants on an unreliable network, and checks that no
@@ -31,28 +31,27 @@ data Options {
 
 Options is cli.Cli
 
-fn Options.read_script(self) -> List<Step>? {
-  file = try @script
+fn Options.read_workload(self) -> Workload {
+  file = @script
+    else return :rush(Rush { length: @rush, crashes: @crashes, loses_publishers: @lose_publishers })
+
   sizes = Sizes { pages: @pages, publishers: @publishers, plants: @plants }
-  scripts.parse(io.read_text(file.path()), sizes)
+  :script(scripts.parse(io.read_text(file.path()), sizes))
 }
 
-fn Options.plan(self, take script: List<Step>? = none) -> Plan {
+fn Options.read_plan(self) -> Plan {
   Plan {
     pages: @pages,
     publishers: @publishers,
     plants: @plants,
-    rush: @rush,
     network: Network { loss: @loss, repeats: @repeats, late: @late, delay: @delay },
-    crashes: @crashes,
-    loses_publishers: @lose_publishers,
-    script,
+    workload: @read_workload(),
   }
 }
 
 fn run_night(options: Options, plan: Plan, seed: Int, edit tally: Tally) {
   var last_edition = List<Version>(), outcomes = Outcomes()
-  is_scripted = plan.script is not none
+  is_scripted = plan.workload is :script(_)
   if options.nights > 1 and (is_scripted or options.trace or options.messages or options.show) {
     Console.print("seed {seed}")
   }
@@ -66,7 +65,7 @@ fn run_night(options: Options, plan: Plan, seed: Int, edit tally: Tally) {
     if options.show and event is :reported(:accepted(_, edition)) { last_edition = edition }
   })
 
-  if plan.script is some(script) {
+  if plan.workload is :script(script) {
     for line in outcomes.lines(script) { Console.print(line) }
   }
 
@@ -83,7 +82,7 @@ fn report_broken_rule(seed: Int, reason: Str) -> u8 {
 }
 
 fn print_verdict(plan: Plan, tally: Tally) {
-  if plan.script is none {
+  if plan.workload is :rush(_) {
     for line in tally.lines() { Console.print(line) }
   }
 
@@ -100,7 +99,7 @@ fn main() -> u8 {
   }
 
   options = cli.read<Options>("pressrun") catch e { return cli.report(e) }
-  script = options.read_script() catch e {
+  plan = options.read_plan() catch e {
     return match e {
       io.Error(reason) => io.report(2, "pressrun: {reason}")
       Mistake(mistake) =>
@@ -108,7 +107,6 @@ fn main() -> u8 {
     }
   }
 
-  plan = options.plan(script)
   var tally = Tally()
   for night in 0..options.nights {
     invariant simulations.run.calls.size == night and simulations.run never failed

@@ -34,14 +34,12 @@ test "each option goes to its own part of the plan" {
   }
 
   network = Network { loss: 5, repeats: 6, late: 7, delay: 8ms }
-  expect options.plan() == Plan {
+  expect options.read_plan() == Plan {
     pages: 1,
     publishers: 2,
     plants: 3,
-    rush: 4s,
     network,
-    crashes: 9,
-    loses_publishers: true,
+    workload: :rush(Rush { length: 4s, crashes: 9, loses_publishers: true }),
   }
 }
 

@@ -1,4 +1,4 @@
-// Makes up the night's work: the paper's layout, its editors' corrections and its plants' orders.
+// Makes up a rush's work: the paper's layout, its editors' corrections and its plants' orders.
 import random { Rng }
 import ./revisions { Correction, Page, Part }
 
@@ -13,17 +13,24 @@ data Story { slug: Text, pages: List<Page> }
 
 pub type Newsroom { page_count: Int, stories: List<Story>, takes: Int = 0 }
 
+// The pages of each story, in order.
+pub type Layout = List<List<Page>>
+
 // Every page has a story, the first few open on the front page, and nearly all of them jump.
-pub fn Newsroom.new(page_count: Int, edit rng: Rng) -> Newsroom {
+pub fn draw_layout(page_count: Int, edit rng: Rng) -> Layout {
   require page_count >= 1
 
-  stories = List.filled_by(max(page_count, front_page_stories), index => {
+  List.filled_by(max(page_count, front_page_stories), index => {
     var pages: List<Page> = [1 + index % page_count]
     pages.push_unique(if index < front_page_stories { 1 } else { 1 + rng.below(page_count) })
     pages.push_unique(1 + rng.below(page_count))
-    Story { slug: slug(index), pages: pages.sorted() }
+    pages.sorted()
   })
+}
 
+pub fn Newsroom.new(page_count: Int, take layout: Layout) -> Newsroom {
+  var stories = List<Story>()
+  for index, pages in take layout { stories.push(Story { slug: slug(index), pages }) }
   Newsroom { page_count, stories }
 }
 
@@ -42,7 +49,7 @@ pub fn Newsroom.correct(edit self, edit rng: Rng) -> Correction {
   Correction { story: story.slug, parts }
 }
 
-pub fn Newsroom.all_pages(self) -> List<Page> { List.filled_by(@page_count, index => index + 1) }
+fn Newsroom.all_pages(self) -> List<Page> { List.filled_by(@page_count, index => index + 1) }
 
 // Half of all orders are for the whole paper, and the rest for some of its pages.
 pub fn Newsroom.pages_to_order(self, edit rng: Rng) -> List<Page> {
@@ -58,7 +65,7 @@ fn slug(index: Int) -> Text {
 test "corrections stay inside the paper, and never repeat a text" (seed: u32) {
   page_count = each(1, 2, 20)
   var rng = random.new(seed), texts = Set<Text>()
-  var newsroom = Newsroom(page_count, edit rng)
+  var newsroom = Newsroom(page_count, draw_layout(page_count, edit rng))
   for _ in 0..20 {
     for part in newsroom.correct(edit rng).parts {
       expect 1 <= part.page <= page_count and texts.add(part.text)
@@ -71,7 +78,7 @@ test "corrections stay inside the paper, and never repeat a text" (seed: u32) {
 
 test "stories jump, and share the front page, so that revisions overlap" (seed: u32) {
   var rng = random.new(seed)
-  stories = Newsroom(20, edit rng).stories
+  stories = Newsroom(20, draw_layout(20, edit rng)).stories
   expect stories[..3].all(story => story.pages[0] == 1)
   expect stories[1..3].all(story => story.pages.size > 1)
   expect stories.all(story => story.pages.size <= most_pages_per_story)

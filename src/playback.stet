@@ -6,7 +6,6 @@ const longest_wait_for_a_page = 60s
 fn Night.play_script(edit self, script: [Step], observe: fn(Duration, Event)) {
   claim if succeeds { audit_found_nothing() }
 
-  @stage = :script
   for step in script {
     match step {
       :work(work) => @assign(work)
@@ -21,6 +20,9 @@ fn Night.play_script(edit self, script: [Step], observe: fn(Duration, Event)) {
       :wait_for(id, page) => @wait_for(id, page, observe)
     }
   }
+
+  @calm()
+  @undo_scripted_faults()
 }
 
 // Stops right after the step in which the page gets the revision, even if more are due at that
@@ -36,7 +38,7 @@ fn Night.wait_for(edit self, id: RevisionId, page: Page, observe: fn(Duration, E
       return
     }
 
-    @step_and_flush(observe)
+    @step(observe)
   }
 }
 
@@ -48,6 +50,7 @@ fn Night.assign(edit self, take work: Work) {
     :order(order) => :plant(order.id.plant)
   }
 
+  @assigned_ticks += ticks_to_time_out(work)
   @waiting.get_or_insert(node, Deque()).push_back(work)
   @start_waiting_work(node)
 }
@@ -83,16 +86,18 @@ fn Night.undo_scripted_faults(edit self) {
 
   for (a, b) in @cut_links.keys() { @mend(a, b) }
   for node in @down.keys() {
-    if @is_lost(node) { continue }
-    @restart(node)
-    @start_waiting_work(node)
+    if node is :publisher(_) {
+      @lost.add(node)
+    } else {
+      @restart(node)
+      @start_waiting_work(node)
+    }
   }
 }
 
-fn ticks_to_time_out(step: Step) -> Int {
-  match step {
-    :work(:correct(revision)) => servers.patience_per_page * revision.correction.parts.size
-    :work(:order(_)) => plants.patience
-    else => 0
+fn ticks_to_time_out(work: Work) -> Int {
+  match work {
+    :correct(revision) => servers.patience_per_page * revision.correction.parts.size
+    :order(_) => plants.patience
   }
 }

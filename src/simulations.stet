@@ -1,28 +1,23 @@
 // One night at the paper, in simulated time. The same plan and seed always give the same night.
 //
-// During the rush, editors and plants keep the cluster busy while messages go astray and nodes
-// crash. Then the faults stop, and the cluster has to settle. Last, each plant has to get the whole
-// paper. The audit watches every step.
-//
-// A script takes the place of the rush's made-up work and crashes. playback.stet plays it.
+// First, editors and plants keep the cluster busy while messages go astray and nodes crash. That's
+// either a made-up rush, in rushes.stet, or a script, in playback.stet. Then the faults stop, and
+// the cluster has to settle. Last, each plant has to get the whole paper. The audit watches every
+// step.
 import random { Rng }
 import ./audits { Audit }
 import ./clusters { Cluster, Effects, Node, Ticket }
 import ./messages { Message, Order, Report }
 import ./networks { Network, Percent }
-import ./newsrooms { Newsroom }
+import ./newsrooms { Layout, Newsroom }
 import ./plants
 import ./revisions { Correction, Page, Revision, RevisionId }
 import ./scripts { Step, Work }
 import ./servers
 
-part playback
+part rushes, playback
 
 const tick_interval = 100ms
-const longest_downtime = 3s
-
-// The chance, at each tick, that an idle publisher or plant is given something to do.
-const work_chance = 20
 
 // The upper limit is the most that a Map can hold. Memory runs out long before that.
 pub type Count = Int where 1 <= it <= 4_294_967_295
@@ -31,12 +26,12 @@ pub data Plan {
   pages: Count,
   publishers: Count,
   plants: Count,
-  rush: Duration,
   network: Network,
-  crashes: Percent,  // How often each node crashes on average, in 100 s of being up.
-  loses_publishers: Bool,
-  script: List<Step>? = none,  // With one, `rush`, `crashes` and `loses_publishers` have no effect.
+  workload: Workload,
 }
+
+// Where a night's work and crashes come from.
+pub type Workload = rush(Rush) | script(List<Step>)
 
 pub type Event =
   | submitted(Revision)
@@ -56,21 +51,22 @@ pub type Stall = never_settled | last_order_failed
 
 type Action = tick(Node) | restart(Node) | arrive(Ticket, from: Node, is_last_copy: Bool)
 data Scheduled { time: Duration, sequence: Int, action: Action }
-type Stage = rush | script | settling | last_orders
+type Stage = faulty | settling | last_orders
 
 type Night {
-  plan: Plan,
+  network: Network,  // How messages fare until the faults stop.
   rng: Rng,
-  newsroom: Newsroom,
   cluster: Cluster,
   audit: Audit,
-  stage: Stage = :rush,
+  stage: Stage = :faulty,
   now: Duration = 0s,
   agenda: Heap<Scheduled> = Heap(),
   scheduled_count: Int = 0,
   down: Set<Node> = Set(),
+  lost: Set<Node> = Set(),                  // Those that are down, and will never restart.
   cut_links: Set<(Node, Node)> = Set(),     // Each is here in both directions.
   waiting: Map<Node, Deque<Work>> = Map(),  // Only nodes that have work waiting are here.
+  assigned_ticks: Int = 0,                  // Enough for all that was ever put there to time out.
   events: List<Event> = [],
 }
 
@@ -81,15 +77,18 @@ pub fn run(plan: Plan, seed: Int, observe: fn(Duration, Event)) {
   claim never uses Cluster.deliver except [Night.deliver]
   claim never uses Cluster.tick except [Night.give_tick]
 
-  var night = Night(plan, seed)
-  night.play(observe)
+  // Every random choice in a night comes from this one generator, so a draw that's added, dropped
+  // or moved changes what each seed gives. That's why the layout is drawn even for a script, which
+  // has no use for it.
+  var rng = random.new(seed)
+  layout = newsrooms.draw_layout(plan.pages, edit rng)
+  var night = Night(plan, rng)
+  night.play(plan.workload, layout, observe)
 }
 
-fn Night.new(plan: Plan, seed: Int) -> Night {
-  var rng = random.new(seed)
-  newsroom = Newsroom(plan.pages, edit rng)
+fn Night.new(plan: Plan, take rng: Rng) -> Night {
   cluster = Cluster(plan.pages, plan.publishers, plan.plants)
-  var night = Night { plan, rng, newsroom, cluster, audit: Audit(plan.pages) }
+  var night = Night { network: plan.network, rng, cluster, audit: Audit(plan.pages) }
   for node in night.cluster.nodes() {
     night.schedule(networks.up_to(tick_interval, edit night.rng), :tick(node))
   }
@@ -97,25 +96,42 @@ fn Night.new(plan: Plan, seed: Int) -> Night {
   night
 }
 
-fn Night.play(edit self, observe: fn(Duration, Event)) {
+fn Night.play(edit self, workload: Workload, take layout: Layout, observe: fn(Duration, Event)) {
   claim if succeeds { audit_found_nothing() }
   claim if succeeds {
     Audit.check_settled returned _ and Audit.check_answered returned _
   }
 
-  if @plan.script is some(script) {
-    @play_script(script, observe)
-  } else {
-    @run_for(@plan.rush, observe)
-  }
+  {
+    match workload {
+      :rush(rush) => @play_rush(rush, layout, observe)
+      :script(script) => @play_script(script, observe)
+    }
 
+    @close(observe)
+  } catch problem {
+    @flush(observe)
+    fail problem
+  }
+}
+
+// A rush or a script calls this as it ends.
+fn Night.calm(edit self) {
   @stage = :settling
   @events.push(:calmed)
-  if @plan.script is not none { @undo_scripted_faults() }
+}
+
+fn Night.close(edit self, observe: fn(Duration, Event)) {
+  claim if succeeds { audit_found_nothing() }
+  claim if succeeds {
+    Audit.check_settled returned _ and Audit.check_answered returned _
+  }
+
   @settle(observe)
 
   @stage = :last_orders
-  for plant in 1..=@plan.plants { @order(plant, @newsroom.all_pages()) }
+  whole_paper = @cluster.servers.map(server => server.page())
+  for plant in 1..=@cluster.plants.size { @order(plant, whole_paper) }
   @settle(observe)
   @audit.check_settled()
   @audit.check_answered()
@@ -143,19 +159,15 @@ fn Night.run_for(edit self, length: Duration, observe: fn(Duration, Event)) {
 
   end = @now + length
   @flush(observe)
-  while @next_time() < end { @step_and_flush(observe) }
+  while @next_time() < end { @step(observe) }
   @now = end
 }
 
-fn Night.step_and_flush(edit self, observe: fn(Duration, Event)) {
-  claim if succeeds { audit_found_nothing() }
+fn Night.step(edit self, observe: fn(Duration, Event)) {
+  claim if succeeds { audit_found_nothing() and all_was_followed_up() }
 
-  @step() catch problem {
-    @flush(observe)
-    fail problem
-  }
-
-  if not @events.is_empty() { @flush(observe) }
+  if @advance() is some(node) { @tick(node) }
+  @flush(observe)
 }
 
 fn Night.flush(edit self, observe: fn(Duration, Event)) {
@@ -167,7 +179,7 @@ fn Night.flush(edit self, observe: fn(Duration, Event)) {
 fn Night.settle(edit self, observe: fn(Duration, Event)) {
   claim if succeeds { audit_found_nothing() }
 
-  deadline = @now + @plan.settling_time()
+  deadline = @now + @settling_time()
   while not @is_settled() {
     if @now > deadline { fail Stall.never_settled }
 
@@ -177,29 +189,22 @@ fn Night.settle(edit self, observe: fn(Duration, Event)) {
 }
 
 // At worst, the last late message arrives, and then each publisher's revision times out in turn.
-// So may all of a script's work.
-fn Plan.settling_time(self) -> Duration {
+// So may all of the work that had to wait its turn.
+fn Night.settling_time(self) -> Duration {
   ticks_per_revision = servers.patience_per_page * newsrooms.most_pages_per_story
-  scripted_ticks = if @script is some(script) { script.sum(ticks_to_time_out) } else { 0 }
-  @network.delay
-    + networks.longest_lateness
-    + longest_downtime
-    + tick_interval * (plants.patience + (@publishers + 1) * ticks_per_revision + scripted_ticks)
+  ticks = plants.patience + (@cluster.publishers.size + 1) * ticks_per_revision + @assigned_ticks
+  @network.delay + networks.longest_lateness + longest_downtime + tick_interval * ticks
 }
 
 fn Night.is_settled(self) -> Bool {
   @cluster.in_flight.is_empty()
-    and @down.all(node => @is_lost(node))
+    and @down.all(node => @lost.has(node))
     and @waiting.all((node, _) => @down.has(node))
     and @cluster.servers.all(server => server.reserved_for is none)
     and @cluster.plants.all(plant => plant.pending is none)
     and @cluster.publishers.all(publisher => {
       publisher.pending is none or @down.has(:publisher(publisher.id))
     })
-}
-
-fn Night.is_lost(self, crashed: Node) -> Bool {
-  (@plan.loses_publishers or @plan.script is not none) and crashed is :publisher(_)
 }
 
 fn comes_first(a: Scheduled, b: Scheduled) -> Bool { (a.time, a.sequence) < (b.time, b.sequence) }
@@ -213,16 +218,18 @@ fn Night.next_time(self) -> Duration {
   @agenda.peek()?.time else panic("every server has a tick or a restart to come")
 }
 
-fn Night.step(edit self) {
+// Moves on to the next thing on the agenda. If a node is then due a tick, that's returned for the
+// caller to give, since a rush's ticks do more than others.
+fn Night.advance(edit self) -> Node? {
   claim if succeeds { audit_found_nothing() and all_was_followed_up() }
 
   next = @agenda.pop(comes_first) else panic("every server has a tick or a restart to come")
   @now = next.time
   match next.action {
-    :tick(node) => @tick(node)
+    :tick(node) => node
     :restart(node) => {
       @restart(node)
-      @tick(node)
+      node
     }
     :arrive(ticket, from, is_last_copy) => {
       to = clusters.recipient(@cluster.in_flight[ticket])
@@ -232,6 +239,7 @@ fn Night.step(edit self) {
       }
 
       if is_last_copy { @cluster.discard(ticket) }
+      none
     }
   }
 }
@@ -250,24 +258,12 @@ fn Night.restart(edit self, node: Node) {
 fn Night.tick(edit self, node: Node) {
   claim if succeeds { audit_found_nothing() and all_was_followed_up() }
 
-  if @stage == :rush and @rng.below(100 * 1s.ms()) < @plan.crashes * tick_interval.ms() {
-    @crash(node)
-    if not @is_lost(node) {
-      @schedule(networks.up_to(longest_downtime, edit @rng), :restart(node))
-    }
-
-    return
-  }
-
-  if @plan.script is none {
-    @give_tick(node)
-  } else if not @down.has(node) {
-    // A script's crash leaves the node's clock running, so that a restart needn't start another.
+  // A script's crash leaves the node's clock running, so that a restart needn't start another.
+  if not @down.has(node) {
     @give_tick(node)
     @start_waiting_work(node)
   }
 
-  if @stage == :rush and networks.happens(work_chance, edit @rng) { @offer_work(node) }
   @schedule(tick_interval, :tick(node))
 }
 
@@ -305,15 +301,6 @@ spec fn was_page_audited(cluster: Cluster, page: Page) -> Bool {
 
 spec fn was_report_audited(made: Report?) -> Bool {
   made is none or any Audit.check_report(_, report) returned _ { identical(made, some(report)) }
-}
-
-fn Night.offer_work(edit self, node: Node) {
-  if @is_busy(node) { return }
-  match node {
-    :server(_) => {}
-    :publisher(id) => @submit(id, @newsroom.correct(edit @rng))
-    :plant(id) => @order(id, @newsroom.pages_to_order(edit @rng))
-  }
 }
 
 fn Night.is_busy(self, node: Node) -> Bool {
@@ -358,7 +345,7 @@ fn Night.follow_up(edit self, node: Node, effects: Effects) {
 }
 
 fn Night.transmit(edit self, from: Node, ticket: Ticket) {
-  network = if @stage is :rush | :script { @plan.network } else { networks.healthy }
+  network = if @stage == :faulty { @network } else { networks.healthy }
   delays = network.delays(edit @rng)
   @events.push(:sent(@cluster.in_flight[ticket], delays.size))
   if delays.is_empty() { @cluster.discard(ticket) }

@@ -8,8 +8,13 @@ import ./tests/nights/plans { quiet }
 const four_pages = Plan { ..quiet, pages: 4 }
 const flood_id = RevisionId { publisher: 1, number: 1 }
 
+fn new_night(plan: Plan = quiet) -> Night { Night(plan, random.new(1)) }
+
+// Plays a rush that takes no time, and so needs no layout, and then closes the night.
+fn Night.watch(edit self, observe: fn(Duration, Event)) { @play(quiet.workload, [], observe) }
+
 fn Night.finish(edit self) {
-  @play((_, _) => {})
+  @watch((_, _) => {})
 }
 
 // Delivers the messages that this many steps lead to, and loses the rest. The audit sees none of
@@ -34,7 +39,7 @@ fn Night.stop_clock(edit self, stopped: Node) {
 
 // The publisher has `flood` pending, and this many of its messages have arrived.
 fn with_flood(steps: Int) -> Night {
-  var night = Night(four_pages, 1)
+  var night = new_night(four_pages)
   _ = night.cluster.submit(1, flood().correction)
   night.audit.note_revision(flood())
   night.relay(steps)
@@ -42,8 +47,8 @@ fn with_flood(steps: Int) -> Night {
 }
 
 fn Night.lose_publisher(edit self) {
-  @plan.loses_publishers = true
   @down.add(:publisher(1))
+  @lost.add(:publisher(1))
   @stop_clock(:publisher(1))
 }
 
@@ -57,7 +62,7 @@ test "an orphan is finished just if its commit had arrived" {
   steps = each(0..=5)
   var night = with_flood(steps), events = List<Event>()
   night.lose_publisher()
-  night.play((_, event) => events.push(event))
+  night.watch((_, event) => events.push(event))
   expect events.last() == :orphaned(flood(), steps == 5)
 }
 
@@ -71,7 +76,7 @@ test "a revision that's reported as published too soon fails the night" {
   var night = with_flood(0)
   night.audit.note_revision(long_flood())
   var events = List<Event>()
-  expect night.play((_, event) => events.push(event)) fails Violation.incomplete(flood_id)
+  expect night.watch((_, event) => events.push(event)) fails Violation.incomplete(flood_id)
 
   // The trace goes right up to the broken rule.
   expect events.last() == :reported(:published(flood()))
@@ -86,7 +91,7 @@ test "a second report of an abandoned revision fails the night" {
 }
 
 test "an edition or a failure that nobody ordered fails the night" {
-  var night = Night(quiet, 1)
+  var night = new_night()
   _ = night.cluster.order(1, [1])
   if each(true, false) {
     for _ in 1..plants.patience { _ = night.cluster.tick(:plant(1)) }
@@ -97,7 +102,7 @@ test "an edition or a failure that nobody ordered fails the night" {
 }
 
 test "an order that's never answered fails the night" {
-  var night = Night(quiet, 1)
+  var night = new_night()
   id = OrderId { plant: 1, number: 99 }
   night.audit.note_order(Order { id, pages: [1] })
   expect night.finish() fails Violation.unanswered(id)
@@ -125,7 +130,7 @@ test "a publisher that's up and never reports fails the night" {
 }
 
 test "a plant that never answers fails the night" {
-  var night = Night(quiet, 1)
+  var night = new_night()
   _ = night.cluster.order(1, [1])
   night.relay(0)
   night.stop_clock(:plant(1))
@@ -133,7 +138,7 @@ test "a plant that never answers fails the night" {
 }
 
 test "a night isn't over while a message is on its way, or a node has yet to restart" {
-  var night = Night(quiet, 1)
+  var night = new_night()
   if each(true, false) {
     night.down.add(night.cluster.nodes()[each(0..4)])
   } else {
@@ -145,7 +150,7 @@ test "a night isn't over while a message is on its way, or a node has yet to res
 }
 
 test "a plant that gives up on its last order fails the night" {
-  var night = Night(quiet, 1)
+  var night = new_night()
   for _ in 0..plants.patience { night.schedule(0s, :tick(:plant(1))) }
   expect night.finish() fails Stall.last_order_failed
 }

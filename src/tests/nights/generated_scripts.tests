@@ -4,7 +4,7 @@ import /src/networks { Network, Percent }
 import /src/revisions { Base, Correction, Page, Revision, RevisionId }
 import /src/scripts
 import /src/simulations { Event, Plan }
-import ./plans { events_of, quiet }
+import ./plans { events_of }
 
 table Beat | pages: List<Page> {
   flood    | [3, 1]
@@ -89,7 +89,8 @@ test "no script breaks a rule, and all of its work is answered unless a publishe
   [loss, repeats, late] = chances
   script = scripts.parse(write_script(lines), scripts.Sizes { pages: 3, publishers: 3, plants: 3 })
   network = Network { loss: loss / 2, repeats, late: late / 4, delay: 40ms }
-  events = events_of(Plan { ..quiet, pages: 3, publishers: 3, plants: 3, network, script }, seed)
+  plan = Plan { pages: 3, publishers: 3, plants: 3, network, workload: :script(script) }
+  events = events_of(plan, seed)
 
   var down = Set<Node>(), answered = Set<Text>(), built_on = Set<(Text, Base)>()
   var shown = Set<Text>(), dropped = Set<Text>(), submitted = Map<RevisionId, Revision>()

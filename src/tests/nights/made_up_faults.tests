@@ -3,7 +3,7 @@ import /src/clusters { Cluster, Node }
 import /src/messages { Message, Order, OrderId, Request }
 import /src/networks { Network }
 import /src/simulations { Event, Plan }
-import ./plans { events_of, quiet, stormy, timed_events_of }
+import ./plans { events_of, quiet, rush, stormy, timed_events_of }
 
 // The messages that were sent in the same step as this event.
 fn sent_after(events: [Event], index: Int) -> List<Message> {
@@ -17,7 +17,7 @@ fn sent_after(events: [Event], index: Int) -> List<Message> {
 }
 
 test "a publisher or a plant that crashes loses its progress, and starts its work over" {
-  events = events_of(Plan { ..stormy, rush: 60s, crashes: 30 }, 1)
+  events = events_of(Plan { ..stormy, workload: rush(60s, crashes: 30) }, 1)
   var opening = Map<Node, List<Message>>(), started_over = Set<Node>()
   for index, event in events {
     match event {
@@ -57,8 +57,9 @@ fn sender(message: Message) -> Node? {
 
 test "a node that's down hears and says nothing, and is back in 3 s unless it's lost" {
   loses_publishers = each(true, false)
+  plan = Plan { ..stormy, workload: rush(crashes: 30, loses_publishers: loses_publishers) }
   var down_since = Map<Node, Duration>(), longest = 0s
-  for (time, event) in timed_events_of(Plan { ..stormy, crashes: 30, loses_publishers }, 1) {
+  for (time, event) in timed_events_of(plan, 1) {
     match event {
       :crashed(node) => expect down_since.put(node, time) is none
       :restarted(node) => {
@@ -78,7 +79,7 @@ test "a node that's down hears and says nothing, and is back in 3 s unless it's 
 test "each kind of node crashes as often as the plan says" {
   // With 1.5 s of downtime for every 5 s that it's up, a node crashes about 46 times in 300 s.
   network = Network { ..networks.healthy, loss: 100 }
-  events = events_of(Plan { ..quiet, rush: 300s, network, crashes: 20 }, 1)
+  events = events_of(Plan { ..quiet, network, workload: rush(300s, crashes: 20) }, 1)
   for node in Cluster(2, 1, 1).nodes() {
     expect 30 < events.count(event => event == :crashed(node)) < 62
   }
@@ -86,7 +87,7 @@ test "each kind of node crashes as often as the plan says" {
 
 test "every copy of a message is delivered, and the faults stop when the rush does" {
   var copies_sent = List<Int>(), delivered = 0, calmed_at: Duration? = none
-  for (time, event) in timed_events_of(Plan { ..stormy, crashes: 0 }, 1) {
+  for (time, event) in timed_events_of(Plan { ..stormy, workload: rush(crashes: 0) }, 1) {
     match event {
       :sent(_, copies) => {
         expect calmed_at is none or copies == 1
@@ -103,7 +104,7 @@ test "every copy of a message is delivered, and the faults stop when the rush do
 }
 
 test "no node crashes after a rush that ends between two steps" {
-  events = timed_events_of(Plan { ..quiet, rush: 1ms, crashes: 100 }, 24)
+  events = timed_events_of(Plan { ..quiet, workload: rush(1ms, crashes: 100) }, 24)
   expect events.first() == (1ms, :calmed)
 }
 
@@ -111,19 +112,19 @@ test "the rush lasts just as long as the plan says, and has all the faults and c
   seed: u32,
   rush_ms: u8,
 ) {
-  plan = Plan { ..stormy, rush: Duration.from_ms(rush_ms), crashes: 100 }
-  events = timed_events_of(plan, seed)
-  expect events.has((plan.rush, :calmed))
+  length = Duration.from_ms(rush_ms)
+  events = timed_events_of(Plan { ..stormy, workload: rush(length, crashes: 100) }, seed)
+  expect events.has((length, :calmed))
   expect events.map(((time, _)) => time).is_sorted()
   for (time, event) in events {
-    if event is :crashed(_) | :submitted(_) | :sent(_, 0 | 2) { expect time < plan.rush }
+    if event is :crashed(_) | :submitted(_) | :sent(_, 0 | 2) { expect time < length }
   }
 }
 
 test "a late message really is held up, for longer than any node would wait" {
   network = Network { ..networks.healthy, late: 20 }
   var last_sent = Map<Request, Duration>(), longest = 0s
-  for (time, event) in timed_events_of(Plan { ..stormy, network, crashes: 0 }, 1) {
+  for (time, event) in timed_events_of(Plan { ..stormy, network, workload: rush(crashes: 0) }, 1) {
     if event is :sent(:to_server(_, request), _) { last_sent[request] = time }
     if event is :delivered(:to_server(_, request)) {
       longest = max(longest, time - last_sent[request])
@@ -135,7 +136,8 @@ test "a late message really is held up, for longer than any node would wait" {
 
 test "with no answers, a plant asks every 100 ms and gives up after 5 s" {
   network = Network { ..networks.healthy, loss: 100 }
-  events = timed_events_of(Plan { ..quiet, pages: 1, rush: 10s, network }, 1)
+  plan = Plan { ..quiet, pages: 1, network, workload: rush(10s, crashes: 0) }
+  events = timed_events_of(plan, 1)
   (ordered_at, _) = events.first_where(((_, event)) => event is :ordered(_)) else panic("it's busy")
   id = OrderId { plant: 1, number: 1 }
   fetch = Event.sent(:to_server(1, :fetch(id, :newest)), 0)

@@ -1,7 +1,7 @@
 // Rules 1, 5, 6 and 7 on made-up nights. The audit watches each of them for the other rules too.
 import /src/networks { Network, Percent }
 import /src/simulations { Plan }
-import ./plans { events_of, stormy }
+import ./plans { events_of, rush, stormy }
 
 type Small = Int where 1 <= it <= 4
 
@@ -15,7 +15,7 @@ test "no rule is broken on any network, and all work gets an answer" (
   [pages, publishers, plants] = sizes
   [loss, repeats, late, crashes] = chances
   network = Network { loss, repeats, late, delay: Duration.from_ms(delay_ms) }
-  plan = Plan { pages, publishers, plants, rush: 5s, network, crashes, loses_publishers }
+  plan = Plan { pages, publishers, plants, network, workload: rush(5s, crashes, loses_publishers) }
   events = events_of(plan, seed)
   expect events.count(event => event is :submitted(_))
     == events.count(event => event is :reported(:published(_) | :abandoned(_)) | :orphaned(_, _))
@@ -38,14 +38,16 @@ test "every story in an accepted edition is of one take" (seed: u32) {
 }
 
 test "with no faults, everything is published and accepted" (seed: u32) {
-  events = events_of(Plan { ..stormy, rush: 5s, network: networks.healthy, crashes: 0 }, seed)
+  plan = Plan { ..stormy, network: networks.healthy, workload: rush(5s, crashes: 0) }
+  events = events_of(plan, seed)
   expect not events.any(event => event is :reported(:abandoned(_) | :failed(_)))
   expect events.any(event => event is :reported(:published(_)))
 }
 
 test "a stormy night has every outcome, and its seed repeats it" {
   // Plants hardly ever fail unless about half of the messages are lost.
-  plan = Plan { ..stormy, rush: 120s, crashes: 20, network: Network { ..stormy.network, loss: 50 } }
+  network = Network { ..stormy.network, loss: 50 }
+  plan = Plan { ..stormy, network, workload: rush(120s, crashes: 20) }
   events = events_of(plan, 1)
   expect events.any(event => event is :reported(:published(_)))
   expect events.any(event => event is :reported(:abandoned(_)))
@@ -58,7 +60,7 @@ test "a stormy night has every outcome, and its seed repeats it" {
 test "the servers finish some of the lost publishers' revisions, and abandon the others" {
   var outcomes = Set<Bool>()
   for seed in 1..=10 {
-    for event in events_of(Plan { ..stormy, loses_publishers: true }, seed) {
+    for event in events_of(Plan { ..stormy, workload: rush(loses_publishers: true) }, seed) {
       if event is :orphaned(_, was_finished) { outcomes.add(was_finished) }
     }
   }

@@ -17,7 +17,7 @@ fn scripted(lines: Str, network: Network = no_delay) -> List<(Duration, Event)> 
     panic("line {mistake.line_number} is wrong")
   }
 
-  timed_events_of(Plan { ..quiet, network, script }, 1)
+  timed_events_of(Plan { ..quiet, network, workload: :script(script) }, 1)
 }
 
 fn times_of(events: [(Duration, Event)], is_wanted: fn(Event) -> Bool) -> List<Duration> {
@@ -104,6 +104,6 @@ test "the network's faults last as long as the script, and then the remaining wo
 test "a night waits for the orphan of a long story to time out" {
   pages = List.filled_by(40, index => index + 1)
   script: List<Step> = [:work(:correct(revision(1, 1, "flood", pages))), :crash(:publisher(1))]
-  events = events_of(Plan { ..quiet, pages: 40, script }, 1)
+  events = events_of(Plan { ..quiet, pages: 40, workload: :script(script) }, 1)
   expect events.last() is some(:orphaned(_, false))
 }
