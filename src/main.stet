@@ -2,10 +2,11 @@
 import cli
 import io
 import ./audits { Violation }
-import ./narration { Outcomes, Tally }
+import ./narration
 import ./networks { Network, Percent }
 import ./scripts { Mistake, Sizes }
 import ./simulations { Count, Plan, Rush, Stall, Workload }
+import ./summaries { Outcomes, Summary, Tally }
 import ./versions { Version }
 
 // Simulates publishers, page servers and print plants on an unreliable network, and checks that no
@@ -49,15 +50,15 @@ fn Options.read_plan(self) -> Plan {
   }
 }
 
-fn run_night(options: Options, plan: Plan, seed: Int, edit tally: Tally) {
-  var last_edition = List<Version>(), outcomes = Outcomes()
-  is_scripted = plan.workload is :script(_)
-  if options.nights > 1 and (is_scripted or options.trace or options.messages or options.show) {
+fn run_night(options: Options, plan: Plan, seed: Int, edit summary: any Summary) {
+  var last_edition = List<Version>()
+  if options.nights > 1
+      and (summary.is_nightly() or options.trace or options.messages or options.show) {
     Console.print("seed {seed}")
   }
 
   simulations.run(plan, seed, (time, event) => {
-    if is_scripted { outcomes.add(event) } else { tally.add(event) }
+    summary.add(event)
     if options.messages or (options.trace and event is not :sent(_, _) | :delivered(_)) {
       Console.print(narration.trace_line(time, event))
     }
@@ -65,10 +66,7 @@ fn run_night(options: Options, plan: Plan, seed: Int, edit tally: Tally) {
     if options.show and event is :reported(:accepted(_, edition)) { last_edition = edition }
   })
 
-  if plan.workload is :script(script) {
-    for line in outcomes.lines(script) { Console.print(line) }
-  }
-
+  for line in summary.end_night() { Console.print(line) }
   if options.show {
     Console.print("last edition")
     for line in narration.edition_lines(last_edition) { Console.print(line) }
@@ -81,19 +79,42 @@ fn report_broken_rule(seed: Int, reason: Str) -> u8 {
   1
 }
 
-fn print_verdict(plan: Plan, tally: Tally) {
-  if plan.workload is :rush(_) {
-    for line in tally.lines() { Console.print(line) }
+fn print_verdict(closing_lines: [Text]) {
+  for line in closing_lines { Console.print(line) }
+  Console.print("every rule held")
+}
+
+// Returns the exit code.
+fn run_nights(options: Options, plan: Plan, take summary: any Summary) -> u8 {
+  claim simulations.run never failed or result == 1
+  claim result != 0 or print_verdict called
+  claim before print_verdict(_) {
+    simulations.run never failed and simulations.run.calls.size == options.nights
   }
 
-  Console.print("every rule held")
+  for night in 0..options.nights {
+    invariant simulations.run.calls.size == night and simulations.run never failed
+
+    seed = options.seed +% night  // It wraps, so that --seed accepts every night's.
+    run_night(options, plan, seed, edit summary) catch problem {
+      reason = match problem {
+        Violation(violation) => narration.describe_violation(violation)
+        Stall(stall) => narration.describe_stall(stall)
+      }
+
+      return report_broken_rule(seed, reason)
+    }
+  }
+
+  print_verdict(summary.closing_lines())
+  0
 }
 
 fn main() -> u8 {
   // A correct cluster never fails a night, so no test of the command could show these.
   claim simulations.run never failed or result == 1
   claim result != 0 or print_verdict called or cli.read<Options> failed _
-  claim before print_verdict(_, _) {
+  claim before print_verdict(_) {
     simulations.run never failed
       and any cli.read<Options> returned options { simulations.run.calls.size == options.nights }
   }
@@ -107,21 +128,8 @@ fn main() -> u8 {
     }
   }
 
-  var tally = Tally()
-  for night in 0..options.nights {
-    invariant simulations.run.calls.size == night and simulations.run never failed
-
-    seed = options.seed +% night  // It wraps, so that --seed accepts every night's.
-    run_night(options, plan, seed, edit tally) catch problem {
-      reason = match problem {
-        Violation(violation) => narration.describe_violation(violation)
-        Stall(stall) => narration.describe_stall(stall)
-      }
-
-      return report_broken_rule(seed, reason)
-    }
+  match plan.workload {
+    :rush(_) => run_nights(options, plan, Tally())
+    :script(script) => run_nights(options, plan, Outcomes(script))
   }
-
-  print_verdict(plan, tally)
-  0
 }

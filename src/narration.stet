@@ -1,9 +1,7 @@
 // Turns a night's events into lines for people to read.
 import ./audits { Violation }
 import ./clusters { Node }
-import ./messages { Message, OrderId, Report, Request }
-import ./revisions { RevisionId }
-import ./scripts { Step }
+import ./messages { Message, Report, Request }
 import ./simulations { Event, Stall }
 import ./versions { Version }
 
@@ -118,100 +116,4 @@ pub fn describe_violation(violation: Violation) -> Text {
 pub table describe_stall(stall: Stall) -> Str {
   :never_settled     => "the cluster didn't settle once the faults had stopped"
   :last_order_failed => "a plant couldn't get the paper once the cluster had settled"
-}
-
-// What became of each piece of a night's work.
-pub type Outcomes {
-  revisions: Map<RevisionId, Text> = Map(),
-  editions: Map<OrderId, List<Version>?> = Map(),  // It's none for an order that failed.
-}
-
-pub fn Outcomes.new() -> Outcomes { Outcomes {} }
-
-pub fn Outcomes.add(edit self, event: Event) {
-  match event {
-    :reported(:published(revision)) => @revisions[revision.id] = "published"
-    :reported(:abandoned(revision)) => @revisions[revision.id] = "abandoned"
-    :reported(:refused(revision)) => @revisions[revision.id] = "refused"
-    :orphaned(revision, true) => @revisions[revision.id] = "orphan finished"
-    :orphaned(revision, false) => @revisions[revision.id] = "orphan abandoned"
-    :reported(:accepted(order, edition)) => @editions[order.id] = some(edition)
-    :reported(:failed(order)) => @editions[order.id] = none
-    else => {}
-  }
-}
-
-// Call this once the night has closed. By then every order has been answered, and every revision
-// that went out has been reported or orphaned.
-pub fn Outcomes.lines(self, script: [Step]) -> List<Text> {
-  var lines = List<Text>()
-  for step in script {
-    :work(work) = step else continue
-    match work {
-      :correct(revision) => lines.push("{revision.id} {@revisions.get(revision.id) else "unsent"}")
-      :order(order) => if @editions[order.id] is some(edition) {
-        lines.push("{order.id} accepted")
-        lines.append(edition_lines(edition))
-      } else {
-        lines.push("{order.id} failed")
-      }
-    }
-  }
-
-  lines
-}
-
-pub type Tally {
-  published: Int = 0,
-  abandoned: Int = 0,
-  orphans_finished: Int = 0,
-  orphans_abandoned: Int = 0,
-  accepted: Int = 0,
-  failed: Int = 0,
-  refetches: Int = 0,
-  sent: Int = 0,
-  lost: Int = 0,
-  repeated: Int = 0,
-  crashes: Int = 0,
-}
-
-pub fn Tally.new() -> Tally { Tally {} }
-
-pub fn Tally.add(edit self, event: Event) {
-  match event {
-    :reported(:published(_)) => @published += 1
-    :reported(:abandoned(_)) => @abandoned += 1
-    :reported(:accepted(_, _)) => @accepted += 1
-    :reported(:failed(_)) => @failed += 1
-    :orphaned(_, true) => @orphans_finished += 1
-    :orphaned(_, false) => @orphans_abandoned += 1
-    :sent(message, copies) => {
-      @sent += 1
-      if copies == 0 { @lost += 1 }
-      if copies > 1 { @repeated += 1 }
-      if message is :to_server(_, :fetch(_, :after(_))) { @refetches += 1 }
-    }
-    :crashed(_) => @crashes += 1
-    :reported(:refused(_)) => {}  // No made-up correction names what it follows.
-    :submitted(_)
-      | :ordered(_)
-      | :delivered(_)
-      | :restarted(_)
-      | :cut(_, _)
-      | :mended(_, _)
-      | :calmed => {}
-  }
-}
-
-pub fn Tally.lines(self) -> List<Text> {
-  var lines: List<Text> = ["revisions  {@published} published, {@abandoned} abandoned"]
-  if @orphans_finished + @orphans_abandoned > 0 {
-    lines.push("orphans    {@orphans_finished} finished, {@orphans_abandoned} abandoned")
-  }
-
-  lines + [
-    "editions   {@accepted} accepted, {@failed} failed, {@refetches} requests for a page that was behind",
-    "messages   {@sent} sent, {@lost} lost, {@repeated} repeated",
-    "crashes    {@crashes}",
-  ]
 }
