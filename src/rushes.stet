@@ -18,7 +18,7 @@ fn Night.play_rush(edit self, rush: Rush, take layout: Layout, observe: fn(Durat
   var newsroom = Newsroom(@cluster.servers.size, layout)
   while @next_time() < rush.length {
     if @advance() is some(node) { @tick_in_rush(node, rush, edit newsroom) }
-    @flush(observe)
+    if not @events.is_empty() { @flush(observe) }
   }
 
   @now = rush.length

@@ -66,7 +66,7 @@ type Night {
   lost: Set<Node> = Set(),                  // Those that are down, and will never restart.
   cut_links: Set<(Node, Node)> = Set(),     // Each is here in both directions.
   waiting: Map<Node, Deque<Work>> = Map(),  // Only nodes that have work waiting are here.
-  assigned_ticks: Int = 0,                  // Enough for all that was ever put there to time out.
+  assigned_ticks: Int = 0,                  // Enough for all work that has waited to time out.
   events: List<Event> = [],
 }
 
@@ -110,7 +110,7 @@ fn Night.play(edit self, workload: Workload, take layout: Layout, observe: fn(Du
 
     @close(observe)
   } catch problem {
-    @flush(observe)
+    @flush(observe)  // The trace goes right up to the broken rule.
     fail problem
   }
 }
@@ -167,7 +167,7 @@ fn Night.step(edit self, observe: fn(Duration, Event)) {
   claim if succeeds { audit_found_nothing() and all_was_followed_up() }
 
   if @advance() is some(node) { @tick(node) }
-  @flush(observe)
+  if not @events.is_empty() { @flush(observe) }
 }
 
 fn Night.flush(edit self, observe: fn(Duration, Event)) {
@@ -259,9 +259,10 @@ fn Night.tick(edit self, node: Node) {
   claim if succeeds { audit_found_nothing() and all_was_followed_up() }
 
   // A script's crash leaves the node's clock running, so that a restart needn't start another.
-  if not @down.has(node) {
+  // Nearly every step is a tick, so this and `step` don't look into what's empty.
+  if @down.is_empty() or not @down.has(node) {
     @give_tick(node)
-    @start_waiting_work(node)
+    if not @waiting.is_empty() { @start_waiting_work(node) }
   }
 
   @schedule(tick_interval, :tick(node))
