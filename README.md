@@ -1,37 +1,90 @@
 # pressrun
 
-A simulated cluster that publishes a newspaper's corrections across separate page servers, so that a
-print plant never gets a story's new opening with its old continuation. Messages are lost, delayed
-and repeated, and any node may crash and restart.
+A newspaper story often opens on the front page and continues inside, and each page is kept by a
+server of its own. Editors' corrections go out through publishers while print plants are fetching
+the pages, so a plant could end up with a story's new opening and its old continuation.
+
+This program holds the rules that publishers, page servers and plants follow so that this never
+happens. It runs them as a simulated cluster, in which messages are lost, delayed and repeated, and
+any node may crash and restart. You can use it to try the rules on made-up work, or to rehearse a
+night that you've written yourself.
+
+## The words that it uses
+
+- A **correction** is a new text for one story, on each of that story's pages.
+- A **revision** is a correction that a publisher has sent out. Publisher 2's first one is r2.1.
+- A **take** is a story as one revision wrote it. The story *stands at* its latest take.
+- An **order** is a plant's request for some pages, and an **edition** is the set that it accepts.
+  Plant 1's second order is o1.2.
+- A **version** is a page as it stood after some revision. Page 5 after two of them is `page 5 v2`.
+- A revision is **published** once all of its pages have it, and **abandoned** if its time ran out.
+  It's **refused** if its story doesn't stand at the take that its editor worked from, or has run on
+  to a page that it has no text for.
+- An **orphan** is a revision whose publisher crashed and never came back to report it. The servers
+  finish it or give it up by themselves.
+- A **night** is one run of the cluster, in simulated time. Each node acts on the messages that it
+  gets, and at each **tick** of its own clock.
 
 ## Running it
 
-    stet build -o tmp/pressrun
-    tmp/pressrun --show                         # one night, and the paper as it ends up
-    tmp/pressrun --rush 2s --trace              # who did what; --messages adds each message
+Build the program with `stet build -o tmp/pressrun`, and run it with no options to simulate a night.
+
+    $ tmp/pressrun
+    revisions  193 published, 0 abandoned
+    editions   168 accepted, 0 failed, 71 requests for a page that was behind
+    messages   6407 sent, 663 lost, 554 repeated
+    crashes    12
+    every rule held
+
+The night begins with a rush of made-up corrections, orders and crashes, on a faulty network. Then
+the faults stop, the cluster has to settle, and each plant has to get the whole paper. An audit
+watches every step for a broken rule, and NOTES.md lists the rules. A night isn't failed for
+abandoning revisions, however many. The same options always give the same night.
+
+Here are some other ways to run it, and `--help` lists all the options.
+
+    tmp/pressrun --show                 # Print the paper as it ends up.
+    tmp/pressrun --rush 2s --trace      # Print who did what. --messages adds each message.
     tmp/pressrun --lose-publishers --crashes 10 --nights 100
     tmp/pressrun --nights 1000 --loss 30 --repeats 40 --late 15 --crashes 10
-    tmp/pressrun --script night.txt             # the desk's own night
-    tmp/pressrun --help
 
-A night begins with a rush of made-up corrections and orders, on a faulty network. Then the faults
-stop, the cluster has to settle, and each plant has to get the whole paper. An audit watches every
-step, and the same options always give the same night. The command exits with 0 if every rule held,
-with 1 and the night's seed if one was broken, and with 2 for a bad option or script. A night isn't
-failed for abandoning revisions, however many.
+The command exits with 0 if every rule held. If one was broken, it prints the night's seed and exits
+with 1. It exits with 2 for a bad option or script, and with 101 if its output can't be written. If
+the reader of a pipe stops early, as `head` does, it ends quietly with 141.
 
-## Scripts
+## Writing a script
 
-`--script` replaces the rush's made-up stories, work and crashes, so `--rush`, `--crashes` and
-`--lose-publishers` have no effect. The network's options still do.
+A script gives a night its stories, work and crashes, in place of the rush. Save this as night.txt.
 
-    # The publisher dies between pages 1 and 5.
+    # The publisher dies once page 1 has its second correction, and before page 5 does.
     story flood 1 5
-    correct 1 flood after nothing: River rises | Roads are shut
-    wait r1.1 1
-    crash publisher 1
+    correct 1 flood: River rises | Roads are shut
     wait 2s
+    correct 1 flood after r1.1: River bursts banks | Town is cut off
+    wait r1.2 1
+    crash publisher 1
     order 1 1 5
+    wait 10s
+
+Then play it. The servers finish the dead publisher's revision, and the plant gets all of it.
+
+    $ tmp/pressrun --script night.txt
+    r1.1 published
+    r1.2 orphan finished
+    o1.1 accepted
+      page 1 v2
+        flood: River bursts banks
+      page 5 v2
+        flood: Town is cut off
+    every rule held
+
+**A script's faults stop at its last line, so it needs a closing `wait` for its last work to meet
+them.** When the script ends, the network becomes healthy, links are mended, and every crashed node
+but a publisher restarts. The remaining work is then done, and the night closes as usual. So a
+correction for a crashed server is simply published if no `wait` follows it.
+
+With a script, `--rush`, `--crashes` and `--lose-publishers` have no effect. The network's options
+still do.
 
 Lines run in order, and only `wait` takes time. Blank lines, and those that begin with `#`, are
 skipped. A line ends at a line feed, a carriage return, or the two together. A node is `server N`,
@@ -42,7 +95,7 @@ skipped. A line ends at a line feed, a carriage return, or the two together. A n
 | `story flood 1 5` | Gives a story its pages, in reading order. |
 | `extend flood 6` | Adds a page to the end of the story's reading order, for the corrections on later lines. |
 | `correct 2 flood: A \| B` | Gives publisher 2 a correction, with one text for each of the story's pages. |
-| `correct 2 flood after r1.1: A \| B` | The same, but it's refused unless the story stands at r1.1. `after nothing` means the blank story. |
+| `correct 2 flood after r1.1: A \| B` | Does the same, but it's refused unless the story stands at r1.1. `after nothing` means the blank story. |
 | `order 1 5 2` | Has plant 1 order pages 5 and 2. |
 | `crash NODE`, `restart NODE` | Takes a node down, or brings it back. |
 | `cut NODE NODE`, `mend NODE NODE` | Starts or stops dropping every message that would arrive between the two. |
@@ -58,9 +111,7 @@ line spells it.
 a longer correction lands ahead of one of those, the shorter is refused, even without `after`, since
 its opening would meet the longer one's ending.
 
-Work for a busy or crashed node waits its turn, and is numbered in script order: r2.1, r2.2, o1.1.
-At the script's end the faults stop, links are mended, and all but the crashed publishers restart.
-The remaining work is done, and the night closes as usual.
+Work for a busy or crashed node waits its turn, and is numbered in script order.
 
 In place of the counts, a night prints a line for each `correct` and `order`. That says `published`,
 `abandoned`, `refused`, `accepted` with the edition's pages, or `failed`. If the publisher never
@@ -69,19 +120,19 @@ first, and a mistake prints only an error with its line's number.
 
 ## How it works
 
-- **Publishing.** Each page has its own server. A publisher reserves a revision's pages in page
-  order, so overlapping revisions take turns and can't deadlock. It then commits on the deciding page,
-  and then on the rest. It reports the revision as published once all of them have applied it.
-  The deciding page is the lowest-numbered, whatever the story's reading order.
-- **Crashes.** The deciding page's server decides the revision, and abandons it if the commit doesn't
-  come in time. The other servers ask that one, so a publisher needn't ever come back.
+- **Publishing.** A publisher reserves a revision's pages in page order, so overlapping revisions
+  take turns and can't deadlock. The lowest-numbered is the revision's *deciding page*, which needn't
+  be the page that the story opens on. The publisher commits there, and then on the rest. It reports
+  the revision as published once all of them have applied it.
+- **Crashes.** The deciding page abandons a revision if the commit doesn't come in time. The other
+  pages ask that one what it decided, so a publisher needn't ever come back.
 - **Refusing.** A page knows which revision wrote each of its stories, and on how many pages. A
-  story's home page is the lowest on its `story` line, so all of its corrections cover it. That
-  server refuses a correction, in place of reserving it, if the story doesn't stand at what it
-  names, or has outgrown it by standing at a take with more pages. Otherwise the reservation
-  keeps the story still until the correction is decided. The home page tells any lower pages of a
-  refusal, and the deciding page also asks it at each tick, so freeing them needs no publisher. They
-  remember the refusal, for a publisher that missed it.
+  story's *home page* is the lowest on its `story` line, so all of its corrections cover it. That
+  page refuses a correction, in place of reserving it, if the story doesn't stand at what it names,
+  or has outgrown it by standing at a take with more pages. Otherwise the reservation keeps the story
+  still until the correction is decided. The home page tells any lower pages of a refusal, and the
+  deciding page also asks it at each tick, so freeing them needs no publisher. They remember the
+  refusal, for a publisher that missed it.
 - **Fetching.** Each version of a page counts the revisions that it has shared with each other page.
   A plant accepts a set when those counts agree for every pair. Until then it asks for the next
   version of each page that's behind, and in the end it reports failure.
@@ -89,15 +140,15 @@ first, and a mistake prints only an error with its line's number.
   publisher.
 
 The nodes' rules are in `publishers.stet`, `servers.stet` and `plants.stet`, under `src/`.
-`clusters.stet` joins them, and `simulations.stet` drives that. `scripts.stet` reads a script, and
-`playback.stet` plays it.
+`clusters.stet` joins them, and `simulations.stet` drives the cluster through a night. `rushes.stet`
+makes up a rush, while `scripts.stet` reads a script and `playback.stet` plays it. The audit is in
+`audits.stet`.
 
 ## What's proved
 
-These hold for any number of nodes, and any order of deliveries, losses, repeats, timeouts and
-restarts, given the assumptions in the next section. The largest is that a page server loses nothing
-in a crash. `src/promises.stet` states the rules. A revision is a correction that has been sent out,
-and a take is the story as one revision wrote it.
+The compiler has proved that these hold for any number of nodes, and any order of deliveries,
+losses, repeats, timeouts and restarts, given the assumptions in the next section. The largest of
+those is that a page server loses nothing in a crash. `src/promises.stet` states the rules.
 
 The rules marked † also need a story to only ever gain pages. That it does is only tested.
 
@@ -129,23 +180,21 @@ The rules marked † also need a story to only ever gain pages. That it does is 
   until it reports it, and never reports it twice.
 - A plant answers each order within 50 of its ticks, and only reports failure when its time is up.
   That it gets the full 50 is only tested.
-- The server of a revision's deciding page holds it for at most 20 of its ticks for each page that it
-  covers. The other pages wait for that server's decision, however long it's down.
-- No message or crash gives a plant or that server more ticks.
+- A revision's deciding page holds it for at most 20 of its ticks for each page that the revision
+  covers. The other pages wait for that decision, however long its server is down.
+- No message or crash gives a plant or a deciding page more ticks.
 - A server never keeps more than eight old versions.
 
 **Progress.** `src/progress.stet` proves these whatever has happened before, but each for just one
 order of events, in which nothing else happens meanwhile.
 
 - If the servers get their ticks and hear each other, every page is freed, and every revision that
-  reached a page is abandoned or is on all of its pages. That needs no publisher.
+  reached a page is abandoned, refused or on all of its pages. That needs no publisher.
 - If the servers hear each other, one tick of each page that's holding a refused revision frees them
   all. That needs no publisher either, and no earlier message has to arrive.
 - If no page is reserved and its messages get through, a new revision is reported as published,
   unless it has to be refused.
 - If no page is reserved and its messages get through, a new order gets its edition.
-
-That a publisher or plant gets on with the work that it had when it crashed is only tested.
 
 **The verdict.** The audit is shown a server's page after each of its steps, and each report just as
 it was made. Whatever it finds fails the night, and a failed night exits with 1. "Every rule held"
@@ -168,24 +217,50 @@ is printed only after as many nights as were asked for, each with the audit's cl
 
 ## What's only tested
 
-- That a story only gains pages: its corrections have one home page, and each has all the pages of
-  any that's no longer. The newsroom and the script's reader see to that, and the nodes only count
-  pages. The rules marked † rest on this.
-- That a correction's texts are paired with its story's pages in the reading order at its line.
-- That a refusal frees its pages within 1 s, and is reported as one by a publisher that comes back.
+- A story only gains pages: its corrections have one home page, and each has all the pages of any
+  that's no longer. The code that makes up a rush or reads a script sees to that, and the nodes only
+  count pages. The rules marked † rest on this.
+- A correction's texts are paired with its story's pages in the reading order at its line.
+- A refusal frees its pages within 1 s, and is reported as one by a publisher that comes back.
   That's tried with each one message lost, and with the refusal just before the timeout.
-- Reading a script, playing it, and the lines that are printed for it. Generated scripts are played
-  on faulty networks, with the audit watching.
-- That revisions get published despite faults and each other, and that a publisher that's up then
-  gets to make its report.
-- That the cluster settles in other orders of events, and that a plant gets a matching set while
-  pages are being revised. That's tried on scripted crashes, generated schedules and simulated
-  nights.
-- That cleanup drops the oldest version, and that a plant that wants it gets the next one.
-- That the audit is told of each revision and order, and judges rightly. It's given each kind of
-  broken rule by hand, and compared with plain definitions of torn and stale editions, and of pages
-  that disagree on an order.
-- That a night fails if it doesn't settle. That's tried on nights that were tampered with.
-- That the simulated faults really happen, and all of the command's options and output.
-- That a night's time grows in step with its pages and its plants, and that a wait takes no longer
-  with long texts.
+- A publisher or a plant gets on with the work that it had when it crashed.
+- A script is read and played as described above, and the right lines are printed for it. Generated
+  scripts are played on faulty networks, with the audit watching.
+- Revisions get published despite faults and each other, and a publisher that's up then gets to make
+  its report.
+- The cluster settles in other orders of events, and a plant gets a matching set while pages are
+  being revised. That's tried on scripted crashes, generated schedules and simulated nights.
+- Cleanup drops the oldest version, and a plant that wants it gets the next one.
+- The audit is told of each revision and order, and judges rightly. It's given each kind of broken
+  rule by hand, and compared with plain definitions of torn and stale editions, and of pages that
+  disagree on an order.
+- A night fails if it doesn't settle. That's tried on nights that were tampered with.
+- The simulated faults really happen, and the command's options and output are as described.
+- A night's time grows in step with its pages and its plants, and a wait takes no longer with long
+  texts.
+
+## Where each rule is checked
+
+Run `stet prove` to check the proofs, and `stet test --scripts` to run the tests.
+
+A module's own tests are beside it, in `src/`. The tests in `src/tests/command/` run the whole
+command, and those in `src/tests/nights/` look at a night's events. The scripts in `test/` run the
+built program on large inputs, and time it.
+
+This table goes by the rules' numbers in NOTES.md. The proofs are in `src/promises.stet` and
+`src/progress.stet`, and each of the tests is a `.tests` file.
+
+| Rule | Proofs | Tests |
+|-|-|-|
+| 1. Editions are whole. | `are_whole` | `versions`, `plants`, `command/faults`, `nights/rushes` |
+| 2. A published revision stays so. | `stays_published`, `later_editions_have_it` | `clusters`, `command/faults` |
+| 3. An abandoned or refused one never shows. | `stays_off_every_page` | `servers`, `nights/generated_scripts` |
+| 4. Pages say what their revisions wrote. | `pages_follow_one_log` | `servers`, `versions` |
+| 5. No revision is left half done. | `can_always_be_finished`, `no_decision_waits_forever`, `let_servers_settle` | `clusters`, `command/faults`, `nights/rushes` |
+| 6. Every order is answered. | `has_the_pages_ordered`, `no_order_waits_forever`, `fetch_in_peace` | `plants`, `clusters`, `nights/rushes` |
+| 7. An unhindered revision is published. | `publish_in_peace` | `publishers`, `clusters`, `nights/rushes` |
+| 8. A correction lands on what it names. | `replaces_the_whole_story`, `no_take_is_built_on_twice` | `servers`, `command/refusals`, `nights/generated_scripts` |
+| 9. A refusal has a cause. | `refuses_rightly` | `servers`, `command/refusals` |
+| 10. Texts go to their story's pages. | This is only tested. | `scripts`, `command/extend`, `nights/generated_scripts` |
+| 11. A refusal frees its pages. | `let_refusal_spread` | `clusters`, `command/refusals` |
+| 12. A refusal is reported as one. | `times_out_rightly` | `clusters`, `command/refusals` |

@@ -116,3 +116,41 @@ test "a script's lines are printed after its trace" {
   expect trace.contains("   0.010  publisher 1 reports r1.3 refused\n")
   expect trace.contains("   1.000  the link between plant 1 and server 1 is mended\n")
 }
+
+test "README.md's night prints what's shown there" {
+  stdout = """
+    revisions  193 published, 0 abandoned
+    editions   168 accepted, 0 failed, 71 requests for a page that was behind
+    messages   6407 sent, 663 lost, 554 repeated
+    crashes    12
+    every rule held
+
+    """
+  expect pressrun("") == CommandResult { stdout }
+}
+
+test "README.md's script prints what's shown there" {
+  script = """
+    # The publisher dies once page 1 has its second correction, and before page 5 does.
+    story flood 1 5
+    correct 1 flood: River rises | Roads are shut
+    wait 2s
+    correct 1 flood after r1.1: River bursts banks | Town is cut off
+    wait r1.2 1
+    crash publisher 1
+    order 1 1 5
+    wait 10s
+    """
+  stdout = """
+    r1.1 published
+    r1.2 orphan finished
+    o1.1 accepted
+      page 1 v2
+        flood: River bursts banks
+      page 5 v2
+        flood: Town is cut off
+    every rule held
+
+    """
+  expect play(script) == CommandResult { stdout }
+}
