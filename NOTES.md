@@ -8,7 +8,7 @@ README.md explains the words that are used here. The code's comments cite these 
    never meets an old continuation.
 2. A revision that was reported as published stays published: it's on all of its pages, whatever
    crashes, and every edition that's ordered afterward includes it.
-3. A revision that was abandoned or refused is never on any page.
+3. A revision that was reported as abandoned, or was refused, is never on any page.
 4. A page says just what its revisions wrote, each applied once, however often a message is
    repeated. Pages take the revisions that they share in the same order.
 5. Once the servers are up and messages get through, every revision ends up on all of its pages or
@@ -28,8 +28,8 @@ README.md explains the words that are used here. The code's comments cite these 
     message is lost.
 12. A refused correction is reported as refused, however long its publisher was away. But if its
     deciding page times out before word of the refusal can reach it, the report may be either
-    `refused` or `abandoned`. That word only comes from the home page or the publisher, and no other
-    page relays it around a cut.
+    `refused` or `abandoned`. That page only hears it from the home page or the publisher: it isn't
+    relayed around a cut.
 
 ## Other rules that a user would notice
 
@@ -59,7 +59,8 @@ README.md explains the words that are used here. The code's comments cite these 
 - A plant reports failure after 5 s on one order, not counting time that it spends down.
 - Without a script, a crashed node is down for up to 3 s.
 - A crash or a cut drops the messages that would arrive during it, whenever they were sent. One that
-  a node sent before it crashed still arrives. One that reaches a crashed node isn't counted as lost.
+  a node sent before it crashed still arrives. One that reaches a crashed node isn't counted as
+  lost.
 - A message takes at least 1 ms, whatever `--delay` says, and at most 10 ms if it's sent after the
   rush or the script. Those that are already on their way still take their time.
 

@@ -121,17 +121,17 @@ first, and a mistake prints only an error with its line's number.
 ## How it works
 
 - **Publishing.** A publisher reserves a revision's pages in page order, so overlapping revisions
-  take turns and can't deadlock. The lowest-numbered is the revision's *deciding page*, which needn't
-  be the page that the story opens on. The publisher commits there, and then on the rest. It reports
-  the revision as published once all of them have applied it.
+  take turns and can't deadlock. The lowest-numbered is the revision's *deciding page*, which
+  needn't be the page that the story opens on. The publisher commits there, and then on the rest. It
+  reports the revision as published once all of them have applied it.
 - **Crashes.** The deciding page abandons a revision if the commit doesn't come in time. The other
   pages ask that one what it decided, so a publisher needn't ever come back.
 - **Refusing.** A page knows which revision wrote each of its stories, and on how many pages. A
   story's *home page* is the lowest on its `story` line, so all of its corrections cover it. That
   page refuses a correction, in place of reserving it, if the story doesn't stand at what it names,
-  or has outgrown it by standing at a take with more pages. Otherwise the reservation keeps the story
-  still until the correction is decided. The home page tells any lower pages of a refusal, and the
-  deciding page also asks it at each tick, so freeing them needs no publisher. They remember the
+  or has outgrown it by standing at a take with more pages. Otherwise the reservation keeps the
+  story still until the correction is decided. The home page tells any lower pages of a refusal, and
+  the deciding page also asks it at each tick, so freeing them needs no publisher. They remember the
   refusal, for a publisher that missed it.
 - **Fetching.** Each version of a page counts the revisions that it has shared with each other page.
   A plant accepts a set when those counts agree for every pair. Until then it asks for the next
