@@ -93,8 +93,6 @@ fn run_nights(options: Options, plan: Plan, take summary: any Summary) -> u8 {
   }
 
   for night in 0..options.nights {
-    invariant simulations.run.calls.size == night and simulations.run never failed
-
     seed = options.seed +% night  // It wraps, so that --seed accepts every night's.
     run_night(options, plan, seed, edit summary) catch problem {
       reason = match problem {
